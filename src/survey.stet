@@ -1,0 +1,112 @@
+// What a van recorded, and where that lies on a route. All distances are in centimeters.
+import time { Date }
+
+pub const reading_interval = 1_000
+pub const max_chainage = 1_000_000_000  // 10,000 km
+
+pub type Direction = forward | reverse
+
+// The van's own count of distance. It can start anywhere, and counts down in reverse.
+pub type Chainage = Int where -max_chainage <= it <= max_chainage
+
+// A place on a route's linear reference.
+pub type Position = Int where 0 <= it <= max_chainage
+
+type Thousandths = Decimal(3)
+pub type Roughness = Thousandths where 0 <= it <= 100  // IRI, in meters per kilometer
+pub type Rutting = Thousandths where 0 <= it <= 1_000  // in millimeters
+pub data Condition { roughness: Roughness, rutting: Rutting }
+
+// What was measured while the van's chainage went from `from` to `to`.
+pub data Recording { from: Chainage, to: Chainage, condition: Condition }
+
+// A recording that's been mapped onto a route. It covers `start`, and stops just short of `end`.
+pub data Reading { start: Int, end: Int, condition: Condition }
+
+// How far a van drives while its chainage goes from `from` to `to`. It's negative if the chainage
+// counts the wrong way.
+fn driven(direction: Direction, from: Chainage, to: Chainage) -> Int {
+  match direction {
+    :forward => to - from
+    :reverse => from - to
+  }
+}
+
+// One run's recordings, in the order that they were driven. `origin` is the chainage at the
+// reference point where the run began, and `reached` is the latest.
+pub type Trace {
+  pub readonly direction: Direction,
+  pub readonly origin: Chainage,
+  pub readonly reached: Chainage,
+  pub readonly recordings: List<Recording> = [],
+}
+  claim driven(@direction, @origin, @reached) >= 0
+  claim every each in @recordings {
+    driven(@direction, @origin, each.from) >= 0
+      and 0 < driven(@direction, each.from, each.to) <= reading_interval
+      and driven(@direction, each.to, @reached) >= 0
+  }
+  claim every later in 0..@recordings.size {
+    every earlier in 0..later {
+      driven(@direction, @recordings[earlier].to, @recordings[later].from) >= 0
+    }
+  }
+
+pub type BadInterval = wrong_way | too_long | overlaps
+
+pub fn Trace.new(direction: Direction, origin: Chainage) -> Trace {
+  Trace { direction, origin, reached: origin }
+}
+
+// Adds the next interval that the van drove. With no `condition`, it measured nothing there.
+pub fn Trace.add(edit self, from: Chainage, to: Chainage, condition: Condition?) {
+  interval = driven(@direction, from, to)
+  if interval <= 0 { fail BadInterval.wrong_way }
+  if interval > reading_interval { fail BadInterval.too_long }
+  if driven(@direction, @reached, from) < 0 { fail BadInterval.overlaps }
+
+  @reached = to
+  if condition is some(measured) {
+    @recordings.push(Recording { from, to, condition: measured })
+  }
+}
+
+// One run's readings on a route, from the lowest position to the highest.
+pub type Survey { pub readonly date: Date, pub readonly readings: List<Reading> }
+  claim every reading in @readings { reading.start < reading.end }
+  claim every later in 0..@readings.size {
+    every earlier in 0..later { @readings[earlier].end <= @readings[later].start }
+  }
+
+// Whether `reading` is as long as the recorded interval, has the recorded values, and is entered
+// as far from `began_at` as the van had driven, on the side that it drove toward.
+spec fn is_mapped(trace: Trace, began_at: Int, recording: Recording, reading: Reading) -> Bool {
+  distance = (recording.from - trace.origin).abs()
+  is_in_place = match trace.direction {
+    :forward => reading.start == began_at + distance
+    :reverse => reading.end == began_at - distance
+  }
+
+  is_in_place
+    and reading.end - reading.start == (recording.to - recording.from).abs()
+    and reading.condition == recording.condition
+}
+
+// Maps a run that began at the position `began_at`.
+pub fn Trace.place(self, began_at: Position, date: Date) -> Survey {
+  claim result.date == date and result.readings.size == @recordings.size
+  claim every at, recording in @recordings {
+    in_order = if @direction is :forward { at } else { @recordings.size - 1 - at }
+    is_mapped(self, began_at, recording, result.readings[in_order])
+  }
+
+  // Chainage rises and falls with the linear reference in both directions, so one shift maps it.
+  shift = began_at - @origin
+  readings = @recordings.map(each => Reading {
+    start: min(each.from, each.to) + shift,
+    end: max(each.from, each.to) + shift,
+    condition: each.condition,
+  })
+
+  Survey { date, readings: if @direction is :forward { readings } else { readings.reversed() } }
+}
