@@ -12,7 +12,7 @@ pub type Chainage = Int where -max_chainage <= it <= max_chainage
 // A place on a route's linear reference.
 pub type Position = Int where 0 <= it <= max_chainage
 
-type Thousandths = Decimal(3)
+pub type Thousandths = Decimal(3)
 pub type Roughness = Thousandths where 0 <= it <= 100  // IRI, in meters per kilometer
 pub type Rutting = Thousandths where 0 <= it <= 1_000  // in millimeters
 pub data Condition { roughness: Roughness, rutting: Rutting }

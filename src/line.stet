@@ -1,0 +1,173 @@
+// A lane's condition line, and the merge that makes it from the lane's surveys.
+import ./survey { Condition, Position, Reading, Survey }
+
+// The stretch of the linear reference that a route covers, which stops just short of `end`.
+pub data Extent { start: Position, end: Position } where start < end, "must end after it starts"
+
+// `survey` is the number of the survey that measured it, in the list that was merged.
+pub data Measured { survey: Int, condition: Condition }
+
+// A measured section, or else a gap.
+pub data Span { start: Int, end: Int, measured: Measured? }
+
+// The spans follow one another with no space between them, from `start` to `end`.
+spec fn tiles(spans: [Span], start: Int, end: Int) -> Bool {
+  (if spans.size == 0 {
+    start == end
+  } else {
+    spans[0].start == start and spans[spans.size - 1].end == end
+  })
+    and (every span in spans { start <= span.start < span.end <= end })
+    and every at in 1..spans.size { spans[at - 1].end == spans[at].start }
+}
+
+pub type Line { pub readonly extent: Extent, pub readonly spans: List<Span> }
+  claim tiles(@spans, @extent.start, @extent.end)
+
+pub proof fn sorted_and_never_overlapping(line: Line, earlier: Size, later: Size) {
+  require earlier < later < line.spans.size
+  claim line.spans[earlier].start < line.spans[earlier].end <= line.spans[later].start
+
+  if earlier + 1 < later { sorted_and_never_overlapping(line, earlier, later - 1) }
+}
+
+pub proof fn no_position_is_left_out(line: Line, position: Int) {
+  require line.extent.start <= position < line.extent.end
+  claim any span in line.spans { span.start <= position < span.end }
+
+  covered_up_to(line, line.spans.size - 1, position)
+}
+
+proof fn covered_up_to(line: Line, last: Size, position: Int) {
+  require last < line.spans.size and line.extent.start <= position < line.spans[last].end
+  claim any span in line.spans { span.start <= position < span.end }
+
+  if position < line.spans[last].start { covered_up_to(line, last - 1, position) }
+}
+
+spec fn overlaps(survey: Survey, span: Span) -> Bool {
+  any reading in survey.readings { reading.start < span.end and span.start < reading.end }
+}
+
+// One of the survey's readings covers all of the span, and has this condition.
+spec fn reports(survey: Survey, span: Span, condition: Condition) -> Bool {
+  any reading in survey.readings {
+    reading.start <= span.start and span.end <= reading.end and reading.condition == condition
+  }
+}
+
+// Of two surveys with the same date, the one that's listed later counts as newer.
+spec fn is_newer(surveys: [Survey], this: Int, that: Int) -> Bool {
+  0 <= this < surveys.size
+    and 0 <= that < surveys.size
+    and (surveys[this].date > surveys[that].date
+      or (surveys[this].date == surveys[that].date and this > that))
+}
+
+// What the spec asks of a span, once the surveys with these numbers have been merged: none of them
+// touches a gap, and a section has the value of the newest that touches it.
+spec fn is_right(surveys: [Survey], merged: [Int], span: Span) -> Bool {
+  match span.measured {
+    none => every number, other in surveys {
+      if merged.has(number) { not overlaps(other, span) }
+    }
+    some(measured) => 0 <= measured.survey < surveys.size
+      and merged.has(measured.survey)
+      and reports(surveys[measured.survey], span, measured.condition)
+      and every number, other in surveys {
+        if merged.has(number) and is_newer(surveys, number, measured.survey) {
+          not overlaps(other, span)
+        }
+      }
+  }
+}
+
+// Merges a lane's surveys. Whatever they measured outside `extent` is left out.
+pub fn merge(extent: Extent, surveys: [Survey]) -> Line {
+  claim result.extent == extent
+
+  // A section has the value of a reading that covers all of it.
+  claim every span in result.spans {
+    if span.measured is some(measured) {
+      0 <= measured.survey < surveys.size
+        and reports(surveys[measured.survey], span, measured.condition)
+    }
+  }
+
+  // Nothing that was measured is shown as a gap, or with the value of an older survey.
+  claim every span in result.spans {
+    every number, other in surveys {
+      if overlaps(other, span) {
+        span.measured is some(measured)
+          and other.date <= surveys[measured.survey].date
+          and not is_newer(surveys, number, measured.survey)
+      }
+    }
+  }
+
+  order = oldest_first(surveys)
+  var line = Line { extent, spans: [Span { start: extent.start, end: extent.end, measured: none }] }
+  for step, number in order {
+    invariant line.extent == extent
+    invariant every span in line.spans { is_right(surveys, order[..step], span) }
+
+    line = line.overlaid(surveys, order[..step], number)
+  }
+
+  line
+}
+
+// Returns the surveys' numbers.
+fn oldest_first(surveys: [Survey]) -> List<Int> {
+  claim every number in 0..surveys.size { result.has(number) }
+  claim every number in result { 0 <= number < surveys.size }
+  claim every later in 0..result.size {
+    every earlier in 0..later { not is_newer(surveys, result[earlier], result[later]) }
+  }
+
+  List.filled_by(surveys.size, number => number).sorted_by(number => (surveys[number].date, number))
+}
+
+// Lays one more survey over the line. What was there shows only where that has no reading.
+fn Line.overlaid(self, surveys: [Survey], merged: [Int], number: Int) -> Line {
+  proved require 0 <= number < surveys.size
+  proved require every older in merged { not is_newer(surveys, older, number) }
+  proved require every span in @spans { is_right(surveys, merged, span) }
+  claim result.extent == @extent
+  claim every span in result.spans { is_right(surveys, merged + [number], span) }
+
+  readings = surveys[number].readings
+  var spans = List<Span>(), at: Int = @extent.start, next_under: Size = 0, next_reading: Size = 0
+  while at < @extent.end {
+    invariant tiles(spans, @extent.start, at) and at <= @extent.end
+    invariant every span in spans { is_right(surveys, merged + [number], span) }
+    invariant next_under < @spans.size and @spans[next_under].start <= at
+    invariant next_reading <= readings.size and every i in 0..next_reading { readings[i].end <= at }
+
+    under = @spans[next_under]
+    if under.end <= at {
+      next_under += 1
+      continue
+    }
+
+    var span = Span { start: at, end: under.end, measured: under.measured }
+    if readings.get(next_reading) is some(reading) {
+      if reading.end <= at {
+        next_reading += 1
+        continue
+      }
+
+      if reading.start <= at {
+        span.end = min(reading.end, @extent.end)
+        span.measured = Measured { survey: number, condition: reading.condition }
+      } else {
+        span.end = min(under.end, reading.start)
+      }
+    }
+
+    spans.push(span)
+    at = span.end
+  }
+
+  Line { extent: @extent, spans }
+}
