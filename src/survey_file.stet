@@ -1,0 +1,75 @@
+// Reads the CSV file that a van's run is uploaded as. README.md describes it.
+import csv
+import error
+import ./survey { BadInterval, Condition, Direction, Roughness, Rutting, Trace }
+
+const max_columns = 1_000
+
+type Hundredths = Decimal(2)
+type Meters = Hundredths where -10_000_000 <= it <= 10_000_000
+
+data Row is csv.Csv {
+  from_m: Meters,
+  to_m: Meters,
+  roughness_iri: Roughness?,
+  rutting_mm: Rutting?,
+}
+
+// Fails with a 400 that gives the line, unless the whole file is valid and measured something.
+pub fn read_trace(contents: [u8], direction: Direction) -> Trace fails error.Error {
+  text = contents.utf8() else fail error.bad_request("the file isn't UTF-8 text")
+  trace = read_rows(text, direction) catch failure {
+    match failure {
+      csv.ParseError(e) => fail e.error()
+      csv.RecordError(e) => fail e.error()
+      error.Error(e) => fail e
+    }
+  }
+
+  if trace.recordings.is_empty() { fail no_readings() }
+  trace
+}
+
+fn read_rows(text: Str, direction: Direction) -> Trace {
+  var rows = csv.named_reader(text, ',', max_columns)
+  rows.rename_columns(name => name.trim().lower_ascii())
+  if not rows.next() { fail no_readings() }
+
+  var trace = Trace(direction, origin: current_row(rows).from_m.units)
+  loop {
+    row = current_row(rows)
+    trace.add(
+      row.from_m.units,
+      row.to_m.units,
+      row.condition(rows.line),
+    ) catch BadInterval(reason) {
+      fail bad_interval(reason, rows.line)
+    }
+
+    if not rows.next() { return trace }
+  }
+}
+
+fn current_row(rows: csv.Reader) -> Row { rows.decode<Row>(csv.RecordOptions { trim_cells: true }) }
+
+// A row with neither value is an interval that the van drove without measuring.
+fn Row.condition(self, line: Int) -> Condition? {
+  match (@roughness_iri, @rutting_mm) {
+    (some(roughness), some(rutting)) => Condition { roughness, rutting }
+    (none, none) => none
+    else =>
+      fail error.bad_request("give both roughness_iri and rutting_mm, or neither, on line {line}")
+  }
+}
+
+fn bad_interval(reason: BadInterval, line: Int) -> error.Error {
+  match reason {
+    :wrong_way => error.bad_request(
+      "chainage must count up in a forward run, and down in reverse, on line {line}"
+    )
+    :too_long => error.bad_request("an interval can't be longer than 10 m, on line {line}")
+    :overlaps => error.bad_request("a row begins before the one above it ends, on line {line}")
+  }
+}
+
+fn no_readings() -> error.Error { error.bad_request("the file has no readings") }

@@ -1,0 +1,62 @@
+import ./survey { Recording }
+
+const header = "from_m,to_m,roughness_iri,rutting_mm\n"
+
+fn refusal(contents: [u8], direction: Direction = :forward) -> Text {
+  _ = read_trace(contents, direction) catch e {
+    expect e.status == 400
+    return "{e.public_message()}"
+  }
+
+  "accepted"
+}
+
+test "meters become centimeters, and the first row is the origin even if it's blank" {
+  trace = read_trace(header + "120.5,110.5,,\n110.5,107.25,1.234,5\n", :reverse)
+  expect trace.origin == 12_050
+  expect trace.recordings == [
+    Recording { from: 11_050, to: 10_725, condition: Condition { roughness: 1.234, rutting: 5 } },
+  ]
+}
+
+test "a spreadsheet's file is read, whatever the order of its columns" {
+  file = "\u{feff}Speed, Rutting_mm,Roughness_IRI,to_m,from_m\r\n80, 4 ,1.5,10,0\r\n\r\n"
+  expect read_trace(file, :forward).recordings
+    == [Recording { from: 0, to: 1_000, condition: Condition { roughness: 1.5, rutting: 4 } }]
+}
+
+test "a bad row is refused, with its line" {
+  row = each(
+    "20,10,1,1",
+    "10,20.01,1,1",
+    "9.99,19.99,1,1",
+    "10,20,1,",
+    "10,20,,1",
+    "10,20,-1,1",
+    "10,20,1,9999",
+    "10,19.999,1,1",
+    "ten,20,1,1",
+    "10000000,10000010,1,1",
+    "10,20,1",
+    "10,20,1,\"1",
+  )
+
+  expect refusal(header + "0,10,1,1\n{row}\n").contains("line 3")
+}
+
+expect refusal(header + "0,10,1,1\n", :reverse)
+  == "chainage must count up in a forward run, and down in reverse, on line 2"
+
+expect refusal(each("", header, header + "0,10,,\n")) == "the file has no readings"
+expect refusal([0xff, 0xfe]) == "the file isn't UTF-8 text"
+expect refusal("from_m,to_m,roughness_iri\n0,10,1\n").contains("rutting_mm")
+
+test "any rows are either read or refused with a 400" (
+  rows: List<(Int, Int, i8)>,
+  direction: Direction,
+) {
+  _ = refusal(
+    header + rows.map(((from, to, value)) => "{from},{to},{value},1\n").join(""),
+    direction,
+  )
+}
