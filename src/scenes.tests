@@ -22,3 +22,6 @@ pub fn engineer(name: Str, district: Str = "north") -> TestClient {
   expect add_engineer(log_in("admin"), name, district).status() == 201
   log_in(name)
 }
+
+// It's 100 m long, and has a reference point at each end and in the middle.
+pub const short_route = `{"start_cm":0,"end_cm":10000,"lanes":["1","2"],"reference_points":{"west":0,"bridge":5000,"east":10000}}`

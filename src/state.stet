@@ -2,13 +2,15 @@
 import server/saved_state { Tx }
 import server/store
 import ./names { Name }
+import ./route { Route }
 
 pub const admin_role = 1
 
 pub data Engineer { district: Name }
 
 pub type State {
-  pub engineers: store.Table<Text, Engineer> = store.Table(),  // by member id
+  pub engineers: store.Table<Text, Engineer> = store.Table(),    // by member id
+  pub routes: store.Table<(Text, Text), Route> = store.Table(),  // by district and name
 }
 
 pub State is store.Tables
@@ -22,9 +24,17 @@ pub State is saved_state.Stored {
 
   fn rules(before: State, after: State, edit tx: Tx) {
     // A new table won't compile until it's listed here.
-    State { engineers } = after
+    State { engineers, routes } = after
 
     by_admin = engineers.all_changes(before.engineers, (_, _, _) => tx.role >= admin_role)
     tx.guard_rule("only an admin changes who is in a district", by_admin)
+
+    district = before.district_of(tx.user_id)
+    own_routes = routes.all_changes(before.routes, ((owner, _), _, _) => district == owner)
+    tx.guard_rule("an engineer changes only their own district's surveys", own_routes)
+
+    few_routes =
+      routes.all_changes(before.routes, ((owner, _), _, _) => routes.count_under(owner) <= 10_000)
+    tx.guard_rule("routes are limited", few_routes, message: "A district can have 10,000 routes.")
   }
 }

@@ -1,0 +1,21 @@
+// Who may do what. An engineer may do anything with their own district's rows, and can't name any
+// other: each key begins with a district, which handlers get only from here.
+import error
+import ./route { Route }
+import ./state { State }
+
+pub check District { pub readonly name: Text }
+
+// An admin is in no district, and gets 403.
+pub fn district_for(state: State, member_id: Str) -> District {
+  claim if succeeds { state.district_of(member_id) == some(result.name) }
+
+  District { name: state.district_of(member_id) else fail error.forbidden(code: "no_district") }
+}
+
+// The key of one of the district's routes or runs.
+pub fn District.key(self, name: Str) -> (Text, Text) { (@name, name) }
+
+pub fn District.route(self, state: State, name: Str) -> Route {
+  error.found(state.routes.get(@key(name)))
+}

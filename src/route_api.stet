@@ -1,0 +1,60 @@
+// The requests that describe a district's highway routes.
+import json { Json }
+import server/http { Request, Response, SignedIn }
+import server/verbs { Verbs }
+import ./access
+import ./names { Name }
+import ./route { Lanes, PointName, Route }
+import ./state { database }
+import ./survey { Position }
+
+pub fn add_routes(edit router: http.Router<Text>) {
+  router.read("GET /routes", list)
+  router.read("GET /routes/:route", show)
+  router.write("DELETE /routes/:route", delete)
+  router.with(
+    http.Options { max_body: 256 << 10 },
+    group => group.write("PUT /routes/:route", define),
+  )
+}
+
+data Definition is Json {
+  start_cm: Position,
+  end_cm: Position,
+  lanes: Lanes,
+  reference_points: Map<PointName, Position>,
+}
+
+data RouteList is Json { routes: List<Text> }
+
+fn list(caller: SignedIn<Text>, request: Request) -> RouteList {
+  database.read(request, state => {
+    district = access.district_for(state, caller.id)
+    RouteList { routes: state.routes.all().under(district.name).keys().map(((_, name)) => name) }
+  })
+}
+
+fn show(caller: SignedIn<Text>, request: Request, route: Name) -> Definition {
+  database.read(request, state => {
+    Route { extent, lanes, reference_points } =
+      access.district_for(state, caller.id).route(state, route)
+    Definition { start_cm: extent.start, end_cm: extent.end, lanes, reference_points }
+  })
+}
+
+fn define(caller: SignedIn<Text>, request: Request, route: Name, given: Definition) -> Response {
+  defined = Route(given.start_cm, given.end_cm, given.lanes, given.reference_points)
+  database.write(request, caller, (state, tx) => {
+    state.routes.put(access.district_for(state, tx.user_id).key(route), defined)
+    http.empty(204)
+  })
+}
+
+fn delete(caller: SignedIn<Text>, request: Request, route: Name) -> Response {
+  database.write(request, caller, (state, tx) => {
+    district = access.district_for(state, tx.user_id)
+    _ = district.route(state, route)
+    state.routes.remove(district.key(route))
+    http.empty(204)
+  })
+}
