@@ -2,6 +2,7 @@
 // other: each key begins with a district, which handlers get only from here.
 import error
 import ./route { Route }
+import ./run { Run }
 import ./state { State }
 
 pub check District { pub readonly name: Text }
@@ -18,4 +19,8 @@ pub fn District.key(self, name: Str) -> (Text, Text) { (@name, name) }
 
 pub fn District.route(self, state: State, name: Str) -> Route {
   error.found(state.routes.get(@key(name)))
+}
+
+pub fn District.run(self, state: State, name: Str) -> Run {
+  error.found(state.runs.get(@key(name)))
 }

@@ -11,11 +11,13 @@ import server/members
 import server/saved_state
 import ./accounts
 import ./route_api
+import ./run_api
 import ./state { admin_role, database }
 
 fn add_routes(edit router: http.Router<Text>) {
   accounts.add_routes(edit router)
   route_api.add_routes(edit router)
+  run_api.add_routes(edit router)
   router.health("/healthz", () => true)
 }
 
@@ -32,7 +34,7 @@ fn main() {
   http_config = http.Config {
     max_body: 65_536,
     staff_role: admin_role,
-    logged_params: ["id", "route"],
+    logged_params: ["id", "route", "name"],
   }
 
   // Check the settings first, since opening the data may upgrade it, and that can't be undone.

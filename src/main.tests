@@ -2,7 +2,10 @@
 import server/access_test { Customer }
 import server/request_search
 import server/scenarios { kill, start }
-import ./scenes { add_engineer, engineer, log_in, short_route, try_log_in }
+import ./scenes {
+  Upload, add_engineer, engineer, engineer_with_route, file_of, log_in, short_route, try_log_in,
+  upload,
+}
 
 fn with_server(scene: fn()) { scenarios.run(main, settings: scenes.server_settings, scene) }
 
@@ -68,12 +71,72 @@ test "a route that makes no sense is refused" with scenarios {
   })
 }
 
+test "a run's file is kept as it was sent, until it's corrected or withdrawn" with scenarios {
+  with_server(() => {
+    ann = engineer_with_route()
+    expect upload(ann, "june", Upload {}).json_at("replaced") == "false"
+    expect ann.get("/runs/june/file").body == Upload {}.file
+
+    corrected = Upload { lane: "2", file: file_of(["0,10,3,3"]) }
+    expect upload(ann, "june", corrected).json_at("replaced") == "true"
+    kill()
+    start([])
+    expect ann.get("/runs/june/file").body == corrected.file
+    expect ann.get("/routes/A1/runs").json_at("runs")
+      == `[{"name":"june","route":"A1","lane":"2","direction":"forward","date":"2026-06-01","start":"west","readings":1}]`
+
+    expect ann.delete("/runs/june").status() == 204
+    expect ann.get("/runs/june/file").status() == 404
+  })
+}
+
+test "a bad correction is refused, and leaves the earlier run alone" with scenarios {
+  with_server(() => {
+    ann = engineer_with_route()
+    expect upload(ann, "june", Upload { date: "2027-03-01" }).status() == 200
+    mistakes = [
+      (Upload { route: "A2" }, "route"),
+      (Upload { lane: "3" }, "lane"),
+      (Upload { direction: "up" }, "direction"),
+      (Upload { date: "2026-02-30" }, "date"),
+      (Upload { date: "2027-03-02" }, "future"),
+      (Upload { start: "north" }, "start"),
+      (Upload { start: "east", file: file_of(["0,10,1,1"]) }, "beyond"),
+      (Upload { direction: "reverse", file: file_of(["10,0,1,1"]) }, "beyond"),
+      (Upload { direction: "reverse", start: "east" }, "line 2"),
+      (Upload { file: "" }, "no readings"),
+    ]
+
+    for (run, problem) in mistakes {
+      reply = upload(ann, "june", run)
+      expect reply.status() == 400 and reply.text_at("message").contains(problem)
+    }
+
+    expect ann.get("/routes/A1/runs").text_at("runs.0.date") == "2027-03-01"
+  })
+}
+
+test "a route can't change so as to strand a run" with scenarios {
+  with_server(() => {
+    ann = engineer_with_route()
+    expect upload(ann, "june", Upload {}).status() == 200
+    for (before, after) in [(`"1"`, `"3"`), (`"west"`, `"w"`), (`"west":0`, `"west":9000`)] {
+      expect ann.put("/routes/A1", short_route.replace(before, after)).status() == 409
+    }
+
+    expect ann.delete("/routes/A1").status() == 409
+    expect ann.put("/routes/A1", short_route.replace(`"west":0`, `"west":8999`)).status() == 204
+  })
+}
+
 // The next two tests find each route by themselves, and copy the requests that are sent here.
 fn set_up_district(name: Str) -> Customer {
   admin = log_in("admin")
   owner = engineer(name, district: name)
   spare_id = add_engineer(admin, "{name}-spare", name).text_at("id")
-  expect owner.put("/routes/{name}-road", short_route).status() == 204
+  expect owner.put("/routes/{name}-road", short_route.replace("bridge", name)).status() == 204
+  file = "from_m,to_m,roughness_iri,rutting_mm,driver\n0,10,1,1,{name}\n"
+  expect upload(owner, "{name}-run", Upload { route: "{name}-road", file }).status() == 200
   Customer {
     people: [owner],
     staff: [admin],

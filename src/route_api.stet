@@ -1,4 +1,5 @@
 // The requests that describe a district's highway routes.
+import error
 import json { Json }
 import server/http { Request, Response, SignedIn }
 import server/verbs { Verbs }
@@ -45,7 +46,15 @@ fn show(caller: SignedIn<Text>, request: Request, route: Name) -> Definition {
 fn define(caller: SignedIn<Text>, request: Request, route: Name, given: Definition) -> Response {
   defined = Route(given.start_cm, given.end_cm, given.lanes, given.reference_points)
   database.write(request, caller, (state, tx) => {
-    state.routes.put(access.district_for(state, tx.user_id).key(route), defined)
+    key = access.district_for(state, tx.user_id).key(route)
+    if state.runs_on_route(key).any(((_, run)) => run.misfit(defined) is not none) {
+      fail error.conflict(
+        "A run would lose its lane or its start, or be off the route.",
+        code: "has_runs",
+      )
+    }
+
+    state.routes.put(key, defined)
     http.empty(204)
   })
 }
@@ -54,6 +63,10 @@ fn delete(caller: SignedIn<Text>, request: Request, route: Name) -> Response {
   database.write(request, caller, (state, tx) => {
     district = access.district_for(state, tx.user_id)
     _ = district.route(state, route)
+    if not state.runs_on_route(district.key(route)).is_empty() {
+      fail error.conflict("Withdraw the route's runs first.", code: "has_runs")
+    }
+
     state.routes.remove(district.key(route))
     http.empty(204)
   })

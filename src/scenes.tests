@@ -1,5 +1,6 @@
 // What the tests of the running server share.
 import json
+import multipart
 import server/scenarios { Reply, TestClient, anonymous, as_user }
 
 pub const server_settings: List<Text> = ["ADMIN_NAME=admin", "ADMIN_PASSWORD=admin password"]
@@ -25,3 +26,36 @@ pub fn engineer(name: Str, district: Str = "north") -> TestClient {
 
 // It's 100 m long, and has a reference point at each end and in the middle.
 pub const short_route = `{"start_cm":0,"end_cm":10000,"lanes":["1","2"],"reference_points":{"west":0,"bridge":5000,"east":10000}}`
+
+// A survey file whose rows are from_m, to_m, roughness and rutting.
+pub fn file_of(rows: [Str]) -> Text { "from_m,to_m,roughness_iri,rutting_mm\n{rows.join("\n")}\n" }
+
+pub data Upload {
+  route: Text = "A1",
+  lane: Text = "1",
+  direction: Text = "forward",
+  date: Text = "2026-06-01",
+  start: Text = "west",
+  file: Text = file_of(["0,10,1,1", "10,20,2,2"]),
+}
+
+pub fn upload(by: TestClient, name: Str, run: Upload) -> Reply {
+  form = multipart.encode([
+    :field("route", run.route),
+    :field("lane", run.lane),
+    :field("direction", run.direction),
+    :field("date", run.date),
+    :field("start", run.start),
+    :file("file", "run.csv", "text/csv", run.file),
+  ])
+
+  by.with_header("content-type", form.content_type)
+    .call_with_bytes("PUT", "/runs/{name}", form.body)
+}
+
+// Returns an engineer whose district has `short_route` as A1.
+pub fn engineer_with_route() -> TestClient {
+  ann = engineer("ann")
+  expect ann.put("/routes/A1", short_route).status() == 204
+  ann
+}

@@ -1,5 +1,18 @@
 // These tests break each rule in `State.rules` on purpose. The routes never do, so nothing else
 // would notice if a rule were weakened or removed.
+import time
+import server/attachments
+import ./run { Details, Footprint }
+
+fn example_run(readings: Int = 1) -> Run {
+  date = time.date(Moment.epoch())
+  Run {
+    details: Details { route: "A1", lane: "1", direction: :forward, date, start: "km0" },
+    footprint: Footprint { readings, lowest_end: 1_000, highest_start: 0 },
+    file: attachments.fake_file(),
+    upload_id: "1",
+  }
+}
 
 fn example_route() -> Route { Route(0, 5_000, ["1"], Map.of_pairs([("km0", 0)])) }
 
@@ -9,6 +22,7 @@ fn example_state() -> State {
   state.engineers.put("ann", Engineer { district: "north" })
   state.engineers.put("bo", Engineer { district: "south" })
   state.routes.put(("north", "A1"), example_route())
+  state.runs.put(("north", "first"), example_run())
   state
 }
 
@@ -39,4 +53,26 @@ test "a district has at most 10,000 routes" {
   })
 
   expect (broken is none) == (added == 9_999)
+}
+
+test "an engineer can't withdraw another district's run" {
+  expect broken_rule("bo", state => state.runs.remove(("north", "first")))
+    == "an engineer changes only their own district's surveys"
+}
+
+test "every run fits its route" {
+  expect broken_rule("bo", state => state.runs.put(("south", "first"), example_run()))
+    == "every run fits its route"
+  expect broken_rule("ann", state => state.routes.remove(("north", "A1")))
+    == "every run fits its route"
+}
+
+test "a lane has at most 1,000 runs and 2,000,000 readings" {
+  (added, readings, is_allowed) =
+    each((999, 1, true), (1_000, 1, false), (1, 1_999_999, true), (1, 2_000_000, false))
+  broken = broken_rule("ann", state => {
+    for number in 0..added { state.runs.put(("north", "{number}"), example_run(readings)) }
+  })
+
+  expect (broken is none) == is_allowed
 }

@@ -1,0 +1,126 @@
+// The requests that upload, correct, list and withdraw survey runs.
+import error
+import json { Json }
+import multipart
+import streams
+import time { Date }
+import server/attachments
+import server/http { Request, Response, SignedIn }
+import server/verbs { Verbs }
+import ./access
+import ./names { Name }
+import ./route { PointName }
+import ./run { Details, Footprint, Run }
+import ./state { database }
+import ./survey { Direction }
+import ./survey_file
+
+// The longest route's run takes about 7 MB, so this leaves room for columns that aren't read.
+const max_upload_bytes = 32 << 20
+
+pub fn add_routes(edit router: http.Router<Text>) {
+  router.read("GET /routes/:route/runs", list)
+  router.stream("GET /runs/:name/file", download)
+  router.write("DELETE /runs/:name", withdraw)
+  router.with(http.Options { max_body: max_upload_bytes, cpu: 5s, time_limit: 10m }, group => {
+    group.write("PUT /runs/:name", upload)
+  })
+}
+
+data RunView is Json {
+  name: Text,
+  route: Text,
+  lane: Text,
+  direction: Direction,
+  date: Date,
+  start: Text,
+  readings: Int,
+}
+
+fn RunView.of(name: Str, run: Run) -> RunView {
+  Details { route, lane, direction, date, start } = run.details
+  RunView { name, route, lane, direction, date, start, readings: run.footprint.readings }
+}
+
+data RunList is Json { runs: List<RunView> }
+
+fn list(caller: SignedIn<Text>, request: Request, route: Name) -> RunList {
+  database.read(request, state => {
+    district = access.district_for(state, caller.id)
+    _ = district.route(state, route)
+    runs = state.runs_on_route(district.key(route))
+    RunList { runs: runs.map(((name, run)) => RunView.of(name, run)) }
+  })
+}
+
+data Uploaded is Json { run: RunView, replaced: Bool }
+
+// The whole file is checked before anything is saved, so a bad correction can't replace a good run.
+fn upload(caller: SignedIn<Text>, request: Request, name: Name, form: multipart.Form) -> Uploaded {
+  owner = access.district_for(database.state(), caller.id).name
+  details = read_details(form.fields, Clock.now())
+  contents = error.check_field("file", form.file("file"), "is needed").content
+  footprint = request.compute(() => {
+    Footprint.of(survey_file.read_trace(contents, details.direction), details.date)
+  })
+
+  var at: Size = 0
+  attachments.create(
+    caller,
+    owner,
+    database.upload_folder(),
+    max_upload_bytes,
+    () => streams.next_from(contents, edit at),
+    database,
+    (state, tx, file) => {
+      district = access.district_for(state, tx.user_id)
+      run = Run { details, footprint, file, upload_id: tx.new_id() }
+      route = error.check_field(
+        "route",
+        state.routes.get(district.key(details.route)),
+        "isn't one of your district's routes",
+      )
+      if run.misfit(route) is some(misfit) {
+        fail error.with_field(error.bad_request(misfit.problem), misfit.field)
+      }
+
+      replaced = state.runs.has(district.key(name))
+      state.runs.put(district.key(name), run)
+      Uploaded { run: RunView.of(name, run), replaced }
+    },
+  )
+}
+
+fn read_details(fields: multipart.Fields, now: Moment) -> Details {
+  date = error.check_field("date", Date.parse(needed(fields, "date")), "must be like 2027-03-01")
+  if run.is_in_future(date, now) {
+    fail error.with_field(error.bad_request("can't be in the future"), "date")
+  }
+
+  direction = Direction.from_name(needed(fields, "direction"))
+  Details {
+    route: error.check_field("route", Name.of(needed(fields, "route")), "isn't a name"),
+    lane: error.check_field("lane", Name.of(needed(fields, "lane")), "isn't a name"),
+    direction: error.check_field("direction", direction, "must be forward or reverse"),
+    date,
+    start: error.check_field("start", PointName.of(needed(fields, "start")), "isn't a name"),
+  }
+}
+
+fn needed(fields: multipart.Fields, name: Str) -> Text {
+  error.check_field(name, fields.get(name), "is needed")
+}
+
+fn download(caller: SignedIn<Text>, edit out: http.Stream, request: Request, name: Name) {
+  run = database.read(request, state => access.district_for(state, caller.id).run(state, name))
+  attachments.send(request, database.upload_folder(), run.file, "text/csv", "{name}.csv", edit out)
+}
+
+fn withdraw(caller: SignedIn<Text>, request: Request, name: Name) -> Response {
+  database.write(request, caller, (state, tx) => {
+    district = access.district_for(state, tx.user_id)
+    _ = district.run(state, name)
+    state.runs.remove(district.key(name))
+    http.empty(204)
+  })
+}
