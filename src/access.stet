@@ -3,7 +3,7 @@
 import error
 import ./route { Route }
 import ./run { Run }
-import ./state { State }
+import ./state { Merged, State }
 
 pub check District { pub readonly name: Text }
 
@@ -23,4 +23,14 @@ pub fn District.route(self, state: State, name: Str) -> Route {
 
 pub fn District.run(self, state: State, name: Str) -> Run {
   error.found(state.runs.get(@key(name)))
+}
+
+// A lane that's being merged has no line, so nobody is shown one that's out of date.
+pub fn District.line(self, state: State, route: Str, lane: Str) -> Frozen<Merged> {
+  key = (@name, route, lane)
+  if state.pending.has(key) {
+    fail error.conflict("A lane is being merged. Try again shortly.", code: "merging")
+  }
+
+  error.found(state.lines.get(key))
 }

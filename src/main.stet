@@ -10,6 +10,7 @@ import server/http
 import server/members
 import server/saved_state
 import ./accounts
+import ./line_api
 import ./route_api
 import ./run_api
 import ./state { admin_role, database }
@@ -18,6 +19,7 @@ fn add_routes(edit router: http.Router<Text>) {
   accounts.add_routes(edit router)
   route_api.add_routes(edit router)
   run_api.add_routes(edit router)
+  line_api.add_routes(edit router)
   router.health("/healthz", () => true)
 }
 

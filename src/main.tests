@@ -3,8 +3,8 @@ import server/access_test { Customer }
 import server/request_search
 import server/scenarios { kill, start }
 import ./scenes {
-  Upload, add_engineer, engineer, engineer_with_route, file_of, log_in, short_route, try_log_in,
-  upload,
+  Upload, add_engineer, engineer, engineer_with_route, file_of, log_in, outline, short_route,
+  try_log_in, upload,
 }
 
 fn with_server(scene: fn()) { scenarios.run(main, settings: scenes.server_settings, scene) }
@@ -126,6 +126,80 @@ test "a route can't change so as to strand a run" with scenarios {
 
     expect ann.delete("/routes/A1").status() == 409
     expect ann.put("/routes/A1", short_route.replace(`"west":0`, `"west":8999`)).status() == 204
+  })
+}
+
+test "runs in both directions are merged, and the later date wins" with scenarios {
+  with_server(() => {
+    ann = engineer_with_route()
+    expect outline(ann) == "0-10000 gap"
+
+    file = file_of(["905,895,3.5,12", "895,885,,", "885,880,4,13"])
+    july = Upload { direction: "reverse", date: "2026-07-01", start: "bridge", file }
+    expect upload(ann, "july", july).status() == 200
+    file_in_june = file_of(["0,10,,", "22,32,1,1", "32,42,2,2"])
+    expect upload(ann, "june", Upload { file: file_in_june }).status() == 200
+
+    expect outline(ann)
+      == "0-2200 gap, 2200-2500 june, 2500-3000 july, 3000-3200 june, 3200-4000 june, 4000-5000 july, 5000-10000 gap"
+    expect outline(ann, "/routes/A1/lanes/2") == "0-10000 gap"
+
+    page = ann.get("/routes/A1/lanes/1?from_cm=4999")
+    expect page.json_at("spans.0")
+      == `{"start_cm":4000,"end_cm":5000,"status":"measured","roughness_iri":3.500,"rutting_mm":12.000,"survey_date":"2026-07-01","run":"july"}`
+    expect page.json_at("spans.1") == `{"start_cm":5000,"end_cm":10000,"status":"gap"}`
+    expect ann.get("/routes/A1/lanes/3").status() == 404
+  })
+}
+
+test "a line comes in pages, and can be narrowed to its gaps" with scenarios {
+  with_server(() => {
+    (ann, path) = (engineer_with_route(), "/routes/A1/lanes/1")
+    expect upload(ann, "june", Upload { start: "bridge" }).status() == 200
+    expect outline(ann, "{path}?limit=2") == "0-5000 gap, 5000-6000 june"
+    expect ann.get("{path}?limit=2").int_at("next_cm") == 6_000
+    expect outline(ann, "{path}?limit=2&from_cm=6000") == "6000-7000 june, 7000-10000 gap"
+    expect not ann.get("{path}?limit=2&from_cm=6000").contains("next_cm")
+    expect outline(ann, "{path}?status=gap") == "0-5000 gap, 7000-10000 gap"
+  })
+}
+
+test "nothing is left of a run once it's corrected, moved or withdrawn" with scenarios {
+  with_server(() => {
+    ann = engineer_with_route()
+    expect upload(ann, "old", Upload { date: "2025-06-01" }).status() == 200
+    expect upload(ann, "new", Upload {}).status() == 200
+    expect upload(ann, "new", Upload { file: file_of(["0,5,1,1"]) }).status() == 200
+    expect outline(ann) == "0-500 new, 500-1000 old, 1000-2000 old, 2000-10000 gap"
+
+    expect ann.put("/routes/A2", short_route).status() == 204
+    expect upload(ann, "new", Upload { route: "A2", lane: "2" }).status() == 200
+    expect outline(ann) == "0-1000 old, 1000-2000 old, 2000-10000 gap"
+    expect outline(ann, "/routes/A2/lanes/2") == "0-1000 new, 1000-2000 new, 2000-10000 gap"
+
+    expect ann.delete("/runs/old").status() == 204
+    expect outline(ann) == "0-10000 gap"
+  })
+}
+
+test "on the same date, the latest upload wins" with scenarios {
+  with_server(() => {
+    ann = engineer_with_route()
+    for name in ["b", "a", "c", "b"] {
+      expect upload(ann, name, Upload {}).status() == 200
+      expect outline(ann) == "0-1000 {name}, 1000-2000 {name}, 2000-10000 gap"
+    }
+  })
+}
+
+test "a change to a route merges it again from the files" with scenarios {
+  with_server(() => {
+    ann = engineer_with_route()
+    expect upload(ann, "june", Upload {}).status() == 200
+    changed = `{"start_cm":100,"end_cm":1500,"lanes":["1"],"reference_points":{"west":250}}`
+    expect ann.put("/routes/A1", changed).status() == 204
+    expect outline(ann) == "100-250 gap, 250-1250 june, 1250-1500 june"
+    expect ann.get("/routes/A1/lanes/2").status() == 404
   })
 }
 

@@ -4,6 +4,7 @@ import json { Json }
 import server/http { Request, Response, SignedIn }
 import server/verbs { Verbs }
 import ./access
+import ./merges
 import ./names { Name }
 import ./route { Lanes, PointName, Route }
 import ./state { database }
@@ -43,9 +44,9 @@ fn show(caller: SignedIn<Text>, request: Request, route: Name) -> Definition {
   })
 }
 
-fn define(caller: SignedIn<Text>, request: Request, route: Name, given: Definition) -> Response {
+fn define(caller: SignedIn<Text>, route: Name, given: Definition) -> Response {
   defined = Route(given.start_cm, given.end_cm, given.lanes, given.reference_points)
-  database.write(request, caller, (state, tx) => {
+  pending = database.change(caller, (state, tx) => {
     key = access.district_for(state, tx.user_id).key(route)
     if state.runs_on_route(key).any(((_, run)) => run.misfit(defined) is not none) {
       fail error.conflict(
@@ -54,9 +55,11 @@ fn define(caller: SignedIn<Text>, request: Request, route: Name, given: Definiti
       )
     }
 
-    state.routes.put(key, defined)
-    http.empty(204)
+    state.put_route(edit tx, key, defined)
   })
+
+  merges.start(pending)
+  http.empty(204)
 }
 
 fn delete(caller: SignedIn<Text>, request: Request, route: Name) -> Response {
@@ -67,7 +70,7 @@ fn delete(caller: SignedIn<Text>, request: Request, route: Name) -> Response {
       fail error.conflict("Withdraw the route's runs first.", code: "has_runs")
     }
 
-    state.routes.remove(district.key(route))
+    state.remove_route(district.key(route))
     http.empty(204)
   })
 }

@@ -8,6 +8,7 @@ import server/attachments
 import server/http { Request, Response, SignedIn }
 import server/verbs { Verbs }
 import ./access
+import ./merges
 import ./names { Name }
 import ./route { PointName }
 import ./run { Details, Footprint, Run }
@@ -65,7 +66,7 @@ fn upload(caller: SignedIn<Text>, request: Request, name: Name, form: multipart.
   })
 
   var at: Size = 0
-  attachments.create(
+  (uploaded, pending) = attachments.create(
     caller,
     owner,
     database.upload_folder(),
@@ -85,10 +86,15 @@ fn upload(caller: SignedIn<Text>, request: Request, name: Name, form: multipart.
       }
 
       replaced = state.runs.has(district.key(name))
-      state.runs.put(district.key(name), run)
-      Uploaded { run: RunView.of(name, run), replaced }
+      (
+        Uploaded { run: RunView.of(name, run), replaced },
+        state.put_run(edit tx, district.key(name), run),
+      )
     },
   )
+
+  merges.start(pending)
+  uploaded
 }
 
 fn read_details(fields: multipart.Fields, now: Moment) -> Details {
@@ -116,11 +122,13 @@ fn download(caller: SignedIn<Text>, edit out: http.Stream, request: Request, nam
   attachments.send(request, database.upload_folder(), run.file, "text/csv", "{name}.csv", edit out)
 }
 
-fn withdraw(caller: SignedIn<Text>, request: Request, name: Name) -> Response {
-  database.write(request, caller, (state, tx) => {
+fn withdraw(caller: SignedIn<Text>, name: Name) -> Response {
+  pending = database.change(caller, (state, tx) => {
     district = access.district_for(state, tx.user_id)
     _ = district.run(state, name)
-    state.runs.remove(district.key(name))
-    http.empty(204)
+    state.remove_run(edit tx, district.key(name))
   })
+
+  merges.start(pending)
+  http.empty(204)
 }

@@ -59,3 +59,14 @@ pub fn engineer_with_route() -> TestClient {
   expect ann.put("/routes/A1", short_route).status() == 204
   ann
 }
+
+// A lane's spans in a few words each, such as "0-1000 june" for a section from the run "june".
+pub fn outline(client: TestClient, path: Str = "/routes/A1/lanes/1") -> Text {
+  page = client.get(path)
+  spans = List.filled_by(page.int_at("spans.size"), at => {
+    source = if page.text_at("spans.{at}.status") == "gap" { "status" } else { "run" }
+    "{page.int_at("spans.{at}.start_cm")}-{page.int_at("spans.{at}.end_cm")} {page.text_at("spans.{at}.{source}")}"
+  })
+
+  spans.join(", ")
+}

@@ -1,6 +1,8 @@
 // The stored data, and the rules that every change to it has to follow.
+import time { Date }
 import server/saved_state { Tx }
 import server/store
+import ./line { Line }
 import ./names { Name }
 import ./route { Route }
 import ./run { Run }
@@ -23,10 +25,22 @@ pub RunIndexes is store.Indexes<Key, Run> {
 
 fn lane_of(key: Key, run: Run) -> LaneKey { (key.0, run.details.route, run.details.lane) }
 
+pub data Source { run: Text, date: Date }
+
+// A section's `survey` is a position in `sources`.
+pub data Merged { revision: Text, line: Line, sources: List<Source> }
+
+// A lane gets a new revision whenever its runs or its route change.
+pub data PendingMerge { lane: LaneKey, revision: Text }
+
 pub type State {
   pub engineers: store.Table<Text, Engineer> = store.Table(),  // by member id
   pub routes: store.Table<Key, Route> = store.Table(),
   pub runs: store.Table<Key, Run, store.InMemory, RunIndexes> = store.Table(),
+
+  // Each lane of a route is in just one of these. `pending` has the revision that it waits for.
+  pub pending: store.Table<LaneKey, Text> = store.Table(),
+  pub lines: store.Table<LaneKey, Frozen<Merged>> = store.Table(),
 }
 
 pub State is store.Tables
@@ -48,6 +62,63 @@ pub fn State.readings_on(self, lane: LaneKey) -> Int {
   @runs_on_lane(lane).sum(((_, run)) => run.footprint.readings)
 }
 
+// Returns the merges that this makes necessary, as do the next two.
+pub fn State.put_route(edit self, edit tx: Tx, key: Key, route: Route) -> List<PendingMerge> {
+  @remove_route(key)
+  @routes.put(key, route)
+  route.lanes.map(lane => @outdate(edit tx, (key.0, key.1, lane)))
+}
+
+pub fn State.put_run(edit self, edit tx: Tx, key: Key, run: Run) -> List<PendingMerge> {
+  var lanes: List<LaneKey> = [lane_of(key, run)]
+  if @runs.get(key) is some(earlier) { lanes.push_unique(lane_of(key, earlier)) }
+  @runs.put(key, run)
+  lanes.map(lane => @outdate(edit tx, lane))
+}
+
+pub fn State.remove_run(edit self, edit tx: Tx, key: Key) -> List<PendingMerge> {
+  run = @runs.get(key) else return []
+  @runs.remove(key)
+  [@outdate(edit tx, lane_of(key, run))]
+}
+
+pub fn State.remove_route(edit self, key: Key) {
+  @routes.remove(key)
+  _ = @pending.remove_range(:under(key))
+  _ = @lines.remove_range(:under(key))
+}
+
+fn State.outdate(edit self, edit tx: Tx, lane: LaneKey) -> PendingMerge {
+  revision = tx.new_id()
+  @lines.remove(lane)
+  @pending.put(lane, revision)
+  PendingMerge { lane, revision }
+}
+
+pub fn State.is_waiting_for(self, merge: PendingMerge) -> Bool {
+  @pending.get(merge.lane) == merge.revision
+}
+
+// Drops the line if the lane changed while it was being merged.
+pub fn State.finish_merge(edit self, lane: LaneKey, merged: Frozen<Merged>) {
+  if not @is_waiting_for(PendingMerge { lane, revision: merged.revision }) { return }
+  @pending.remove(lane)
+  @lines.put(lane, merged)
+}
+
+// Whether a lane that a route has is either pending or merged, and any other is neither.
+fn State.accounts_for(self, lane: LaneKey) -> Bool {
+  exists = @routes.get((lane.0, lane.1)) is some(route) and route.lanes.has(lane.2)
+  (is_pending, is_merged) = (@pending.has(lane), @lines.has(lane))
+  if exists { is_pending != is_merged } else { not is_pending and not is_merged }
+}
+
+// Whether neither the lane's old line nor a merge that was under way can be shown now.
+fn State.starts_afresh(self, before: State, lane: LaneKey) -> Bool {
+  not @lines.has(lane)
+    and (not @pending.has(lane) or @pending.get(lane) != before.pending.get(lane))
+}
+
 fn State.has_place_for(self, district: Str, run: Run) -> Bool {
   @routes.get((district, run.details.route)) is some(route) and run.misfit(route) is none
 }
@@ -58,7 +129,7 @@ pub State is saved_state.Stored {
 
   fn rules(before: State, after: State, edit tx: Tx) {
     // A new table won't compile until it's listed here.
-    State { engineers, routes, runs } = after
+    State { engineers, routes, runs, pending, lines } = after
 
     by_admin = engineers.all_changes(before.engineers, (_, _, _) => tx.role >= admin_role)
     tx.guard_rule("only an admin changes who is in a district", by_admin)
@@ -77,6 +148,35 @@ pub State is saved_state.Stored {
     })
 
     tx.guard_rule("every run fits its route", new_runs_fit and old_runs_fit)
+
+    runs_outdate = runs.all_changes(before.runs, (key, earlier, saved) => {
+      [earlier, saved].all(
+        each => each is not some(run) or after.starts_afresh(before, lane_of(key, run))
+      )
+    })
+
+    routes_outdate = routes.all_changes(before.routes, ((owner, name), earlier, saved) => {
+      lanes = [earlier, saved].flat_map(each => if each is some(route) {
+        route.lanes
+      } else {
+        List<Name>()
+      })
+
+      lanes.all(
+        lane => after.starts_afresh(before, (owner, name, lane))
+          and after.accounts_for((owner, name, lane))
+      )
+    })
+
+    is_awaited = lines.all_changes(before.lines, (lane, _, saved) => {
+      saved is not some(merged) or before.pending.get(lane) == merged.revision
+    })
+
+    tx.guard_rule("no line is out of date", runs_outdate and routes_outdate and is_awaited)
+
+    none_forgotten = pending.all_changes(before.pending, (lane, _, _) => after.accounts_for(lane))
+      and lines.all_changes(before.lines, (lane, _, _) => after.accounts_for(lane))
+    tx.guard_rule("each lane is merged or waiting to be", none_forgotten)
 
     few_routes =
       routes.all_changes(before.routes, ((owner, _), _, _) => routes.count_under(owner) <= 10_000)

@@ -16,6 +16,12 @@ fn example_run(readings: Int = 1) -> Run {
 
 fn example_route() -> Route { Route(0, 5_000, ["1"], Map.of_pairs([("km0", 0)])) }
 
+const lane: LaneKey = ("north", "A1", "1")
+
+fn empty_line(revision: Str) -> Frozen<Merged> {
+  Frozen.of(Merged { revision, line: line.merge(example_route().extent, []), sources: [] })
+}
+
 // Ann works in the north, and Bo in the south.
 fn example_state() -> State {
   var state = State {}
@@ -23,56 +29,98 @@ fn example_state() -> State {
   state.engineers.put("bo", Engineer { district: "south" })
   state.routes.put(("north", "A1"), example_route())
   state.runs.put(("north", "first"), example_run())
+  state.lines.put(lane, empty_line("old"))
   state
 }
 
 // Returns the rule that stops `user_id` from making this edit to the example, if any does.
-fn broken_rule(user_id: Str, make_edit: fn(edit State)) -> Text? {
+fn broken_rule(user_id: Str, make_edit: fn(edit State, edit Tx)) -> Text? {
   before = example_state()
   var after = copy before, tx = saved_state.fake_tx(user_id, Moment.epoch())
-  make_edit(edit after)
+  make_edit(edit after, edit tx)
   saved_state.run_rules(before, after, edit tx)
   tx.broken_rule.map(failure => "{failure.text()}")
 }
 
 test "an engineer can't move to another district" {
-  expect broken_rule("bo", state => state.engineers.put("bo", Engineer { district: "north" }))
+  expect broken_rule("bo", (state, _) => state.engineers.put("bo", Engineer { district: "north" }))
     == "only an admin changes who is in a district"
 }
 
 test "an engineer changes only their own district's routes" {
-  expect broken_rule("ann", state => state.routes.put(("north", "A2"), example_route())) is none
-  expect broken_rule(each("bo", ""), state => state.routes.put(("north", "A2"), example_route()))
-    == "an engineer changes only their own district's surveys"
+  expect broken_rule(
+    "ann",
+    (state, tx) => _ = state.put_route(edit tx, ("north", "A2"), example_route()),
+  ) is none
+  expect broken_rule(
+    each("bo", ""),
+    (state, tx) => _ = state.put_route(edit tx, ("north", "A2"), example_route()),
+  ) == "an engineer changes only their own district's surveys"
 }
 
 test "a district has at most 10,000 routes" {
   added = each(9_999, 10_000)
-  broken = broken_rule("ann", state => {
-    for number in 0..added { state.routes.put(("north", "{number}"), example_route()) }
+  broken = broken_rule("ann", (state, tx) => {
+    for number in 0..added {
+      _ = state.put_route(edit tx, ("north", "{number}"), example_route())
+    }
   })
 
   expect (broken is none) == (added == 9_999)
 }
 
 test "an engineer can't withdraw another district's run" {
-  expect broken_rule("bo", state => state.runs.remove(("north", "first")))
+  expect broken_rule("bo", (state, _) => state.runs.remove(("north", "first")))
     == "an engineer changes only their own district's surveys"
 }
 
 test "every run fits its route" {
-  expect broken_rule("bo", state => state.runs.put(("south", "first"), example_run()))
+  expect broken_rule("bo", (state, _) => state.runs.put(("south", "first"), example_run()))
     == "every run fits its route"
-  expect broken_rule("ann", state => state.routes.remove(("north", "A1")))
+  expect broken_rule("ann", (state, _) => state.routes.remove(("north", "A1")))
     == "every run fits its route"
 }
 
 test "a lane has at most 1,000 runs and 2,000,000 readings" {
   (added, readings, is_allowed) =
     each((999, 1, true), (1_000, 1, false), (1, 1_999_999, true), (1, 2_000_000, false))
-  broken = broken_rule("ann", state => {
-    for number in 0..added { state.runs.put(("north", "{number}"), example_run(readings)) }
+  broken = broken_rule("ann", (state, tx) => {
+    for number in 0..added {
+      _ = state.put_run(edit tx, ("north", "{number}"), example_run(readings))
+    }
   })
 
   expect (broken is none) == is_allowed
+}
+
+test "no line is out of date" {
+  broken = [
+    broken_rule("ann", (state, _) => state.runs.remove(("north", "first"))),
+    broken_rule("ann", (state, _) => state.runs.put(("north", "second"), example_run())),
+    broken_rule(
+      "ann",
+      (state, _) => _ = state.routes.update(("north", "A1"), route => route.extent.end = 6_000),
+    ),
+    broken_rule("", (state, _) => state.lines.put(lane, empty_line("unasked"))),
+  ]
+
+  expect broken.all(rule => rule == "no line is out of date")
+}
+
+test "each lane is merged or waiting to be" {
+  broken = [
+    broken_rule("", (state, _) => state.lines.remove(lane)),
+    broken_rule("", (state, _) => state.pending.put(lane, "both")),
+    broken_rule("", (state, _) => state.pending.put(("north", "A1", "2"), "no such lane")),
+  ]
+
+  expect broken.all(rule => rule == "each lane is merged or waiting to be")
+}
+
+test "a merge that was overtaken by a change isn't saved" {
+  var state = example_state(), tx = saved_state.fake_tx("ann", Moment.epoch())
+  overtaken = state.put_run(edit tx, ("north", "second"), example_run())[0]
+  latest = state.remove_run(edit tx, ("north", "first"))[0]
+  state.finish_merge(lane, empty_line(overtaken.revision))
+  expect not state.lines.has(lane) and state.is_waiting_for(latest)
 }
