@@ -9,8 +9,10 @@ import server/config
 import server/http
 import server/members
 import server/saved_state
+import server/work_queue
 import ./accounts
 import ./line_api
+import ./merges { Merges }
 import ./route_api
 import ./run_api
 import ./state { admin_role, database }
@@ -20,6 +22,7 @@ fn add_routes(edit router: http.Router<Text>) {
   route_api.add_routes(edit router)
   run_api.add_routes(edit router)
   line_api.add_routes(edit router)
+  merges.add_workers(edit router)
   router.health("/healthz", () => true)
 }
 
@@ -41,7 +44,7 @@ fn main() {
 
   // Check the settings first, since opening the data may upgrade it, and that can't be undone.
   http_config.validate(host)
-  with saved_state.Store = database.open() {
+  with saved_state.Store = database.open(), Merges = work_queue.new(merges.queue_capacity) {
     members.add_admin_from_env("ADMIN_NAME", "ADMIN_PASSWORD", database, admin_role)
     cores.each(config.core_count(port), _ => {
       http.serve(

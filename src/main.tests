@@ -1,10 +1,11 @@
 // These tests run the real server on a simulated network, disk and clock.
+import tasks
 import server/access_test { Customer }
 import server/request_search
-import server/scenarios { kill, start }
+import server/scenarios { becomes_true, kill, power_loss, set_disk_fault, start, wait }
 import ./scenes {
-  Upload, add_engineer, engineer, engineer_with_route, file_of, log_in, outline, short_route,
-  try_log_in, upload,
+  Upload, add_engineer, engineer, engineer_with_route, file_of, is_merged_soon, large_file, log_in,
+  long_route, outline, short_route, try_log_in, upload,
 }
 
 fn with_server(scene: fn()) { scenarios.run(main, settings: scenes.server_settings, scene) }
@@ -200,6 +201,94 @@ test "a change to a route merges it again from the files" with scenarios {
     expect ann.put("/routes/A1", changed).status() == 204
     expect outline(ann) == "100-250 gap, 250-1250 june, 1250-1500 june"
     expect ann.get("/routes/A1/lanes/2").status() == 404
+  })
+}
+
+test "a large upload returns before it's merged, and no line is shown meanwhile" with scenarios {
+  with_server(() => {
+    ann = engineer("ann")
+    expect ann.put("/routes/A1", long_route).status() == 204
+
+    set_disk_fault(:slow(1s))
+    expect upload(ann, "june", Upload { file: large_file() }).status() == 202
+    waiting = ann.get("/routes/A1/lanes/1")
+    expect waiting.status() == 409 and waiting.text_at("error") == "merging"
+    expect becomes_true(5s, () => ann.get("/routes/A1/lanes/1?limit=1").status() == 200)
+    expect outline(ann, "/routes/A1/lanes/1?status=gap") == "10001000-20000000 gap"
+
+    expect ann.post("/routes/A1/merge", "").status() == 202
+    expect is_merged_soon(ann)
+    expect outline(ann, "/routes/A1/lanes/1?status=gap") == "10001000-20000000 gap"
+  })
+}
+
+test "a merge that a power failure cut short is done after the restart" with scenarios {
+  with_server(() => {
+    ann = engineer("ann")
+    expect ann.put("/routes/A1", long_route).status() == 204
+    set_disk_fault(:slow(1s))
+    expect upload(ann, "june", Upload { file: large_file() }).status() == 202
+    power_loss()
+    set_disk_fault(:ok)
+    start([])
+    expect is_merged_soon(ann)
+    expect outline(ann, "/routes/A1/lanes/1?status=gap") == "10001000-20000000 gap"
+  })
+}
+
+test "one district's backlog doesn't hold up another's merge" with scenarios {
+  with_server(() => {
+    (north, south) = (List.filled_by(4, at => engineer("north{at}")), engineer("bo", "south"))
+    run = Upload { file: large_file() }
+    expect south.put("/routes/A1", long_route).status() == 204
+    expect upload(south, "june", run).status() == 202
+    for at in 0..12 {
+      expect north[0].put("/routes/A{at}", long_route).status() == 204
+      expect upload(north[0], "run{at}", Upload { ..run, route: "A{at}" }).status() == 202
+    }
+
+    wait(1s)
+    set_disk_fault(:slow(1s))
+    _ = tasks.map_index(12, at => north[at % 4].post("/routes/A{at}/merge", ""))
+    expect south.post("/routes/A1/merge", "").status() == 202
+    expect is_merged_soon(south)
+    statuses = List.filled_by(12, at => north[0].get("/routes/A{at}/lanes/1?limit=1").status())
+    expect statuses.count(status => status == 409) >= 4
+  })
+}
+
+test "engineers who change a lane at once end up with one line that has it all" with scenarios {
+  with_server(() => {
+    (ann, cy) = (engineer_with_route(), engineer("cy"))
+    expect upload(ann, "stale", Upload { start: "bridge" }).status() == 200
+    statuses = simulate(only: [], () => tasks.map_index(3, at => match at {
+      0 => upload(ann, "june", Upload {}).status()
+      1 => upload(cy, "july", Upload { date: "2026-07-01", file: file_of(["0,10,3,3"]) }).status()
+      else => cy.delete("/runs/stale").status()
+    }))
+
+    expect statuses.all(status => status is 200 | 202 | 204)
+    expect outline(ann) == "0-1000 july, 1000-2000 june, 2000-10000 gap"
+  })
+}
+
+test "whatever fails, a correction that was accepted is merged, and none is half applied"
+    with scenarios {
+  with_server(() => {
+    ann = engineer_with_route()
+    expect upload(ann, "june", Upload {}).status() == 200
+    corrected = Upload { lane: "2", file: file_of(["0,5,3,3"]) }
+    reply = simulate(() => upload(ann, "june", corrected))
+
+    wait(2m)
+    is_corrected = ann.get("/runs/june/file").body == corrected.file
+    if reply.end is :status(200 | 202) { expect is_corrected }
+    lanes = (outline(ann), outline(ann, "/routes/A1/lanes/2"))
+    if is_corrected {
+      expect lanes == ("0-10000 gap", "0-500 june, 500-10000 gap")
+    } else {
+      expect lanes == ("0-1000 june, 1000-2000 june, 2000-10000 gap", "0-10000 gap")
+    }
   })
 }
 

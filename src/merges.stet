@@ -1,9 +1,17 @@
 // Merges a lane again from its runs' files, after anything about it has changed.
+//
+// The queue is only in memory. What makes a merge certain is its row in `State.pending`, which is
+// saved with the change that calls for it, and removed with the one that saves the line.
 import codec
+import cores
 import error
+import logging
 import sha256
+import tasks
 import server/blobs
+import server/http
 import server/rules
+import server/work_queue
 import ./line
 import ./route { Route }
 import ./run { Run }
@@ -11,9 +19,66 @@ import ./state { database, Merged, PendingMerge, Source }
 import ./survey { Survey }
 import ./survey_file
 
-// Call this once the change that made these pending has been saved.
-pub fn start(pending: [PendingMerge]) {
-  for merge in pending { carry_out(merge) }
+// A merge reads all of its lane's runs, so it's their size that counts, and not just the upload's.
+const max_readings_to_wait_for = 10_000  // 100 km of survey
+
+const worker_count = 2
+const retry_interval = 30s
+pub const queue_capacity = 10_000
+
+// Districts take turns, since `sign_in` makes the district each request's tenant.
+pub locked port Merges = work_queue.Queue<PendingMerge, ()>
+
+pub fn add_workers(edit router: http.Router<Text>) {
+  router.background(() => tasks.each_index(worker_count, _ => work_queue.worker(Merges, carry_out)))
+  router.background(() => retry_overdue())
+}
+
+pub type Progress = merged | merging
+
+pub fn Progress.response(self) -> http.Response {
+  http.empty(if self is :merged { 204 } else { 202 })
+}
+
+// Does these merges now if they're small, and otherwise queues them. The caller's change has been
+// saved by now, so a merge that goes wrong is left for later, and doesn't fail the request.
+pub fn start(pending: [PendingMerge]) -> Progress {
+  is_small =
+    pending.sum(merge => database.state().readings_on(merge.lane)) <= max_readings_to_wait_for
+  for merge in pending {
+    (if is_small { carry_out(merge) } else { work_queue.add(Merges, merge) }) catch e {
+      log_failure(merge, e)
+    }
+  }
+
+  if pending.any(merge => database.state().pending.has(merge.lane)) { :merging } else { :merged }
+}
+
+// Picks up the merges that a restart, a full queue or a failure left undone. After the first round,
+// it takes only those that have been pending for a whole interval.
+fn retry_overdue() {
+  var overdue = database.state().pending_by_district()
+  loop {
+    // Each district has one of these in the queue at a time, so they take turns here too.
+    tasks.each_index(overdue.size, district => {
+      for merge in overdue[district] {
+        work_queue.call(Merges, merge) catch e { log_failure(merge, e) }
+      }
+    })
+
+    overdue = database.state().pending_by_district()
+    if tasks.sleep(retry_interval) is not :woke { return }
+  }
+}
+
+fn log_failure(merge: PendingMerge, failure: error.Error) {
+  (district, route, lane) = merge.lane
+  logging.warn("a merge failed, and will be tried again", [
+    ("district", "{district}"),
+    ("route", "{route}"),
+    ("lane", "{lane}"),
+    ("error", "{failure}"),
+  ])
 }
 
 // Does nothing if the lane has been merged already, or has changed again and so has a later merge.
@@ -21,8 +86,10 @@ fn carry_out(merge: PendingMerge) {
   (route, runs) = inputs_of(merge) else return
   surveys = runs.map(((_, run)) => read_survey(route, run))
   sources = runs.map(((name, run)) => Source { run: name, date: run.details.date })
-  merged =
+  merged = cores.compute(() => {
     Frozen.of(Merged { revision: merge.revision, line: line.merge(route.extent, surveys), sources })
+  }) else fail interrupted()
+
   database.change(rules.no_caller(), (state, _) => state.finish_merge(merge.lane, merged))
 }
 
@@ -39,10 +106,14 @@ fn read_survey(route: Route, run: Run) -> Survey {
   var contents = List<u8>()
   blob = run.file.blob
   blobs.read(database.upload_folder(), blob, 0, blob.size, chunk => contents.extend(chunk))
-  if codec.hex(sha256.sha256(contents)) != run.file.sha256 {
-    fail error.other("a run's stored file is damaged")
-  }
-
   began_at = route.reference_points.get(run.details.start) else panic("every run fits its route")
-  survey_file.read_trace(contents, run.details.direction).place(began_at, run.details.date)
+  cores.compute(() => {
+    if codec.hex(sha256.sha256(contents)) != run.file.sha256 {
+      fail error.other("a run's stored file is damaged")
+    }
+
+    survey_file.read_trace(contents, run.details.direction).place(began_at, run.details.date)
+  }) else fail interrupted()
 }
+
+fn interrupted() -> error.Error { error.unavailable("the merge was interrupted") }

@@ -13,6 +13,7 @@ import ./survey { Position }
 pub fn add_routes(edit router: http.Router<Text>) {
   router.read("GET /routes", list)
   router.read("GET /routes/:route", show)
+  router.write("POST /routes/:route/merge", merge_again)
   router.write("DELETE /routes/:route", delete)
   router.with(
     http.Options { max_body: 256 << 10 },
@@ -58,8 +59,16 @@ fn define(caller: SignedIn<Text>, route: Name, given: Definition) -> Response {
     state.put_route(edit tx, key, defined)
   })
 
-  merges.start(pending)
-  http.empty(204)
+  merges.start(pending).response()
+}
+
+fn merge_again(caller: SignedIn<Text>, route: Name) -> Response {
+  pending = database.change(caller, (state, tx) => {
+    district = access.district_for(state, tx.user_id)
+    state.put_route(edit tx, district.key(route), district.route(state, route))
+  })
+
+  merges.start(pending).response()
 }
 
 fn delete(caller: SignedIn<Text>, request: Request, route: Name) -> Response {

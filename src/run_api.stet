@@ -57,7 +57,7 @@ fn list(caller: SignedIn<Text>, request: Request, route: Name) -> RunList {
 data Uploaded is Json { run: RunView, replaced: Bool }
 
 // The whole file is checked before anything is saved, so a bad correction can't replace a good run.
-fn upload(caller: SignedIn<Text>, request: Request, name: Name, form: multipart.Form) -> Uploaded {
+fn upload(caller: SignedIn<Text>, request: Request, name: Name, form: multipart.Form) -> Response {
   owner = access.district_for(database.state(), caller.id).name
   details = read_details(form.fields, Clock.now())
   contents = error.check_field("file", form.file("file"), "is needed").content
@@ -93,8 +93,7 @@ fn upload(caller: SignedIn<Text>, request: Request, name: Name, form: multipart.
     },
   )
 
-  merges.start(pending)
-  uploaded
+  http.json_of(if merges.start(pending) is :merged { 200 } else { 202 }, uploaded)
 }
 
 fn read_details(fields: multipart.Fields, now: Moment) -> Details {
@@ -129,6 +128,5 @@ fn withdraw(caller: SignedIn<Text>, name: Name) -> Response {
     state.remove_run(edit tx, district.key(name))
   })
 
-  merges.start(pending)
-  http.empty(204)
+  merges.start(pending).response()
 }

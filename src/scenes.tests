@@ -1,7 +1,7 @@
 // What the tests of the running server share.
 import json
 import multipart
-import server/scenarios { Reply, TestClient, anonymous, as_user }
+import server/scenarios { Reply, TestClient, anonymous, as_user, becomes_true }
 
 pub const server_settings: List<Text> = ["ADMIN_NAME=admin", "ADMIN_PASSWORD=admin password"]
 
@@ -69,4 +69,18 @@ pub fn outline(client: TestClient, path: Str = "/routes/A1/lanes/1") -> Text {
   })
 
   spans.join(", ")
+}
+
+// It's 200 km long.
+pub const long_route =
+  `{"start_cm":0,"end_cm":20000000,"lanes":["1"],"reference_points":{"west":0}}`
+
+// The smallest run that's merged in the background. It measures the first 100.01 km.
+pub fn large_file() -> Text {
+  rows = List.filled_by(10_001, at => "{at * 10},{at * 10 + 10},1,1")
+  file_of(rows.map(row => row[..]))
+}
+
+pub fn is_merged_soon(client: TestClient, route: Str = "A1") -> Bool {
+  becomes_true(2m, () => client.get("/routes/{route}/lanes/1?limit=1").status() == 200)
 }

@@ -99,6 +99,11 @@ pub fn State.is_waiting_for(self, merge: PendingMerge) -> Bool {
   @pending.get(merge.lane) == merge.revision
 }
 
+pub fn State.pending_by_district(self) -> List<List<PendingMerge>> {
+  merges = @pending.all().to_list().map(((lane, revision)) => PendingMerge { lane, revision })
+  merges.group_by(merge => copy merge.lane.0).values()
+}
+
 // Drops the line if the lane changed while it was being merged.
 pub fn State.finish_merge(edit self, lane: LaneKey, merged: Frozen<Merged>) {
   if not @is_waiting_for(PendingMerge { lane, revision: merged.revision }) { return }
