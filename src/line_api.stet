@@ -1,7 +1,11 @@
 // The requests that show a route's merged sections and its gaps.
+import csv
+import format
 import json { Json }
 import time { Date }
+import server/exports
 import server/http { Request, SignedIn }
+import server/sheets
 import server/verbs { Verbs }
 import ./access
 import ./line { Span }
@@ -11,6 +15,7 @@ import ./survey { Position, Roughness, Rutting }
 
 pub fn add_routes(edit router: http.Router<Text>) {
   router.read("GET /routes/:route/lanes/:lane", show_line)
+  router.with(exports.long, group => group.stream("GET /routes/:route/condition.csv", download))
 }
 
 type Status = measured | gap
@@ -18,6 +23,8 @@ type Status = measured | gap
 fn status_of(span: Span) -> Status {
   if span.measured is none { :gap } else { :measured }
 }
+
+fn is_wanted(span: Span, status: Status?) -> Bool { status is none or status == status_of(span) }
 
 data SpanView is Json {
   start_cm: Int,
@@ -65,7 +72,7 @@ fn page_of(merged: Merged, wanted: Wanted) -> LinePage {
   var page = LinePage { revision: merged.revision, spans: [], next_cm: none }
   first = merged.line.spans.partition_point(span => span.end <= wanted.from_cm)
   for span in merged.line.spans[first..] {
-    if wanted.status is some(status) and status != status_of(span) { continue }
+    if not is_wanted(span, wanted.status) { continue }
     if page.spans.size == wanted.limit {
       page.next_cm = span.start
       break
@@ -75,4 +82,47 @@ fn page_of(merged: Merged, wanted: Wanted) -> LinePage {
   }
 
   page
+}
+
+data WantedRows is http.Query { status: Status? }
+data SheetRow is csv.Csv { route: Text, lane: Text, span: format.Flat<SpanView> }
+
+const spans_per_write = 1_000
+
+// Sends every lane of the route, as they all were at one moment.
+fn download(
+  caller: SignedIn<Text>,
+  edit out: http.Stream,
+  request: Request,
+  route: Name,
+  wanted: WantedRows,
+) {
+  lines = database.read(request, state => {
+    district = access.district_for(state, caller.id)
+    district.route(state, route).lanes.map(lane => (copy lane, district.line(state, route, lane)))
+  })
+
+  name = if wanted.status is some(status) { "{route}-{status}.csv" } else { "{route}.csv" }
+  exports.send_with(
+    database.upload_folder().path,
+    caller.id,
+    exports.File { name, content_type: sheets.content_type },
+    spool => {
+      var sheet = csv.Writer.for_people(',')
+      sheet.write_header<SheetRow>()
+      for (lane, merged) in lines {
+        for spans in merged.line.spans.chunks(spans_per_write) {
+          for span in spans {
+            if not is_wanted(span, wanted.status) { continue }
+            row = SheetRow { route, lane, span: format.Flat(SpanView.of(merged, span)) }
+            sheet.write_record(row) catch _ { panic("a SheetRow fits its own header") }
+          }
+
+          sheets.add(edit spool, edit sheet)
+        }
+      }
+    },
+    () => database.state().engineers.has(caller.id),
+    edit out,
+  )
 }

@@ -213,6 +213,7 @@ test "a large upload returns before it's merged, and no line is shown meanwhile"
     expect upload(ann, "june", Upload { file: large_file() }).status() == 202
     waiting = ann.get("/routes/A1/lanes/1")
     expect waiting.status() == 409 and waiting.text_at("error") == "merging"
+    expect ann.get("/routes/A1/condition.csv").status() == 409
     expect becomes_true(5s, () => ann.get("/routes/A1/lanes/1?limit=1").status() == 200)
     expect outline(ann, "/routes/A1/lanes/1?status=gap") == "10001000-20000000 gap"
 
@@ -289,6 +290,29 @@ test "whatever fails, a correction that was accepted is merged, and none is half
     } else {
       expect lanes == ("0-1000 june, 1000-2000 june, 2000-10000 gap", "0-10000 gap")
     }
+  })
+}
+
+test "a route's sections and gaps are downloaded as CSV" with scenarios {
+  with_server(() => {
+    ann = engineer_with_route()
+    expect upload(ann, "june", Upload { start: "bridge", file: file_of(["0,10,1.25,7"]) }).status()
+      == 200
+    header = "route,lane,start_cm,end_cm,status,roughness_iri,rutting_mm,survey_date,run"
+    rows = [
+      "A1,1,0,5000,gap,,,,",
+      "A1,1,5000,6000,measured,1.250,7.000,2026-06-01,june",
+      "A1,1,6000,10000,gap,,,,",
+      "A1,2,0,10000,gap,,,,",
+    ]
+
+    whole = ann.get("/routes/A1/condition.csv")
+    expect whole.header("content-disposition").contains("A1.csv")
+    expect whole.body.starts_with("\u{feff}")  // for Excel, though `lines` drops it
+    expect whole.body.lines() == [header, rows[0], rows[1], rows[2], rows[3]]
+    expect ann.get("/routes/A1/condition.csv?status=gap").body.lines()
+      == [header, rows[0], rows[2], rows[3]]
+    expect ann.get("/routes/A1/condition.csv?status=measured").body.lines() == [header, rows[1]]
   })
 }
 
