@@ -10,12 +10,56 @@ import server/verbs { Verbs }
 import ./access
 import ./line { Span }
 import ./names { Name }
-import ./state { database, Merged }
+import ./state { database, LaneKey, Merged, State, Waiting }
 import ./survey { Position, Roughness, Rutting }
 
 pub fn add_routes(edit router: http.Router<Text>) {
+  router.read("GET /routes/:route/lanes", list_lanes)
   router.read("GET /routes/:route/lanes/:lane", show_line)
   router.with(exports.long, group => group.stream("GET /routes/:route/condition.csv", download))
+}
+
+type LaneStatus = merged | merging | merge_failed
+
+data LaneView is Json {
+  lane: Text,
+  status: LaneStatus,
+  measured_cm: Int? = none,
+  gap_cm: Int? = none,
+  unreadable_run: Text? = none,
+}
+
+data LaneList is Json { lanes: List<LaneView> }
+
+fn list_lanes(caller: SignedIn<Text>, request: Request, route: Name) -> LaneList {
+  database.read(request, state => {
+    district = access.district_for(state, caller.id)
+    lanes = district.route(state, route).lanes
+    LaneList { lanes: lanes.map(lane => LaneView.of(state, (district.name, route, lane))) }
+  })
+}
+
+fn LaneView.of(state: State, key: LaneKey) -> LaneView {
+  lane = key.2
+  if state.pending.get(key) is some(Waiting { unreadable_run, .. }) {
+    return LaneView {
+      lane,
+      status: if unreadable_run is none { :merging } else { :merge_failed },
+      unreadable_run,
+    }
+  }
+
+  merged = state.lines.get(key) else panic("each lane is merged or waiting to be")
+  LaneView {
+    lane,
+    status: :merged,
+    measured_cm: length_of(merged, :measured),
+    gap_cm: length_of(merged, :gap),
+  }
+}
+
+fn length_of(merged: Merged, status: Status) -> Int {
+  merged.line.spans.sum(span => if status_of(span) == status { span.end - span.start } else { 0 })
 }
 
 type Status = measured | gap

@@ -213,6 +213,7 @@ test "a large upload returns before it's merged, and no line is shown meanwhile"
     expect upload(ann, "june", Upload { file: large_file() }).status() == 202
     waiting = ann.get("/routes/A1/lanes/1")
     expect waiting.status() == 409 and waiting.text_at("error") == "merging"
+    expect ann.get("/routes/A1/lanes").json_at("lanes.0") == `{"lane":"1","status":"merging"}`
     expect ann.get("/routes/A1/condition.csv").status() == 409
     expect becomes_true(5s, () => ann.get("/routes/A1/lanes/1?limit=1").status() == 200)
     expect outline(ann, "/routes/A1/lanes/1?status=gap") == "10001000-20000000 gap"
@@ -313,6 +314,54 @@ test "a route's sections and gaps are downloaded as CSV" with scenarios {
     expect ann.get("/routes/A1/condition.csv?status=gap").body.lines()
       == [header, rows[0], rows[2], rows[3]]
     expect ann.get("/routes/A1/condition.csv?status=measured").body.lines() == [header, rows[1]]
+  })
+}
+
+test "a route's lanes are listed with how much of each is measured" with scenarios {
+  with_server(() => {
+    ann = engineer_with_route()
+    expect upload(ann, "june", Upload {}).status() == 200
+    listed = ann.get("/routes/A1/lanes")
+    expect listed.json_at("lanes.0")
+      == `{"lane":"1","status":"merged","measured_cm":2000,"gap_cm":8000}`
+    expect listed.json_at("lanes.1")
+      == `{"lane":"2","status":"merged","measured_cm":0,"gap_cm":10000}`
+  })
+}
+
+// Changes the stored copy of a run's file behind the server's back.
+fn tamper(stored: Str, replacement: Str) {
+  scenarios.main_host().edit_disk(disk => {
+    for path in disk.files.keys() {
+      if disk.files.get(path) is some(contents) and contents.contains(stored) {
+        disk.files[path] = contents.replace(stored, replacement)
+      }
+    }
+  })
+}
+
+test "a damaged file is named, and its lane is merged once it's restored or uploaded again"
+    with scenarios {
+  with_server(() => {
+    ann = engineer_with_route()
+    (sound, damaged) = (Upload {}.file, Upload {}.file.replace("2,2", "9,9"))
+    expect upload(ann, "june", Upload {}).status() == 200
+    tamper(sound, damaged)
+
+    expect ann.post("/routes/A1/merge", "").status() == 202
+    expect ann.get("/routes/A1/lanes/1").text_at("error") == "merge_failed"
+    expect ann.get("/routes/A1/lanes").json_at("lanes.0")
+      == `{"lane":"1","status":"merge_failed","unreadable_run":"june"}`
+    expect outline(ann, "/routes/A1/lanes/2") == "0-10000 gap"
+
+    if each(true, false) {
+      tamper(damaged, sound)
+    } else {
+      expect upload(ann, "june", Upload {}).status() == 200
+    }
+
+    expect is_merged_soon(ann)
+    expect outline(ann) == "0-1000 june, 1000-2000 june, 2000-10000 gap"
   })
 }
 

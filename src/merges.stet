@@ -2,11 +2,9 @@
 //
 // The queue is only in memory. What makes a merge certain is its row in `State.pending`, which is
 // saved with the change that calls for it, and removed with the one that saves the line.
-import codec
 import cores
 import error
 import logging
-import sha256
 import tasks
 import server/blobs
 import server/http
@@ -77,14 +75,25 @@ fn log_failure(merge: PendingMerge, failure: error.Error) {
     ("district", "{district}"),
     ("route", "{route}"),
     ("lane", "{lane}"),
-    ("error", "{failure}"),
+    ("error", "{failure.detail()}"),
   ])
 }
 
 // Does nothing if the lane has been merged already, or has changed again and so has a later merge.
 fn carry_out(merge: PendingMerge) {
   (route, runs) = inputs_of(merge) else return
-  surveys = runs.map(((_, run)) => read_survey(route, run))
+  var surveys = List<Survey>()
+  for (name, run) in runs {
+    survey = read_survey(route, run) catch e {
+      is_still_needed =
+        database.change(rules.no_caller(), (state, _) => state.report_unreadable(merge, name))
+      if is_still_needed { fail error.with_context(e, "reading the run {name}") }
+      return
+    }
+
+    surveys.push(survey else fail interrupted())
+  }
+
   sources = runs.map(((name, run)) => Source { run: name, date: run.details.date })
   merged = cores.compute(() => {
     Frozen.of(Merged { revision: merge.revision, line: line.merge(route.extent, surveys), sources })
@@ -102,18 +111,15 @@ fn inputs_of(merge: PendingMerge) -> (Route, List<(Text, Run)>)? {
   (route, state.runs_on_lane(merge.lane).sorted_by(((_, run)) => run.upload_id[..]))
 }
 
-fn read_survey(route: Route, run: Run) -> Survey {
+// Returns none if it was interrupted.
+fn read_survey(route: Route, run: Run) -> Survey? {
   var contents = List<u8>()
   blob = run.file.blob
   blobs.read(database.upload_folder(), blob, 0, blob.size, chunk => contents.extend(chunk))
   began_at = route.reference_points.get(run.details.start) else panic("every run fits its route")
   cores.compute(() => {
-    if codec.hex(sha256.sha256(contents)) != run.file.sha256 {
-      fail error.other("a run's stored file is damaged")
-    }
-
     survey_file.read_trace(contents, run.details.direction).place(began_at, run.details.date)
-  }) else fail interrupted()
+  })
 }
 
 fn interrupted() -> error.Error { error.unavailable("the merge was interrupted") }

@@ -33,13 +33,16 @@ pub data Merged { revision: Text, line: Line, sources: List<Source> }
 // A lane gets a new revision whenever its runs or its route change.
 pub data PendingMerge { lane: LaneKey, revision: Text }
 
+// `unreadable_run` is set if the merge has failed because of that run's stored file.
+pub data Waiting { revision: Text, unreadable_run: Text? = none }
+
 pub type State {
   pub engineers: store.Table<Text, Engineer> = store.Table(),  // by member id
   pub routes: store.Table<Key, Route> = store.Table(),
   pub runs: store.Table<Key, Run, store.InMemory, RunIndexes> = store.Table(),
 
-  // Each lane of a route is in just one of these. `pending` has the revision that it waits for.
-  pub pending: store.Table<LaneKey, Text> = store.Table(),
+  // Each lane of a route is in just one of these.
+  pub pending: store.Table<LaneKey, Waiting> = store.Table(),
   pub lines: store.Table<LaneKey, Frozen<Merged>> = store.Table(),
 }
 
@@ -91,16 +94,18 @@ pub fn State.remove_route(edit self, key: Key) {
 fn State.outdate(edit self, edit tx: Tx, lane: LaneKey) -> PendingMerge {
   revision = tx.new_id()
   @lines.remove(lane)
-  @pending.put(lane, revision)
+  @pending.put(lane, Waiting { revision })
   PendingMerge { lane, revision }
 }
 
 pub fn State.is_waiting_for(self, merge: PendingMerge) -> Bool {
-  @pending.get(merge.lane) == merge.revision
+  @pending.get(merge.lane)?.revision == merge.revision
 }
 
 pub fn State.pending_by_district(self) -> List<List<PendingMerge>> {
-  merges = @pending.all().to_list().map(((lane, revision)) => PendingMerge { lane, revision })
+  merges = @pending.all()
+    .to_list()
+    .map(((lane, waiting)) => PendingMerge { lane, revision: waiting.revision })
   merges.group_by(merge => copy merge.lane.0).values()
 }
 
@@ -109,6 +114,14 @@ pub fn State.finish_merge(edit self, lane: LaneKey, merged: Frozen<Merged>) {
   if not @is_waiting_for(PendingMerge { lane, revision: merged.revision }) { return }
   @pending.remove(lane)
   @lines.put(lane, merged)
+}
+
+// Returns false if the lane has changed since, in which case the file may simply have been
+// replaced.
+pub fn State.report_unreadable(edit self, merge: PendingMerge, run: Str) -> Bool {
+  if not @is_waiting_for(merge) { return false }
+  @pending.put(merge.lane, Waiting { revision: merge.revision, unreadable_run: run })
+  true
 }
 
 // Whether a lane that a route has is either pending or merged, and any other is neither.
@@ -121,7 +134,8 @@ fn State.accounts_for(self, lane: LaneKey) -> Bool {
 // Whether neither the lane's old line nor a merge that was under way can be shown now.
 fn State.starts_afresh(self, before: State, lane: LaneKey) -> Bool {
   not @lines.has(lane)
-    and (not @pending.has(lane) or @pending.get(lane) != before.pending.get(lane))
+    and (not @pending.has(lane)
+      or @pending.get(lane)?.revision != before.pending.get(lane)?.revision)
 }
 
 fn State.has_place_for(self, district: Str, run: Run) -> Bool {
@@ -174,7 +188,7 @@ pub State is saved_state.Stored {
     })
 
     is_awaited = lines.all_changes(before.lines, (lane, _, saved) => {
-      saved is not some(merged) or before.pending.get(lane) == merged.revision
+      saved is not some(merged) or before.pending.get(lane)?.revision == merged.revision
     })
 
     tx.guard_rule("no line is out of date", runs_outdate and routes_outdate and is_awaited)

@@ -110,8 +110,10 @@ test "no line is out of date" {
 test "each lane is merged or waiting to be" {
   broken = [
     broken_rule("", (state, _) => state.lines.remove(lane)),
-    broken_rule("", (state, _) => state.pending.put(lane, "both")),
-    broken_rule("", (state, _) => state.pending.put(("north", "A1", "2"), "no such lane")),
+    broken_rule("", (state, _) => state.pending.put(lane, Waiting { revision: "both" })),
+    broken_rule("", (state, _) => state.pending.put(("north", "A1", "2"), Waiting {
+      revision: "no such lane",
+    })),
   ]
 
   expect broken.all(rule => rule == "each lane is merged or waiting to be")
