@@ -108,16 +108,7 @@ pub fn merge(extent: Extent, surveys: [Survey]) -> Line {
     }
   }
 
-  order = oldest_first(surveys)
-  var line = Line { extent, spans: [Span { start: extent.start, end: extent.end, measured: none }] }
-  for step, number in order {
-    invariant line.extent == extent
-    invariant every span in line.spans { is_right(surveys, order[..step], span) }
-
-    line = line.overlaid(surveys, order[..step], number)
-  }
-
-  line
+  merge_in_order(extent, surveys, oldest_first(surveys))
 }
 
 // Returns the surveys' numbers.
@@ -131,40 +122,57 @@ fn oldest_first(surveys: [Survey]) -> List<Int> {
   List.filled_by(surveys.size, number => number).sorted_by(number => (surveys[number].date, number))
 }
 
-// Lays one more survey over the line. What was there shows only where that has no reading.
-fn Line.overlaid(self, surveys: [Survey], merged: [Int], number: Int) -> Line {
+// Merging by halves copies each span about ten times for a thousand surveys. Laying them down one
+// after another would copy it up to a thousand times.
+// allow(deep-input): each level halves the list.
+fn merge_in_order(extent: Extent, surveys: [Survey], order: [Int]) -> Line {
+  proved require every number in order { 0 <= number < surveys.size }
+  proved require every later in 0..order.size {
+    every earlier in 0..later { not is_newer(surveys, order[earlier], order[later]) }
+  }
+
+  claim result.extent == extent
+  claim every span in result.spans { is_right(surveys, order, span) }
+  claim terminates
+
+  match order {
+    [] => Line { extent, spans: [Span { start: extent.start, end: extent.end, measured: none }] }
+    [only] => line_of(extent, surveys, only)
+    else => {
+      (older, newer) = (order[..order.size / 2], order[order.size / 2..])
+      under = merge_in_order(extent, surveys, older)
+      over = merge_in_order(extent, surveys, newer)
+      overlay(under, over)
+    }
+  }
+}
+
+// The line that one survey makes by itself.
+fn line_of(extent: Extent, surveys: [Survey], number: Int) -> Line {
   proved require 0 <= number < surveys.size
-  proved require every older in merged { not is_newer(surveys, older, number) }
-  proved require every span in @spans { is_right(surveys, merged, span) }
-  claim result.extent == @extent
-  claim every span in result.spans { is_right(surveys, merged + [number], span) }
+  claim result.extent == extent
+  claim every span in result.spans { is_right(surveys, [number], span) }
 
   readings = surveys[number].readings
-  var spans = List<Span>(), at: Int = @extent.start, next_under: Size = 0, next_reading: Size = 0
-  while at < @extent.end {
-    invariant tiles(spans, @extent.start, at) and at <= @extent.end
-    invariant every span in spans { is_right(surveys, merged + [number], span) }
-    invariant next_under < @spans.size and @spans[next_under].start <= at
-    invariant next_reading <= readings.size and every i in 0..next_reading { readings[i].end <= at }
+  var spans = List<Span>(), at: Int = extent.start, next: Size = 0
+  while at < extent.end {
+    invariant tiles(spans, extent.start, at) and at <= extent.end
+    invariant every span in spans { is_right(surveys, [number], span) }
+    invariant next <= readings.size and every i in 0..next { readings[i].end <= at }
+    decreases (extent.end - at) + (readings.size - next)
 
-    under = @spans[next_under]
-    if under.end <= at {
-      next_under += 1
-      continue
-    }
-
-    var span = Span { start: at, end: under.end, measured: under.measured }
-    if readings.get(next_reading) is some(reading) {
+    var span = Span { start: at, end: extent.end, measured: none }
+    if readings.get(next) is some(reading) {
       if reading.end <= at {
-        next_reading += 1
+        next += 1
         continue
       }
 
       if reading.start <= at {
-        span.end = min(reading.end, @extent.end)
+        span.end = min(reading.end, extent.end)
         span.measured = Measured { survey: number, condition: reading.condition }
       } else {
-        span.end = min(under.end, reading.start)
+        span.end = min(reading.start, extent.end)
       }
     }
 
@@ -172,5 +180,56 @@ fn Line.overlaid(self, surveys: [Survey], merged: [Int], number: Int) -> Line {
     at = span.end
   }
 
-  Line { extent: @extent, spans }
+  Line { extent, spans }
+}
+
+spec fn contains(outer: Span, inner: Span) -> Bool {
+  outer.start <= inner.start and inner.end <= outer.end
+}
+
+// The span is part of a section of `over`, or else of what `under` has in one of its gaps.
+spec fn shows_through(under: Line, over: Line, span: Span) -> Bool {
+  any top in over.spans {
+    contains(top, span)
+      and if top.measured is none {
+        any bottom in under.spans { contains(bottom, span) and span.measured == bottom.measured }
+      } else {
+        span.measured == top.measured
+      }
+  }
+}
+
+// Lays one line over another, which then shows only in its gaps.
+fn overlay(under: Line, over: Line) -> Line {
+  proved require under.extent == over.extent
+  claim result.extent == over.extent
+  claim every span in result.spans { shows_through(under, over, span) }
+
+  extent = over.extent
+  var spans = List<Span>(), at: Int = extent.start, next_under: Size = 0, next_over: Size = 0
+  while at < extent.end {
+    invariant tiles(spans, extent.start, at) and at <= extent.end
+    invariant every span in spans { shows_through(under, over, span) }
+    invariant next_under < under.spans.size and under.spans[next_under].start <= at
+    invariant next_over < over.spans.size and over.spans[next_over].start <= at
+    decreases (extent.end - at) + (under.spans.size - next_under) + (over.spans.size - next_over)
+
+    (bottom, top) = (under.spans[next_under], over.spans[next_over])
+    if bottom.end <= at {
+      next_under += 1
+    } else if top.end <= at {
+      next_over += 1
+    } else {
+      span = if top.measured is none {
+        Span { start: at, end: min(top.end, bottom.end), measured: bottom.measured }
+      } else {
+        Span { ..top, start: at }
+      }
+
+      spans.push(span)
+      at = span.end
+    }
+  }
+
+  Line { extent, spans }
 }
