@@ -16,7 +16,11 @@ import ./survey { Position, Roughness, Rutting }
 pub fn add_routes(edit router: http.Router<Text>) {
   router.read("GET /routes/:route/lanes", list_lanes)
   router.read("GET /routes/:route/lanes/:lane", show_line)
-  router.with(exports.long, group => group.stream("GET /routes/:route/condition.csv", download))
+
+  // The largest route has millions of rows, which are all written before the first is sent.
+  router.with(http.Options { ..exports.long, cpu: 60s }, group => {
+    group.stream("GET /routes/:route/condition.csv", download)
+  })
 }
 
 type LaneStatus = merged | merging | merge_failed
