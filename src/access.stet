@@ -1,9 +1,10 @@
 // Who may do what. An engineer may do anything with their own district's rows, and can't name any
 // other: each key begins with a district, which handlers get only from here.
 import error
+import ./merged { Merged }
 import ./route { Route }
 import ./run { Run }
-import ./state { Merged, State }
+import ./state { State }
 
 pub check District { pub readonly name: Text }
 
@@ -26,7 +27,7 @@ pub fn District.run(self, state: State, name: Str) -> Run {
 }
 
 // A lane that's being merged has no line, so nobody is shown one that's out of date.
-pub fn District.line(self, state: State, route: Str, lane: Str) -> Frozen<Merged> {
+pub fn District.line(self, state: State, route: Str, lane: Str) -> Merged {
   key = (@name, route, lane)
   if state.pending.get(key) is some(waiting) {
     if waiting.unreadable_run is not none {
@@ -39,5 +40,5 @@ pub fn District.line(self, state: State, route: Str, lane: Str) -> Frozen<Merged
     fail error.conflict("A lane is being merged. Try again shortly.", code: "merging")
   }
 
-  error.found(state.lines.get(key))
+  error.found(state.line(key))
 }

@@ -1,5 +1,4 @@
 // A lane's condition line, and the merge that makes it from the lane's surveys.
-import server/store
 import ./survey { Condition, Position, Reading, Survey }
 
 // The stretch of the linear reference that a route covers, which stops just short of `end`.
@@ -24,8 +23,6 @@ spec fn tiles(spans: [Span], start: Int, end: Int) -> Bool {
 
 pub type Line { pub readonly extent: Extent, pub readonly spans: List<Span> }
   claim tiles(@spans, @extent.start, @extent.end)
-
-pub Line is store.Row
 
 pub proof fn sorted_and_never_overlapping(line: Line, earlier: Size, later: Size) {
   require earlier < later < line.spans.size

@@ -9,8 +9,9 @@ import server/sheets
 import server/verbs { Verbs }
 import ./access
 import ./line { Span }
+import ./merged { Merged }
 import ./names { Name }
-import ./state { database, LaneKey, Merged, State, Waiting }
+import ./state { database, LaneKey, State, Waiting }
 import ./survey { Position, Roughness, Rutting }
 
 pub fn add_routes(edit router: http.Router<Text>) {
@@ -53,7 +54,7 @@ fn LaneView.of(state: State, key: LaneKey) -> LaneView {
     }
   }
 
-  merged = state.lines.get(key) else panic("each lane is merged or waiting to be")
+  merged = state.line(key) else panic("each lane is merged or waiting to be")
   LaneView {
     lane,
     status: :merged,
@@ -63,7 +64,9 @@ fn LaneView.of(state: State, key: LaneKey) -> LaneView {
 }
 
 fn length_of(merged: Merged, status: Status) -> Int {
-  merged.line.spans.sum(span => if status_of(span) == status { span.end - span.start } else { 0 })
+  merged.pieces.sum(piece => {
+    piece.sum(span => if status_of(span) == status { span.end - span.start } else { 0 })
+  })
 }
 
 type Status = measured | gap
@@ -85,7 +88,7 @@ data SpanView is Json {
 }
 
 fn SpanView.of(merged: Merged, span: Span) -> SpanView {
-  source = span.measured.map(measured => merged.sources[measured.survey])
+  source = span.measured.map(measured => merged.heading.sources[measured.survey])
   SpanView {
     start_cm: span.start,
     end_cm: span.end,
@@ -117,16 +120,18 @@ fn show_line(
 }
 
 fn page_of(merged: Merged, wanted: Wanted) -> LinePage {
-  var page = LinePage { revision: merged.revision, spans: [], next_cm: none }
-  first = merged.line.spans.partition_point(span => span.end <= wanted.from_cm)
-  for span in merged.line.spans[first..] {
-    if not is_wanted(span, wanted.status) { continue }
-    if page.spans.size == wanted.limit {
-      page.next_cm = span.start
-      break
-    }
+  var page = LinePage { revision: merged.heading.revision, spans: [], next_cm: none }
+  for piece in merged.pieces {
+    first = piece.partition_point(span => span.end <= wanted.from_cm)
+    for span in piece[first..] {
+      if not is_wanted(span, wanted.status) { continue }
+      if page.spans.size == wanted.limit {
+        page.next_cm = span.start
+        return page
+      }
 
-    page.spans.push(SpanView.of(merged, span))
+      page.spans.push(SpanView.of(merged, span))
+    }
   }
 
   page
@@ -134,8 +139,6 @@ fn page_of(merged: Merged, wanted: Wanted) -> LinePage {
 
 data WantedRows is http.Query { status: Status? }
 data SheetRow is csv.Csv { route: Text, lane: Text, span: format.Flat<SpanView> }
-
-const spans_per_write = 1_000
 
 // Sends every lane of the route, as they all were at one moment.
 fn download(
@@ -159,8 +162,8 @@ fn download(
       var sheet = csv.Writer.for_people(',')
       sheet.write_header<SheetRow>()
       for (lane, merged) in lines {
-        for spans in merged.line.spans.chunks(spans_per_write) {
-          for span in spans {
+        for piece in merged.pieces {
+          for span in piece {
             if not is_wanted(span, wanted.status) { continue }
             row = SheetRow { route, lane, span: format.Flat(SpanView.of(merged, span)) }
             sheet.write_record(row) catch _ { panic("a SheetRow fits its own header") }

@@ -17,6 +17,9 @@ import ./route_api
 import ./run_api
 import ./state { admin_role, database }
 
+// A line is saved in one change, and the most fragmented has 4,000,000 spans.
+const store_options = saved_state.Options { max_change_bytes: 256 << 20 }
+
 fn add_routes(edit router: http.Router<Text>) {
   accounts.add_routes(edit router)
   route_api.add_routes(edit router)
@@ -44,7 +47,8 @@ fn main() {
 
   // Check the settings first, since opening the data may upgrade it, and that can't be undone.
   http_config.validate(host)
-  with saved_state.Store = database.open(), Merges = work_queue.new(merges.queue_capacity) {
+  with saved_state.Store = database.open(store_options),
+      Merges = work_queue.new(merges.queue_capacity) {
     members.add_admin_from_env("ADMIN_NAME", "ADMIN_PASSWORD", database, admin_role)
     cores.each(config.core_count(port), _ => {
       http.serve(

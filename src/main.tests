@@ -218,6 +218,11 @@ test "a large upload returns before it's merged, and no line is shown meanwhile"
     expect becomes_true(5s, () => ann.get("/routes/A1/lanes/1?limit=1").status() == 200)
     expect outline(ann, "/routes/A1/lanes/1?status=gap") == "10001000-20000000 gap"
 
+    // This page crosses from one stored piece of the line to the next.
+    expect outline(ann, "/routes/A1/lanes/1?from_cm=4999000&limit=2")
+      == "4999000-5000000 june, 5000000-5001000 june"
+    expect ann.get("/routes/A1/condition.csv").body.lines().size == 1 + 10_002
+
     expect ann.post("/routes/A1/merge", "").status() == 202
     expect is_merged_soon(ann)
     expect outline(ann, "/routes/A1/lanes/1?status=gap") == "10001000-20000000 gap"

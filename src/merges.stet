@@ -11,9 +11,10 @@ import server/http
 import server/rules
 import server/work_queue
 import ./line
+import ./merged { Heading, Merged, Source }
 import ./route { Route }
 import ./run { Run }
-import ./state { database, Merged, PendingMerge, Source }
+import ./state { database, PendingMerge }
 import ./survey { Survey }
 import ./survey_file
 
@@ -95,10 +96,9 @@ fn carry_out(merge: PendingMerge) {
   }
 
   sources = runs.map(((name, run)) => Source { run: name, date: run.details.date })
-  merged = cores.compute(() => {
-    Frozen.of(Merged { revision: merge.revision, line: line.merge(route.extent, surveys), sources })
-  }) else fail interrupted()
-
+  heading = Heading { revision: merge.revision, sources }
+  merged =
+    cores.compute(() => Merged(heading, line.merge(route.extent, surveys))) else fail interrupted()
   database.change(rules.no_caller(), (state, _) => state.finish_merge(merge.lane, merged))
 }
 

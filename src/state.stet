@@ -1,8 +1,7 @@
 // The stored data, and the rules that every change to it has to follow.
-import time { Date }
 import server/saved_state { Tx }
 import server/store
-import ./line { Line }
+import ./merged { Heading, Merged, Piece }
 import ./names { Name }
 import ./route { Route }
 import ./run { Run }
@@ -25,11 +24,6 @@ pub RunIndexes is store.Indexes<Key, Run> {
 
 fn lane_of(key: Key, run: Run) -> LaneKey { (key.0, run.details.route, run.details.lane) }
 
-pub data Source { run: Text, date: Date }
-
-// A section's `survey` is a position in `sources`.
-pub data Merged { revision: Text, line: Line, sources: List<Source> }
-
 // A lane gets a new revision whenever its runs or its route change.
 pub data PendingMerge { lane: LaneKey, revision: Text }
 
@@ -43,7 +37,10 @@ pub type State {
 
   // Each lane of a route is in just one of these.
   pub pending: store.Table<LaneKey, Waiting> = store.Table(),
-  pub lines: store.Table<LaneKey, Frozen<Merged>> = store.Table(),
+  pub lines: store.Table<LaneKey, Heading> = store.Table(),
+
+  // The spans of each line in `lines`, by its lane and then the piece's number.
+  pub pieces: store.Table<(Text, Text, Text, Int), Piece> = store.Table(),
 }
 
 pub State is store.Tables
@@ -63,6 +60,10 @@ pub fn State.runs_on_lane(self, lane: LaneKey) -> List<(Text, Run)> {
 
 pub fn State.readings_on(self, lane: LaneKey) -> Int {
   @runs_on_lane(lane).sum(((_, run)) => run.footprint.readings)
+}
+
+pub fn State.line(self, lane: LaneKey) -> Merged? {
+  Merged { heading: try @lines.get(lane), pieces: @pieces.all().under(lane).values() }
 }
 
 // Returns the merges that this makes necessary, as do the next two.
@@ -89,11 +90,13 @@ pub fn State.remove_route(edit self, key: Key) {
   @routes.remove(key)
   _ = @pending.remove_range(:under(key))
   _ = @lines.remove_range(:under(key))
+  _ = @pieces.remove_range(:under(key))
 }
 
 fn State.outdate(edit self, edit tx: Tx, lane: LaneKey) -> PendingMerge {
   revision = tx.new_id()
   @lines.remove(lane)
+  _ = @pieces.remove_range(:under(lane))
   @pending.put(lane, Waiting { revision })
   PendingMerge { lane, revision }
 }
@@ -110,10 +113,11 @@ pub fn State.pending_by_district(self) -> List<List<PendingMerge>> {
 }
 
 // Drops the line if the lane changed while it was being merged.
-pub fn State.finish_merge(edit self, lane: LaneKey, merged: Frozen<Merged>) {
-  if not @is_waiting_for(PendingMerge { lane, revision: merged.revision }) { return }
+pub fn State.finish_merge(edit self, lane: LaneKey, merged: Merged) {
+  if not @is_waiting_for(PendingMerge { lane, revision: merged.heading.revision }) { return }
   @pending.remove(lane)
-  @lines.put(lane, merged)
+  @lines.put(lane, merged.heading)
+  for number, piece in merged.pieces { @pieces.insert((lane.0, lane.1, lane.2, number), piece) }
 }
 
 // Returns false if the lane has changed since, in which case the file may simply have been
@@ -138,6 +142,12 @@ fn State.starts_afresh(self, before: State, lane: LaneKey) -> Bool {
       or @pending.get(lane)?.revision != before.pending.get(lane)?.revision)
 }
 
+// Whether the lane's pieces cover its route if it has a line, and there are none if it hasn't.
+fn State.has_whole_line(self, lane: LaneKey) -> Bool {
+  merged = @line(lane) else return @pieces.count_under(lane) == 0
+  @routes.get((lane.0, lane.1)) is some(route) and merged.covers(route.extent)
+}
+
 fn State.has_place_for(self, district: Str, run: Run) -> Bool {
   @routes.get((district, run.details.route)) is some(route) and run.misfit(route) is none
 }
@@ -148,7 +158,7 @@ pub State is saved_state.Stored {
 
   fn rules(before: State, after: State, edit tx: Tx) {
     // A new table won't compile until it's listed here.
-    State { engineers, routes, runs, pending, lines } = after
+    State { engineers, routes, runs, pending, lines, pieces } = after
 
     by_admin = engineers.all_changes(before.engineers, (_, _, _) => tx.role >= admin_role)
     tx.guard_rule("only an admin changes who is in a district", by_admin)
@@ -188,7 +198,7 @@ pub State is saved_state.Stored {
     })
 
     is_awaited = lines.all_changes(before.lines, (lane, _, saved) => {
-      saved is not some(merged) or before.pending.get(lane)?.revision == merged.revision
+      saved is not some(heading) or before.pending.get(lane)?.revision == heading.revision
     })
 
     tx.guard_rule("no line is out of date", runs_outdate and routes_outdate and is_awaited)
@@ -196,6 +206,14 @@ pub State is saved_state.Stored {
     none_forgotten = pending.all_changes(before.pending, (lane, _, _) => after.accounts_for(lane))
       and lines.all_changes(before.lines, (lane, _, _) => after.accounts_for(lane))
     tx.guard_rule("each lane is merged or waiting to be", none_forgotten)
+
+    is_whole = lines.all_changes(before.lines, (lane, _, _) => after.has_whole_line(lane))
+      and pieces.all_changes(before.pieces, ((owner, route, lane, _), _, _) => {
+        lines.get((owner, route, lane))?.revision
+          != before.lines.get((owner, route, lane))?.revision
+      })
+
+    tx.guard_rule("a line is saved or removed whole", is_whole)
 
     few_routes =
       routes.all_changes(before.routes, ((owner, _), _, _) => routes.count_under(owner) <= 10_000)

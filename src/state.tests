@@ -2,6 +2,7 @@
 // would notice if a rule were weakened or removed.
 import time
 import server/attachments
+import ./line
 import ./run { Details, Footprint }
 
 fn example_run(readings: Int = 1) -> Run {
@@ -18,8 +19,8 @@ fn example_route() -> Route { Route(0, 5_000, ["1"], Map.of_pairs([("km0", 0)]))
 
 const lane: LaneKey = ("north", "A1", "1")
 
-fn empty_line(revision: Str) -> Frozen<Merged> {
-  Frozen.of(Merged { revision, line: line.merge(example_route().extent, []), sources: [] })
+fn empty_line(revision: Str) -> Merged {
+  Merged(Heading { revision, sources: [] }, line.merge(example_route().extent, []))
 }
 
 // Ann works in the north, and Bo in the south.
@@ -29,7 +30,8 @@ fn example_state() -> State {
   state.engineers.put("bo", Engineer { district: "south" })
   state.routes.put(("north", "A1"), example_route())
   state.runs.put(("north", "first"), example_run())
-  state.lines.put(lane, empty_line("old"))
+  state.pending.put(lane, Waiting { revision: "old" })
+  state.finish_merge(lane, empty_line("old"))
   state
 }
 
@@ -101,7 +103,7 @@ test "no line is out of date" {
       "ann",
       (state, _) => _ = state.routes.update(("north", "A1"), route => route.extent.end = 6_000),
     ),
-    broken_rule("", (state, _) => state.lines.put(lane, empty_line("unasked"))),
+    broken_rule("", (state, _) => state.lines.put(lane, empty_line("unasked").heading)),
   ]
 
   expect broken.all(rule => rule == "no line is out of date")
@@ -117,6 +119,20 @@ test "each lane is merged or waiting to be" {
   ]
 
   expect broken.all(rule => rule == "each lane is merged or waiting to be")
+}
+
+test "a line is saved or removed whole" {
+  broken = [
+    broken_rule("", (state, _) => state.pieces.remove(("north", "A1", "1", 0))),
+    broken_rule("", (state, _) => {
+      state.lines.remove(lane)
+      state.pending.put(lane, Waiting { revision: "new" })
+    }),
+  ]
+
+  expect broken.all(rule => rule == "a line is saved or removed whole")
+  expect not empty_line("short")
+    .covers(each(line.Extent { start: 0, end: 5_001 }, line.Extent { start: 1, end: 5_000 }))
 }
 
 test "a merge that was overtaken by a change isn't saved" {
