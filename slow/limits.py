@@ -1,0 +1,131 @@
+#!/usr/bin/env python3
+"""Runs the largest inputs that the limits allow through the built server, and prints the times.
+
+Usage: slow/limits.py PROGRAM PORT
+"""
+import json
+import os
+import subprocess
+import sys
+import tempfile
+import time
+import urllib.error
+import urllib.request
+
+PROGRAM, PORT = sys.argv[1:]
+LONGEST_CM = 200_000_000
+token = ""
+
+
+def call(method, path, body=None, content_type="application/json"):
+    data = json.dumps(body).encode() if isinstance(body, dict) else body
+    headers = {"content-type": content_type}
+    if token:
+        headers["authorization"] = f"Bearer {token}"
+    request = urllib.request.Request(f"http://127.0.0.1:{PORT}{path}", data, headers, method=method)
+    try:
+        with urllib.request.urlopen(request, timeout=300) as reply:
+            return reply.status, reply.read()
+    except urllib.error.HTTPError as refusal:
+        return refusal.code, refusal.read()
+
+
+def must(reply, *statuses):
+    assert reply[0] in statuses, (reply[0], reply[1][:300])
+    return reply[1]
+
+
+def log_in(name):
+    global token
+    token = json.loads(must(call("POST", "/login", {"name": name, "password": "a long secret"}), 200))["token"]
+
+
+def define(route, lanes, points):
+    definition = {"start_cm": 0, "end_cm": LONGEST_CM, "lanes": lanes, "reference_points": points}
+    must(call("PUT", f"/routes/{route}", definition), 204)
+
+
+def upload(name, route, lane, start, intervals):
+    rows = "".join(f"{begin / 100:.2f},{end / 100:.2f},99.999,999.999\n" for begin, end in intervals)
+    fields = {"route": route, "lane": lane, "direction": "forward", "date": "2026-06-01", "start": start}
+    parts = [f'name="{field}"\r\n\r\n{value}' for field, value in fields.items()]
+    parts.append(f'name="file"; filename="run.csv"\r\n\r\nfrom_m,to_m,roughness_iri,rutting_mm\n{rows}')
+    body = "".join(f"--part\r\nContent-Disposition: form-data; {part}\r\n" for part in parts) + "--part--\r\n"
+    return call("PUT", f"/runs/{name}", body.encode(), "multipart/form-data; boundary=part")
+
+
+def merged_lanes(route):
+    for _ in range(3_000):
+        lanes = json.loads(must(call("GET", f"/routes/{route}/lanes"), 200))["lanes"]
+        if all(lane["status"] == "merged" for lane in lanes):
+            return lanes
+        time.sleep(0.1)
+    raise AssertionError(f"never merged: {lanes}")
+
+
+def timed(label, work):
+    began = time.monotonic()
+    result = work()
+    print(f"{label}: {time.monotonic() - began:.2f} s", flush=True)
+    return result
+
+
+def check(route, measured_cm, spans):
+    assert all(lane["measured_cm"] == measured_cm for lane in merged_lanes(route))
+    must(call("POST", f"/routes/{route}/merge", b""), 202)
+    timed(f"{route}, merge", lambda: merged_lanes(route))
+    timed(f"{route}, page", lambda: must(call("GET", f"/routes/{route}/lanes/1?limit=10000"), 200))
+    sheet = timed(f"{route}, download", lambda: must(call("GET", f"/routes/{route}/condition.csv"), 200))
+    assert sheet.count(b"\n") == spans + 1, sheet.count(b"\n")
+
+
+def most_lanes():
+    lanes = [str(number) for number in range(1, 33)]
+    define("wide", lanes, {"west": 0})
+    for lane in lanes:
+        intervals = ((at, at + 1_000) for at in range(0, LONGEST_CM, 1_000))
+        must(upload(f"wide-{lane}", "wide", lane, "west", intervals), 202)
+    check("wide", LONGEST_CM, 32 * 200_000)
+
+
+def most_spans():
+    """A lane with all the runs and readings that it may have, where each later reading splits a section."""
+    define("fragmented", ["1"], {str(run): run * 200_000 + 10 * (run > 0) for run in range(1_000)})
+    must(upload("base", "fragmented", "1", "0", ((at, at + 1_000) for at in range(0, LONGEST_CM, 1_000))), 202)
+    intervals = [(at + 10, at + 60) for at in range(0, 180_100, 100)]
+    for run in range(1, 1_000):
+        must(upload(f"part-{run}", "fragmented", "1", str(run), intervals), 202)
+    must(upload("one-too-many", "fragmented", "1", "0", intervals[:1]), 409)
+    check("fragmented", LONGEST_CM, 200_000 + 2 * 999 * 1_801)
+
+
+def most_rows_in_a_file():
+    define("dense", ["1"], {"west": 0})
+    intervals = ((at, at + 1) for at in range(1_000_000))
+    timed("dense, upload", lambda: must(upload("dense", "dense", "1", "west", intervals), 202))
+    check("dense", 1_000_000, 1_000_001)
+
+
+def start(data):
+    settings = {"PORT": PORT, "DATA": data, "ADMIN_NAME": "admin", "ADMIN_PASSWORD": "a long secret"}
+    server = subprocess.Popen([PROGRAM], env=os.environ | settings, stdout=subprocess.PIPE)
+    assert server.stdout.readline(), "the server didn't start"
+    return server
+
+
+with tempfile.TemporaryDirectory() as folder:
+    server = start(folder)
+    try:
+        log_in("admin")
+        must(call("POST", "/engineers", {"name": "ann", "password": "a long secret", "district": "north"}), 201)
+        log_in("ann")
+        for case in most_rows_in_a_file, most_lanes, most_spans:
+            case()
+
+        server.kill()
+        server.wait()
+        server = timed("restart", lambda: start(folder))
+        assert merged_lanes("fragmented")[0]["measured_cm"] == LONGEST_CM
+    finally:
+        server.kill()
+        server.wait()
