@@ -15,3 +15,16 @@
 5. Once I've uploaded a corrected run, nothing of the earlier one is shown.
 6. An upload that was accepted gets merged, even if the server crashes.
 7. Nobody outside my district sees or changes its surveys.
+
+## Other rules
+- A section or a gap includes its start, and stops just short of its end.
+- Each section comes from one reading. Neighbors with equal values aren't joined, and an older reading is cut where a newer one covers part of it.
+- An older survey shows wherever a newer one measured nothing.
+- A reading that straddles an end of the route is cut there in the merged line. A run with a reading wholly outside the route is refused, since its start or direction is probably wrong.
+- One bad row refuses the whole file, and the run that it would have replaced stays. A row can't have just one of its two values, or go back over the row above it.
+- A survey date that hasn't yet begun anywhere on Earth is refused.
+- A route can't be deleted while it has runs, or changed so that one would be refused.
+- If a run's stored file can't be read, its lane is `merge_failed` and shows no line. It's tried again every 30 s, and uploading the run again or withdrawing it mends the lane.
+- An admin sees no surveys. A removed engineer's runs stay with the district.
+- The name of a district, route, lane or run is 1 to 64 ASCII letters, digits and `-_.`, begins with a letter or a digit, and is case sensitive.
+- Limits: an upload is 32 MiB. A route is 2,000 km long with 32 lanes, and positions and chainage are within 10,000 km of zero. A lane has 1,000 runs and 2,000,000 readings. A district has 10,000 routes, and 1 GiB of files.
