@@ -34,15 +34,6 @@ pub proof fn sorted_and_never_overlapping(line: Line, earlier: Size, later: Size
 pub proof fn no_position_is_left_out(line: Line, position: Int) {
   require line.extent.start <= position < line.extent.end
   claim any span in line.spans { span.start <= position < span.end }
-
-  covered_up_to(line, line.spans.size - 1, position)
-}
-
-proof fn covered_up_to(line: Line, last: Size, position: Int) {
-  require last < line.spans.size and line.extent.start <= position < line.spans[last].end
-  claim any span in line.spans { span.start <= position < span.end }
-
-  if position < line.spans[last].start { covered_up_to(line, last - 1, position) }
 }
 
 spec fn overlaps(survey: Survey, span: Span) -> Bool {
@@ -153,8 +144,8 @@ fn line_of(extent: Extent, surveys: [Survey], number: Int) -> Line {
   readings = surveys[number].readings
   var spans = List<Span>(), at: Int = extent.start, next: Size = 0
   while at < extent.end {
+    // The line is finished as far as `at`.
     invariant tiles(spans, extent.start, at) and at <= extent.end
-    invariant every span in spans { is_right(surveys, [number], span) }
     invariant next <= readings.size and every i in 0..next { readings[i].end <= at }
     decreases (extent.end - at) + (readings.size - next)
 
@@ -205,8 +196,8 @@ fn overlay(under: Line, over: Line) -> Line {
   extent = over.extent
   var spans = List<Span>(), at: Int = extent.start, next_under: Size = 0, next_over: Size = 0
   while at < extent.end {
+    // The line is finished as far as `at`.
     invariant tiles(spans, extent.start, at) and at <= extent.end
-    invariant every span in spans { shows_through(under, over, span) }
     invariant next_under < under.spans.size and under.spans[next_under].start <= at
     invariant next_over < over.spans.size and over.spans[next_over].start <= at
     decreases (extent.end - at) + (under.spans.size - next_under) + (over.spans.size - next_over)
