@@ -130,7 +130,7 @@ pub fn State.report_unreadable(edit self, merge: PendingMerge, run: Str) -> Bool
 
 // Whether a lane that a route has is either pending or merged, and any other is neither.
 fn State.accounts_for(self, lane: LaneKey) -> Bool {
-  exists = @routes.get((lane.0, lane.1)) is some(route) and route.lanes.has(lane.2)
+  exists = @routes.get((lane.0, lane.1)) is some(route) and route.lanes.any(name => name == lane.2)
   (is_pending, is_merged) = (@pending.has(lane), @lines.has(lane))
   if exists { is_pending != is_merged } else { not is_pending and not is_merged }
 }
