@@ -3,7 +3,6 @@ import csv
 import format
 import json { Json }
 import time { Date }
-import server/exports
 import server/http { Request, SignedIn }
 import server/sheets
 import server/verbs { Verbs }
@@ -17,11 +16,7 @@ import ./survey { Position, Roughness, Rutting }
 pub fn add_routes(edit router: http.Router<Text>) {
   router.read("GET /routes/:route/lanes", list_lanes)
   router.read("GET /routes/:route/lanes/:lane", show_line)
-
-  // The largest route has millions of rows, which are all written before the first is sent.
-  router.with(http.Options { ..exports.long, cpu: 60s }, group => {
-    group.stream("GET /routes/:route/condition.csv", download)
-  })
+  router.stream("GET /routes/:route/condition.csv", download)
 }
 
 type LaneStatus = merged | merging | merge_failed
@@ -140,7 +135,10 @@ fn page_of(merged: Merged, wanted: Wanted) -> LinePage {
 data WantedRows is http.Query { status: Status? }
 data SheetRow is csv.Csv { route: Text, lane: Text, span: format.Flat<SpanView> }
 
-// Sends every lane of the route, as they all were at one moment.
+const byte_order_mark = "\u{feff}"  // It tells Excel that the file is UTF-8.
+
+// Sends every lane of the route, as they all were at one moment. That can be millions of rows, so
+// they're sent a piece at a time.
 fn download(
   caller: SignedIn<Text>,
   edit out: http.Stream,
@@ -154,26 +152,20 @@ fn download(
   })
 
   name = if wanted.status is some(status) { "{route}-{status}.csv" } else { "{route}.csv" }
-  exports.send_with(
-    database.upload_folder().path,
-    caller.id,
-    exports.File { name, content_type: sheets.content_type },
-    spool => {
-      var sheet = csv.Writer.for_people(',')
-      sheet.write_header<SheetRow>()
-      for (lane, merged) in lines {
-        for piece in merged.pieces {
-          for span in piece {
-            if not is_wanted(span, wanted.status) { continue }
-            row = SheetRow { route, lane, span: format.Flat(SpanView.of(merged, span)) }
-            sheet.write_record(row) catch _ { panic("a SheetRow fits its own header") }
-          }
-
-          sheets.add(edit spool, edit sheet)
+  out.send_with(http.bytes(200, sheets.content_type, []).as_attachment(name), body => {
+    var sheet = csv.Writer.for_people(',')
+    sheet.write_header<SheetRow>()
+    body.add(byte_order_mark)
+    for (lane, merged) in lines {
+      for piece in merged.pieces {
+        for span in piece {
+          if not is_wanted(span, wanted.status) { continue }
+          row = SheetRow { route, lane, span: format.Flat(SpanView.of(merged, span)) }
+          sheet.write_record(row) catch _ { panic("a SheetRow fits its own header") }
         }
+
+        body.add(sheet.take_text())
       }
-    },
-    () => database.state().engineers.has(caller.id),
-    edit out,
-  )
+    }
+  })
 }
