@@ -24,7 +24,8 @@
 - One bad row refuses the whole file, and the run that it would have replaced stays. A row can't have just one of its two values, or go back over the row above it.
 - A survey date that hasn't yet begun anywhere on Earth is refused.
 - A route can't be deleted while it has runs, or changed so that one would be refused.
-- If a run's stored file can't be read, its lane is `merge_failed` and shows no line. It's tried again every 30 s, and uploading the run again or withdrawing it mends the lane.
+- A merge that fails, as on a full disk, is logged and tried again every 30 s. Its lane is `merging` until then.
+- A run's file is read once, as it's uploaded. It's kept for download, and later merges use the readings that were saved with it.
 - An admin sees no surveys. A removed engineer's runs stay with the district.
 - The name of a district, route, lane or run is 1 to 64 ASCII letters, digits and `-_.`, begins with a letter or a digit, and is case sensitive.
 - Limits: an upload is 32 MiB. A route is 2,000 km long with 32 lanes, and positions and chainage are within 10,000 km of zero. A lane has 1,000 runs and 2,000,000 readings. A district has 10,000 routes, and 1 GiB of files.

@@ -52,10 +52,10 @@ Where the van measured nothing, leave both values blank, or leave out the row un
 | `GET /routes`, `GET /routes/:route`, `DELETE /routes/:route` | Lists, shows and deletes the district's routes |
 | `PUT /runs/:name` | Uploads a run, or replaces the one with that name. The reply's `replaced` says which |
 | `GET /routes/:route/runs`, `GET /runs/:name/file`, `DELETE /runs/:name` | Lists runs, downloads a file as it was sent, and withdraws a run |
-| `GET /routes/:route/lanes` | Each lane's `status` (`merged`, `merging` or `merge_failed`), and its measured and unmeasured length |
+| `GET /routes/:route/lanes` | Each lane's `status` (`merged` or `merging`), and its measured and unmeasured length |
 | `GET /routes/:route/lanes/:lane` | A page of sections and gaps. `?limit=` is up to 10,000, and `?from_cm=` takes the last page's `next_cm`. If `revision` differs between pages, start again |
 | `GET /routes/:route/condition.csv` | Every lane's sections and gaps. Here and above, `?status=gap` or `?status=measured` keeps just those |
-| `POST /routes/:route/merge` | Merges the route again from the stored files |
+| `POST /routes/:route/merge` | Merges the route again from its stored runs |
 | `POST /login`, `POST /logout`, `POST /password` | The last takes `password` and `new_password` |
 | `POST /engineers`, `GET /engineers`, `DELETE /engineers/:id` | For the admin |
 

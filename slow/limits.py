@@ -77,6 +77,7 @@ def check(route, measured_cm, spans):
     timed(f"{route}, page", lambda: must(call("GET", f"/routes/{route}/lanes/1?limit=10000"), 200))
     sheet = timed(f"{route}, download", lambda: must(call("GET", f"/routes/{route}/condition.csv"), 200))
     assert sheet.count(b"\n") == spans + 1, sheet.count(b"\n")
+    timed(f"{route}, gaps", lambda: must(call("GET", f"/routes/{route}/condition.csv?status=gap"), 200))
 
 
 def most_lanes():
@@ -101,9 +102,11 @@ def most_spans():
 
 def most_rows_in_a_file():
     define("dense", ["1"], {"west": 0})
-    intervals = ((at, at + 1) for at in range(1_000_000))
-    timed("dense, upload", lambda: must(upload("dense", "dense", "1", "west", intervals), 202))
+    intervals = [(at, at + 1) for at in range(1_000_000)]
+    for step in "upload", "correction":
+        timed(f"dense, {step}", lambda: must(upload("dense", "dense", "1", "west", intervals), 202))
     check("dense", 1_000_000, 1_000_001)
+    timed("dense, withdrawal", lambda: must(call("DELETE", "/runs/dense"), 204))
 
 
 def start(data):

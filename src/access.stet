@@ -29,14 +29,7 @@ pub fn District.run(self, state: State, name: Str) -> Run {
 // A lane that's being merged has no line, so nobody is shown one that's out of date.
 pub fn District.line(self, state: State, route: Str, lane: Str) -> Merged {
   key = (@name, route, lane)
-  if state.pending.get(key) is some(waiting) {
-    if waiting.unreadable_run is not none {
-      fail error.conflict(
-        "A run's stored file can't be read. The route's list of lanes says which.",
-        code: "merge_failed",
-      )
-    }
-
+  if state.pending.has(key) {
     fail error.conflict("A lane is being merged. Try again shortly.", code: "merging")
   }
 

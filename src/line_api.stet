@@ -9,8 +9,9 @@ import server/verbs { Verbs }
 import ./access
 import ./line { Span }
 import ./merged { Merged }
+import ./merges { Progress }
 import ./names { Name }
-import ./state { database, LaneKey, State, Waiting }
+import ./state { database, LaneKey, State }
 import ./survey { Position, Roughness, Rutting }
 
 pub fn add_routes(edit router: http.Router<Text>) {
@@ -19,14 +20,11 @@ pub fn add_routes(edit router: http.Router<Text>) {
   router.stream("GET /routes/:route/condition.csv", download)
 }
 
-type LaneStatus = merged | merging | merge_failed
-
 data LaneView is Json {
   lane: Text,
-  status: LaneStatus,
+  status: Progress,
   measured_cm: Int? = none,
   gap_cm: Int? = none,
-  unreadable_run: Text? = none,
 }
 
 data LaneList is Json { lanes: List<LaneView> }
@@ -41,13 +39,7 @@ fn list_lanes(caller: SignedIn<Text>, request: Request, route: Name) -> LaneList
 
 fn LaneView.of(state: State, key: LaneKey) -> LaneView {
   lane = key.2
-  if state.pending.get(key) is some(Waiting { unreadable_run, .. }) {
-    return LaneView {
-      lane,
-      status: if unreadable_run is none { :merging } else { :merge_failed },
-      unreadable_run,
-    }
-  }
+  if state.pending.has(key) { return LaneView { lane, status: :merging } }
 
   merged = state.line(key) else panic("each lane is merged or waiting to be")
   LaneView {

@@ -9,6 +9,7 @@ import server/config
 import server/http
 import server/members
 import server/saved_state
+import server/saved_state_disk
 import server/work_queue
 import ./accounts
 import ./line_api
@@ -47,7 +48,7 @@ fn main() {
 
   // Check the settings first, since opening the data may upgrade it, and that can't be undone.
   http_config.validate(host)
-  with saved_state.Store = database.open(store_options),
+  with saved_state.Store = saved_state_disk.open(database, store_options),
       Merges = work_queue.new(merges.queue_capacity) {
     members.add_admin_from_env("ADMIN_NAME", "ADMIN_PASSWORD", database, admin_role)
     cores.each(config.core_count(port), _ => {

@@ -193,7 +193,7 @@ test "on the same date, the latest upload wins" with scenarios {
   })
 }
 
-test "a change to a route merges it again from the files" with scenarios {
+test "a change to a route merges it again" with scenarios {
   with_server(() => {
     ann = engineer_with_route()
     expect upload(ann, "june", Upload {}).status() == 200
@@ -334,39 +334,23 @@ test "a route's lanes are listed with how much of each is measured" with scenari
   })
 }
 
-// Changes the stored copy of a run's file behind the server's back.
-fn tamper(stored: Str, replacement: Str) {
-  scenarios.main_host().edit_disk(disk => {
-    for path in disk.files.keys() {
-      if disk.files.get(path) is some(contents) and contents.contains(stored) {
-        disk.files[path] = contents.replace(stored, replacement)
-      }
-    }
-  })
-}
-
-test "a damaged file is named, and its lane is merged once it's restored or uploaded again"
-    with scenarios {
+test "a merge that a full disk refused is tried again, with no restart" with scenarios {
   with_server(() => {
-    ann = engineer_with_route()
-    (sound, damaged) = (Upload {}.file, Upload {}.file.replace("2,2", "9,9"))
-    expect upload(ann, "june", Upload {}).status() == 200
-    tamper(sound, damaged)
+    ann = engineer("ann")
+    lanes = `["1","2","3","4","5","6"]`
+    expect ann.put("/routes/A1", long_route.replace(`["1"]`, lanes)).status() == 204
+    expect upload(ann, "june", Upload { lane: "6", file: large_file() }).status() == 202
+    wait(1s)
 
+    set_disk_fault(:slow(1s))
     expect ann.post("/routes/A1/merge", "").status() == 202
-    expect ann.get("/routes/A1/lanes/1").text_at("error") == "merge_failed"
-    expect ann.get("/routes/A1/lanes").json_at("lanes.0")
-      == `{"lane":"1","status":"merge_failed","unreadable_run":"june"}`
-    expect outline(ann, "/routes/A1/lanes/2") == "0-10000 gap"
+    set_disk_fault(:full)
+    wait(1m)
+    expect ann.get("/routes/A1/lanes/6").status() == 409
 
-    if each(true, false) {
-      tamper(damaged, sound)
-    } else {
-      expect upload(ann, "june", Upload {}).status() == 200
-    }
-
-    expect is_merged_soon(ann)
-    expect outline(ann) == "0-1000 june, 1000-2000 june, 2000-10000 gap"
+    set_disk_fault(:ok)
+    wait(1m)
+    expect outline(ann, "/routes/A1/lanes/6?status=gap") == "10001000-20000000 gap"
   })
 }
 

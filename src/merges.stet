@@ -1,4 +1,4 @@
-// Merges a lane again from its runs' files, after anything about it has changed.
+// Merges a lane again from all of its runs, after anything about it has changed.
 //
 // The queue is only in memory. What makes a merge certain is its row in `State.pending`, which is
 // saved with the change that calls for it, and removed with the one that saves the line.
@@ -6,17 +6,14 @@ import cores
 import error
 import logging
 import tasks
-import server/blobs
 import server/http
 import server/rules
+import server/store
 import server/work_queue
-import ./line
 import ./merged { Heading, Merged, Source }
-import ./route { Route }
-import ./run { Run }
-import ./state { database, PendingMerge }
+import ./line { Extent }
+import ./state { database, PendingMerge, State }
 import ./survey { Survey }
-import ./survey_file
 
 // A merge reads all of its lane's runs, so it's their size that counts, and not just the upload's.
 const max_readings_to_wait_for = 10_000  // 100 km of survey
@@ -82,44 +79,28 @@ fn log_failure(merge: PendingMerge, failure: error.Error) {
 
 // Does nothing if the lane has been merged already, or has changed again and so has a later merge.
 fn carry_out(merge: PendingMerge) {
-  (route, runs) = inputs_of(merge) else return
-  var surveys = List<Survey>()
-  for (name, run) in runs {
-    survey = read_survey(route, run) catch e {
-      is_still_needed =
-        database.change(rules.no_caller(), (state, _) => state.report_unreadable(merge, name))
-      if is_still_needed { fail error.with_context(e, "reading the run {name}") }
-      return
-    }
-
-    surveys.push(survey else fail interrupted())
-  }
-
-  sources = runs.map(((name, run)) => Source { run: name, date: run.details.date })
-  heading = Heading { revision: merge.revision, sources }
-  merged =
-    cores.compute(() => Merged(heading, line.merge(route.extent, surveys))) else fail interrupted()
+  inputs = store.read_state(database.state(), state => inputs_of(state, merge)) else return
+  merged = cores.compute(() => Merged(inputs.heading, line.merge(inputs.extent, inputs.surveys)))
+    else fail error.unavailable("the merge was interrupted")
   database.change(rules.no_caller(), (state, _) => state.finish_merge(merge.lane, merged))
 }
 
-// The runs are in the order that they were uploaded, which settles a tie between their dates.
-fn inputs_of(merge: PendingMerge) -> (Route, List<(Text, Run)>)? {
-  state = database.state()
+data Inputs { heading: Heading, extent: Extent, surveys: List<Survey> }
+
+fn inputs_of(state: State, merge: PendingMerge) -> Frozen<Inputs>? {
   if not state.is_waiting_for(merge) { return none }
 
-  route = state.routes.get((merge.lane.0, merge.lane.1)) else panic("a pending lane has a route")
-  (route, state.runs_on_lane(merge.lane).sorted_by(((_, run)) => run.upload_id[..]))
-}
+  (district, route_name, _) = merge.lane
+  route = state.routes.get((district, route_name)) else panic("a pending lane has a route")
 
-// Returns none if it was interrupted.
-fn read_survey(route: Route, run: Run) -> Survey? {
-  var contents = List<u8>()
-  blob = run.file.blob
-  blobs.read(database.upload_folder(), blob, 0, blob.size, chunk => contents.extend(chunk))
-  began_at = route.reference_points.get(run.details.start) else panic("every run fits its route")
-  cores.compute(() => {
-    survey_file.read_trace(contents, run.details.direction).place(began_at, run.details.date)
+  // The order of the uploads settles a tie between their dates.
+  runs = state.runs_on_lane(merge.lane).sorted_by(((_, run)) => run.upload_id[..])
+  sources = runs.map(((name, run)) => Source { run: name, date: run.details.date })
+  surveys = runs.map(((name, run)) => {
+    began_at = route.reference_points.get(run.details.start) else panic("every run fits its route")
+    state.trace((district, name)).place(began_at, run.details.date)
   })
-}
 
-fn interrupted() -> error.Error { error.unavailable("the merge was interrupted") }
+  heading = Heading { revision: merge.revision, sources }
+  Frozen.of(Inputs { heading, extent: route.extent, surveys })
+}

@@ -1,15 +1,15 @@
-// An uploaded survey run. Its readings stay in its file, and are read again for each merge.
+// An uploaded survey run. Its recordings are stored apart from it, in `State.recordings`.
 import error
 import time { Date }
 import server/attachments
 import ./names { Name }
 import ./route { PointName, Route }
-import ./survey { Direction, Trace }
+import ./survey { Chainage, Direction, Trace }
 
 // What the engineer says about a run. `start` is the reference point where it began.
 pub data Details { route: Name, lane: Name, direction: Direction, date: Date, start: PointName }
 
-// Enough about a run's readings to check it against a route without reading its file. The two
+// Enough about a run's readings to check it against a route without loading them. The two
 // positions are measured from the run's reference point.
 pub data Footprint { readings: Int, lowest_end: Int, highest_start: Int }
 
@@ -24,8 +24,14 @@ pub fn Footprint.of(trace: Trace, date: Date) -> Footprint {
   }
 }
 
-// A later upload has a larger `upload_id`.
-pub data Run { details: Details, footprint: Footprint, file: attachments.File, upload_id: Text }
+// `origin` is the van's chainage at the reference point. A later upload has a larger `upload_id`.
+pub data Run {
+  details: Details,
+  origin: Chainage,
+  footprint: Footprint,
+  file: attachments.File,
+  upload_id: Text,
+}
 
 pub table Misfit | field: Str | problem: error.Sentence {
   unknown_lane   | "lane"     | "isn't one of the route's lanes"

@@ -61,9 +61,8 @@ fn upload(caller: SignedIn<Text>, request: Request, name: Name, form: multipart.
   owner = access.district_for(database.state(), caller.id).name
   details = read_details(form.fields, Clock.now())
   contents = error.check_field("file", form.file("file"), "is needed").content
-  footprint = request.compute(() => {
-    Footprint.of(survey_file.read_trace(contents, details.direction), details.date)
-  })
+  trace = request.compute(() => Frozen.of(survey_file.read_trace(contents, details.direction)))
+  footprint = request.compute(() => Footprint.of(trace, details.date))
 
   var at: Size = 0
   (uploaded, pending) = attachments.create(
@@ -75,7 +74,7 @@ fn upload(caller: SignedIn<Text>, request: Request, name: Name, form: multipart.
     database,
     (state, tx, file) => {
       district = access.district_for(state, tx.user_id)
-      run = Run { details, footprint, file, upload_id: tx.new_id() }
+      run = Run { details, origin: trace.origin, footprint, file, upload_id: tx.new_id() }
       route = error.check_field(
         "route",
         state.routes.get(district.key(details.route)),
@@ -88,7 +87,7 @@ fn upload(caller: SignedIn<Text>, request: Request, name: Name, form: multipart.
       replaced = state.runs.has(district.key(name))
       (
         Uploaded { run: RunView.of(name, run), replaced },
-        state.put_run(edit tx, district.key(name), run),
+        state.put_run(edit tx, district.key(name), run, trace.recordings),
       )
     },
   )

@@ -5,8 +5,10 @@ import ./merged { Heading, Merged, Piece }
 import ./names { Name }
 import ./route { Route }
 import ./run { Run }
+import ./survey { Recording, Trace }
 
 pub const admin_role = 1
+const recordings_per_batch = 5_000
 
 pub data Engineer { district: Name }
 
@@ -27,16 +29,17 @@ fn lane_of(key: Key, run: Run) -> LaneKey { (key.0, run.details.route, run.detai
 // A lane gets a new revision whenever its runs or its route change.
 pub data PendingMerge { lane: LaneKey, revision: Text }
 
-// `unreadable_run` is set if the merge has failed because of that run's stored file.
-pub data Waiting { revision: Text, unreadable_run: Text? = none }
-
 pub type State {
   pub engineers: store.Table<Text, Engineer> = store.Table(),  // by member id
   pub routes: store.Table<Key, Route> = store.Table(),
   pub runs: store.Table<Key, Run, store.InMemory, RunIndexes> = store.Table(),
 
-  // Each lane of a route is in just one of these.
-  pub pending: store.Table<LaneKey, Waiting> = store.Table(),
+  // What was read from each run's file, by the run's key and then the batch's number. It grows
+  // with every survey, and only merges read it.
+  recordings: store.Table<(Text, Text, Int), List<Recording>, store.OnDisk> = store.Table(),
+
+  // Each lane of a route is in just one of these. `pending` has the revision that it waits for.
+  pub pending: store.Table<LaneKey, Text> = store.Table(),
   pub lines: store.Table<LaneKey, Heading> = store.Table(),
 
   // The spans of each line in `lines`, by its lane and then the piece's number.
@@ -62,6 +65,25 @@ pub fn State.readings_on(self, lane: LaneKey) -> Int {
   @runs_on_lane(lane).sum(((_, run)) => run.footprint.readings)
 }
 
+// Returns the trace that a run was uploaded with.
+pub fn State.trace(self, key: Key) -> Trace {
+  run = @runs.get(key) else panic("the caller found this run in the same state")
+  var trace = Trace(run.details.direction, run.origin)
+  for batch in @recordings.all().under(key) {
+    for each in batch.value() {
+      trace.add(each.from, each.to, each.condition) catch _ {
+        panic("it was a valid trace when it was saved")
+      }
+    }
+  }
+
+  if trace.recordings.size != run.footprint.readings {
+    panic("a run is saved with all its recordings")
+  }
+
+  trace
+}
+
 pub fn State.line(self, lane: LaneKey) -> Merged? {
   Merged { heading: try @lines.get(lane), pieces: @pieces.all().under(lane).values() }
 }
@@ -73,16 +95,28 @@ pub fn State.put_route(edit self, edit tx: Tx, key: Key, route: Route) -> List<P
   route.lanes.map(lane => @outdate(edit tx, (key.0, key.1, lane)))
 }
 
-pub fn State.put_run(edit self, edit tx: Tx, key: Key, run: Run) -> List<PendingMerge> {
+pub fn State.put_run(
+  edit self,
+  edit tx: Tx,
+  key: Key,
+  run: Run,
+  recordings: [Recording],
+) -> List<PendingMerge> {
   var lanes: List<LaneKey> = [lane_of(key, run)]
   if @runs.get(key) is some(earlier) { lanes.push_unique(lane_of(key, earlier)) }
   @runs.put(key, run)
+  _ = @recordings.remove_range(:under(key))
+  for number, batch in recordings.chunks(recordings_per_batch) {
+    @recordings.insert((key.0, key.1, number), copy batch)
+  }
+
   lanes.map(lane => @outdate(edit tx, lane))
 }
 
 pub fn State.remove_run(edit self, edit tx: Tx, key: Key) -> List<PendingMerge> {
   run = @runs.get(key) else return []
   @runs.remove(key)
+  _ = @recordings.remove_range(:under(key))
   [@outdate(edit tx, lane_of(key, run))]
 }
 
@@ -97,18 +131,16 @@ fn State.outdate(edit self, edit tx: Tx, lane: LaneKey) -> PendingMerge {
   revision = tx.new_id()
   @lines.remove(lane)
   _ = @pieces.remove_range(:under(lane))
-  @pending.put(lane, Waiting { revision })
+  @pending.put(lane, revision)
   PendingMerge { lane, revision }
 }
 
 pub fn State.is_waiting_for(self, merge: PendingMerge) -> Bool {
-  @pending.get(merge.lane)?.revision == merge.revision
+  @pending.get(merge.lane) == merge.revision
 }
 
 pub fn State.pending_by_district(self) -> List<List<PendingMerge>> {
-  merges = @pending.all()
-    .to_list()
-    .map(((lane, waiting)) => PendingMerge { lane, revision: waiting.revision })
+  merges = @pending.all().to_list().map(((lane, revision)) => PendingMerge { lane, revision })
   merges.group_by(merge => copy merge.lane.0).values()
 }
 
@@ -118,14 +150,6 @@ pub fn State.finish_merge(edit self, lane: LaneKey, merged: Merged) {
   @pending.remove(lane)
   @lines.put(lane, merged.heading)
   for number, piece in merged.pieces { @pieces.insert((lane.0, lane.1, lane.2, number), piece) }
-}
-
-// Returns false if the lane has changed since, in which case the file may simply have been
-// replaced.
-pub fn State.report_unreadable(edit self, merge: PendingMerge, run: Str) -> Bool {
-  if not @is_waiting_for(merge) { return false }
-  @pending.put(merge.lane, Waiting { revision: merge.revision, unreadable_run: run })
-  true
 }
 
 // Whether a lane that a route has is either pending or merged, and any other is neither.
@@ -138,8 +162,7 @@ fn State.accounts_for(self, lane: LaneKey) -> Bool {
 // Whether neither the lane's old line nor a merge that was under way can be shown now.
 fn State.starts_afresh(self, before: State, lane: LaneKey) -> Bool {
   not @lines.has(lane)
-    and (not @pending.has(lane)
-      or @pending.get(lane)?.revision != before.pending.get(lane)?.revision)
+    and (not @pending.has(lane) or @pending.get(lane) != before.pending.get(lane))
 }
 
 // Whether the lane's pieces cover its route if it has a line, and there are none if it hasn't.
@@ -158,7 +181,7 @@ pub State is saved_state.Stored {
 
   fn rules(before: State, after: State, edit tx: Tx) {
     // A new table won't compile until it's listed here.
-    State { engineers, routes, runs, pending, lines, pieces } = after
+    State { engineers, routes, runs, recordings, pending, lines, pieces } = after
 
     by_admin = engineers.all_changes(before.engineers, (_, _, _) => tx.role >= admin_role)
     tx.guard_rule("only an admin changes who is in a district", by_admin)
@@ -166,6 +189,7 @@ pub State is saved_state.Stored {
     district = before.district_of(tx.user_id)
     own_rows = routes.all_changes(before.routes, ((owner, _), _, _) => district == owner)
       and runs.all_changes(before.runs, ((owner, _), _, _) => district == owner)
+      and recordings.all_changes(before.recordings, ((owner, _, _), _, _) => district == owner)
     tx.guard_rule("an engineer changes only their own district's surveys", own_rows)
 
     new_runs_fit = runs.all_changes(before.runs, ((owner, _), _, saved) => {
@@ -198,7 +222,7 @@ pub State is saved_state.Stored {
     })
 
     is_awaited = lines.all_changes(before.lines, (lane, _, saved) => {
-      saved is not some(heading) or before.pending.get(lane)?.revision == heading.revision
+      saved is not some(heading) or before.pending.get(lane) == heading.revision
     })
 
     tx.guard_rule("no line is out of date", runs_outdate and routes_outdate and is_awaited)

@@ -9,6 +9,7 @@ fn example_run(readings: Int = 1) -> Run {
   date = time.date(Moment.epoch())
   Run {
     details: Details { route: "A1", lane: "1", direction: :forward, date, start: "km0" },
+    origin: 0,
     footprint: Footprint { readings, lowest_end: 1_000, highest_start: 0 },
     file: attachments.fake_file(),
     upload_id: "1",
@@ -30,7 +31,7 @@ fn example_state() -> State {
   state.engineers.put("bo", Engineer { district: "south" })
   state.routes.put(("north", "A1"), example_route())
   state.runs.put(("north", "first"), example_run())
-  state.pending.put(lane, Waiting { revision: "old" })
+  state.pending.put(lane, "old")
   state.finish_merge(lane, empty_line("old"))
   state
 }
@@ -88,7 +89,7 @@ test "a lane has at most 1,000 runs and 2,000,000 readings" {
     each((999, 1, true), (1_000, 1, false), (1, 1_999_999, true), (1, 2_000_000, false))
   broken = broken_rule("ann", (state, tx) => {
     for number in 0..added {
-      _ = state.put_run(edit tx, ("north", "{number}"), example_run(readings))
+      _ = state.put_run(edit tx, ("north", "{number}"), example_run(readings), [])
     }
   })
 
@@ -112,10 +113,8 @@ test "no line is out of date" {
 test "each lane is merged or waiting to be" {
   broken = [
     broken_rule("", (state, _) => state.lines.remove(lane)),
-    broken_rule("", (state, _) => state.pending.put(lane, Waiting { revision: "both" })),
-    broken_rule("", (state, _) => state.pending.put(("north", "A1", "2"), Waiting {
-      revision: "no such lane",
-    })),
+    broken_rule("", (state, _) => state.pending.put(lane, "both")),
+    broken_rule("", (state, _) => state.pending.put(("north", "A1", "2"), "no such lane")),
   ]
 
   expect broken.all(rule => rule == "each lane is merged or waiting to be")
@@ -126,7 +125,7 @@ test "a line is saved or removed whole" {
     broken_rule("", (state, _) => state.pieces.remove(("north", "A1", "1", 0))),
     broken_rule("", (state, _) => {
       state.lines.remove(lane)
-      state.pending.put(lane, Waiting { revision: "new" })
+      state.pending.put(lane, "new")
     }),
   ]
 
@@ -137,8 +136,24 @@ test "a line is saved or removed whole" {
 
 test "a merge that was overtaken by a change isn't saved" {
   var state = example_state(), tx = saved_state.fake_tx("ann", Moment.epoch())
-  overtaken = state.put_run(edit tx, ("north", "second"), example_run())[0]
+  overtaken = state.put_run(edit tx, ("north", "second"), example_run(), [])[0]
   latest = state.remove_run(edit tx, ("north", "first"))[0]
   state.finish_merge(lane, empty_line(overtaken.revision))
   expect not state.lines.has(lane) and state.is_waiting_for(latest)
+}
+
+test "a run's recordings are read back, and go when it's corrected or withdrawn" {
+  var state = example_state(), tx = saved_state.fake_tx("ann", Moment.epoch())
+  key: Key = ("north", "first")
+  for count in [recordings_per_batch + 1, 2] {
+    recordings = List.filled_by(count, at => {
+      Recording { from: at, to: at + 1, condition: survey.Condition { roughness: 1, rutting: 2 } }
+    })
+
+    _ = state.put_run(edit tx, key, example_run(count), recordings)
+    expect state.trace(key).recordings == recordings
+  }
+
+  _ = state.remove_run(edit tx, key)
+  expect state.recordings.size() == 0
 }
