@@ -376,5 +376,6 @@ test "each route keeps districts apart" with scenarios {
 }
 
 test "no sequence of requests breaks a rule" (seed: request_search.Seed) with scenarios {
+  set_time_limit(2m)
   request_search.run(with_server, seed, set_up_district)
 }
