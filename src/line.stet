@@ -11,7 +11,7 @@ pub data Measured { survey: Int, condition: Condition }
 pub data Span { start: Int, end: Int, measured: Measured? }
 
 // The spans follow one another with no space between them, from `start` to `end`.
-spec fn tiles(spans: [Span], start: Int, end: Int) -> Bool {
+pub spec fn tiles(spans: [Span], start: Int, end: Int) -> Bool {
   (if spans.size == 0 {
     start == end
   } else {

@@ -24,21 +24,29 @@ fn empty_line(revision: Str) -> Merged {
   Merged(Heading { revision, sources: [] }, line.merge(example_route().extent, []))
 }
 
-// Ann works in the north, and Bo in the south.
-fn example_state() -> State {
+// Ann works in the north, and Bo in the south. The north's lane waits for the revision "old".
+fn unmerged_state() -> State {
   var state = State {}
   state.engineers.put("ann", Engineer { district: "north" })
   state.engineers.put("bo", Engineer { district: "south" })
   state.routes.put(("north", "A1"), example_route())
   state.runs.put(("north", "first"), example_run())
   state.pending.put(lane, "old")
+  state
+}
+
+fn example_state() -> State {
+  var state = unmerged_state()
   state.finish_merge(lane, empty_line("old"))
   state
 }
 
 // Returns the rule that stops `user_id` from making this edit to the example, if any does.
 fn broken_rule(user_id: Str, make_edit: fn(edit State, edit Tx)) -> Text? {
-  before = example_state()
+  broken_rule_in(example_state(), user_id, make_edit)
+}
+
+fn broken_rule_in(before: State, user_id: Str, make_edit: fn(edit State, edit Tx)) -> Text? {
   var after = copy before, tx = saved_state.fake_tx(user_id, Moment.epoch())
   make_edit(edit after, edit tx)
   saved_state.run_rules(before, after, edit tx)
@@ -132,6 +140,18 @@ test "a line is saved or removed whole" {
   expect broken.all(rule => rule == "a line is saved or removed whole")
   expect not empty_line("short")
     .covers(each(line.Extent { start: 0, end: 5_001 }, line.Extent { start: 1, end: 5_000 }))
+}
+
+test "a line with a hole in it isn't saved" {
+  resumes_at = each(10, 4_000)
+  spans: List<line.Span> = [
+    line.Span { start: 0, end: 10, measured: none },
+    line.Span { start: resumes_at, end: 5_000, measured: none },
+  ]
+
+  merged = Merged { ..empty_line("old"), pieces: [Frozen.of(spans)] }
+  broken = broken_rule_in(unmerged_state(), "", (state, _) => state.finish_merge(lane, merged))
+  expect broken == if resumes_at == 10 { none } else { some("a line is saved or removed whole") }
 }
 
 test "a merge that was overtaken by a change isn't saved" {
