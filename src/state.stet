@@ -208,6 +208,12 @@ pub State is saved_state.Stored {
       )
     })
 
+    // If the run itself changed, `runs_outdate` covers the lane that it was on before.
+    recordings_outdate = recordings.all_changes(before.recordings, ((owner, name, _), _, _) => {
+      runs.get((owner, name)) is not some(run)
+        or after.starts_afresh(before, lane_of((owner, name), run))
+    })
+
     routes_outdate = routes.all_changes(before.routes, ((owner, name), earlier, saved) => {
       lanes = [earlier, saved].flat_map(each => if each is some(route) {
         route.lanes
@@ -225,7 +231,10 @@ pub State is saved_state.Stored {
       saved is not some(heading) or before.pending.get(lane) == heading.revision
     })
 
-    tx.guard_rule("no line is out of date", runs_outdate and routes_outdate and is_awaited)
+    tx.guard_rule(
+      "no line is out of date",
+      runs_outdate and recordings_outdate and routes_outdate and is_awaited,
+    )
 
     none_forgotten = pending.all_changes(before.pending, (lane, _, _) => after.accounts_for(lane))
       and lines.all_changes(before.lines, (lane, _, _) => after.accounts_for(lane))

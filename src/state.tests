@@ -16,6 +16,11 @@ fn example_run(readings: Int = 1) -> Run {
   }
 }
 
+fn example_recordings(count: Size = 1, roughness: survey.Roughness = 1) -> List<Recording> {
+  condition = survey.Condition { roughness, rutting: 2 }
+  List.filled_by(count, at => Recording { from: at, to: at + 1, condition })
+}
+
 fn example_route() -> Route { Route(0, 5_000, ["1"], Map.of_pairs([("km0", 0)])) }
 
 const lane: LaneKey = ("north", "A1", "1")
@@ -31,6 +36,7 @@ fn unmerged_state() -> State {
   state.engineers.put("bo", Engineer { district: "south" })
   state.routes.put(("north", "A1"), example_route())
   state.runs.put(("north", "first"), example_run())
+  state.recordings.put(("north", "first", 0), example_recordings())
   state.pending.put(lane, "old")
   state
 }
@@ -118,6 +124,25 @@ test "no line is out of date" {
   expect broken.all(rule => rule == "no line is out of date")
 }
 
+type RecordingsEdit = replace | append | remove
+
+test "a change to a run's recordings alone has to outdate its lane" {
+  // A merge that's under way has read the old recordings, so it's as stale as a line.
+  before = if each(true, false) { example_state() } else { unmerged_state() }
+  (change, outdates) = (each(RecordingsEdit.all), each(true, false))
+  broken = broken_rule_in(before, "ann", (state, tx) => {
+    match change {
+      :replace => state.recordings.put(("north", "first", 0), example_recordings(roughness: 9))
+      :append => state.recordings.put(("north", "first", 1), example_recordings())
+      :remove => state.recordings.remove(("north", "first", 0))
+    }
+
+    if outdates { _ = state.outdate(edit tx, lane) }
+  })
+
+  expect broken == if outdates { none } else { some("no line is out of date") }
+}
+
 test "each lane is merged or waiting to be" {
   broken = [
     broken_rule("", (state, _) => state.lines.remove(lane)),
@@ -166,10 +191,7 @@ test "a run's recordings are read back, and go when it's corrected or withdrawn"
   var state = example_state(), tx = saved_state.fake_tx("ann", Moment.epoch())
   key: Key = ("north", "first")
   for count in [recordings_per_batch + 1, 2] {
-    recordings = List.filled_by(count, at => {
-      Recording { from: at, to: at + 1, condition: survey.Condition { roughness: 1, rutting: 2 } }
-    })
-
+    recordings = example_recordings(count)
     _ = state.put_run(edit tx, key, example_run(count), recordings)
     expect state.trace(key).recordings == recordings
   }
