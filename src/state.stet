@@ -175,6 +175,13 @@ fn State.has_place_for(self, district: Str, run: Run) -> Bool {
   @routes.get((district, run.details.route)) is some(route) and run.misfit(route) is none
 }
 
+// A merge is saved for no user. Any code can make such a change, so all that it may do is give a
+// pending lane its line.
+fn may_change_lane(before: State, after: State, user_id: Str, lane: LaneKey) -> Bool {
+  before.district_of(user_id) == lane.0
+    or (user_id == "" and before.pending.has(lane) and after.lines.has(lane))
+}
+
 pub State is saved_state.Stored {
   keeps_members = true
   keeps_files = true
@@ -247,6 +254,20 @@ pub State is saved_state.Stored {
       })
 
     tx.guard_rule("a line is saved or removed whole", is_whole)
+
+    own_lanes = pending.all_changes(
+      before.pending,
+      (lane, _, _) => may_change_lane(before, after, tx.user_id, lane),
+    )
+      and lines.all_changes(
+        before.lines,
+        (lane, _, _) => may_change_lane(before, after, tx.user_id, lane),
+      )
+      and pieces.all_changes(before.pieces, ((owner, route, lane, _), _, _) => {
+        may_change_lane(before, after, tx.user_id, (owner, route, lane))
+      })
+
+    tx.guard_rule("an engineer changes only their own district's lines", own_lanes)
 
     few_routes =
       routes.all_changes(before.routes, ((owner, _), _, _) => routes.count_under(owner) <= 10_000)

@@ -91,6 +91,30 @@ test "an engineer can't withdraw another district's run" {
     == "an engineer changes only their own district's surveys"
 }
 
+test "an engineer can't change another district's recordings" {
+  expect broken_rule("bo", (state, _) => state.recordings.remove(("north", "first", 0)))
+    == "an engineer changes only their own district's surveys"
+}
+
+const own_lines_only = "an engineer changes only their own district's lines"
+
+test "only its district can take a line off show, or put off its merge" {
+  before = if each(true, false) { example_state() } else { unmerged_state() }
+  user_id = each("ann", "bo", "admin", "")
+  broken = broken_rule_in(before, user_id, (state, tx) => _ = state.outdate(edit tx, lane))
+  expect broken == if user_id == "ann" { none } else { some(own_lines_only) }
+}
+
+test "a worker can give a pending lane its line, and another district's engineer can't" {
+  user_id = each("", "bo")
+  broken = broken_rule_in(
+    unmerged_state(),
+    user_id,
+    (state, _) => state.finish_merge(lane, empty_line("old")),
+  )
+  expect broken == if user_id == "" { none } else { some(own_lines_only) }
+}
+
 test "every run fits its route" {
   expect broken_rule("bo", (state, _) => state.runs.put(("south", "first"), example_run()))
     == "every run fits its route"
