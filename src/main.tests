@@ -2,7 +2,7 @@
 import tasks
 import server/access_test { Customer }
 import server/request_search
-import server/scenarios { becomes_true, kill, power_loss, set_disk_fault, start, wait }
+import server/scenarios { becomes_true, kill, move_clock, power_loss, set_disk_fault, start, wait }
 import ./scenes {
   Upload, add_engineer, engineer, engineer_with_route, file_of, is_merged_soon, large_file, log_in,
   long_route, outline, short_route, try_log_in, upload,
@@ -114,6 +114,20 @@ test "a bad correction is refused, and leaves the earlier run alone" with scenar
     }
 
     expect ann.get("/routes/A1/runs").text_at("runs.0.date") == "2027-03-01"
+  })
+}
+
+test "a survey's date is accepted from when it begins in the first time zone" with scenarios {
+  with_server(() => {
+    ann = engineer_with_route()
+    tomorrow = Upload { date: "2027-03-02" }
+
+    // The scene starts just after 09:00 UTC on March 1, and March 2 begins at 10:00 UTC.
+    move_clock(59m)
+    expect upload(ann, "june", tomorrow).text_at("field") == "date"
+    move_clock(1m)
+    expect upload(ann, "june", tomorrow).status() == 200
+    expect upload(ann, "june", Upload { date: "9999-12-31" }).text_at("field") == "date"
   })
 }
 
@@ -229,6 +243,27 @@ test "a large upload returns before it's merged, and no line is shown meanwhile"
   })
 }
 
+test "a change is merged in the background once its lanes have over 10,000 readings in all"
+    with scenarios {
+  with_server(() => {
+    ann = engineer("ann")
+    route = long_route.replace(`["1"]`, `["1","2"]`)
+    expect ann.put("/routes/A1", route).status() == 204
+    for lane in ["1", "2"] {
+      expect upload(ann, "on{lane}", Upload { lane, file: large_file(5_000) }).status() == 200
+    }
+
+    set_disk_fault(:slow(1s))  // so that no worker finishes before the reply
+    expect ann.post("/routes/A1/merge", "").status() == 204
+    expect upload(ann, "one-more", Upload { file: large_file(1) }).status() == 200
+    expect ann.post("/routes/A1/merge", "").status() == 202
+    expect ann.put("/routes/A1", route).status() == 202
+
+    // A correction that moves a run changes both lanes.
+    expect upload(ann, "one-more", Upload { lane: "2", file: large_file(1) }).status() == 202
+  })
+}
+
 test "a merge that a power failure cut short is done after the restart" with scenarios {
   with_server(() => {
     ann = engineer("ann")
@@ -331,6 +366,17 @@ test "a route's lanes are listed with how much of each is measured" with scenari
       == `{"lane":"1","status":"merged","measured_cm":2000,"gap_cm":8000}`
     expect listed.json_at("lanes.1")
       == `{"lane":"2","status":"merged","measured_cm":0,"gap_cm":10000}`
+  })
+}
+
+test "a long lane's lengths add up all the pieces of its line" with scenarios {
+  with_server(() => {
+    ann = engineer("ann")
+    expect ann.put("/routes/A1", long_route).status() == 204
+    expect upload(ann, "june", Upload { file: large_file() }).status() == 202
+    expect is_merged_soon(ann)
+    expect ann.get("/routes/A1/lanes").json_at("lanes.0")
+      == `{"lane":"1","status":"merged","measured_cm":10001000,"gap_cm":9999000}`
   })
 }
 

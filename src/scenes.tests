@@ -75,9 +75,9 @@ pub fn outline(client: TestClient, path: Str = "/routes/A1/lanes/1") -> Text {
 pub const long_route =
   `{"start_cm":0,"end_cm":20000000,"lanes":["1"],"reference_points":{"west":0}}`
 
-// The smallest run that's merged in the background. It measures the first 100.01 km.
-pub fn large_file() -> Text {
-  rows = List.filled_by(10_001, at => "{at * 10},{at * 10 + 10},1,1")
+// By default it's the smallest run that's merged in the background, and measures 100.01 km.
+pub fn large_file(readings: Size = 10_001) -> Text {
+  rows = List.filled_by(readings, at => "{at * 10},{at * 10 + 10},1,1")
   file_of(rows.map(row => row[..]))
 }
 
