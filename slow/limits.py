@@ -47,9 +47,13 @@ def define(route, lanes, points):
 
 def upload(name, route, lane, start, intervals):
     rows = "".join(f"{begin / 100:.2f},{end / 100:.2f},99.999,999.999\n" for begin, end in intervals)
+    return upload_file(name, route, lane, start, f"from_m,to_m,roughness_iri,rutting_mm\n{rows}")
+
+
+def upload_file(name, route, lane, start, contents):
     fields = {"route": route, "lane": lane, "direction": "forward", "date": "2026-06-01", "start": start}
     parts = [f'name="{field}"\r\n\r\n{value}' for field, value in fields.items()]
-    parts.append(f'name="file"; filename="run.csv"\r\n\r\nfrom_m,to_m,roughness_iri,rutting_mm\n{rows}')
+    parts.append(f'name="file"; filename="run.csv"\r\n\r\n{contents}')
     body = "".join(f"--part\r\nContent-Disposition: form-data; {part}\r\n" for part in parts) + "--part--\r\n"
     return call("PUT", f"/runs/{name}", body.encode(), "multipart/form-data; boundary=part")
 
@@ -109,6 +113,32 @@ def most_rows_in_a_file():
     timed("dense, withdrawal", lambda: must(call("DELETE", "/runs/dense"), 204))
 
 
+def join(name, district):
+    log_in("admin")
+    must(call("POST", "/engineers", {"name": name, "password": "a long secret", "district": district}), 201)
+    log_in(name)
+
+
+def upload_padded(name, size):
+    """Uploads one reading, in a file that an ignored column pads to `size` bytes."""
+    contents = "from_m,to_m,roughness_iri,rutting_mm,notes\n0,10,1,1,".ljust(size, "x")
+    return upload_file(name, "padded", "1", "west", contents)
+
+
+def most_file_bytes():
+    join("bo", "south")
+    define("padded", ["1"], {"west": 0})
+    must(upload_padded("too-large", 32 << 20), 413)
+    sizes = [(32 << 20) - 1_024] * 32 + [32 * 1_024]
+    for number, size in enumerate(sizes):
+        must(upload_padded(f"padded-{number}", size), 200)
+    assert b"over_quota" in must(upload_padded("one-too-many", 100), 403)
+
+    log_in("ann")
+    define("padded", ["1"], {"west": 0})
+    must(upload_padded("other-district", 100), 200)
+
+
 def start(data):
     settings = {"PORT": PORT, "DATA": data, "ADMIN_NAME": "admin", "ADMIN_PASSWORD": "a long secret"}
     server = subprocess.Popen([PROGRAM], env=os.environ | settings, stdout=subprocess.PIPE)
@@ -119,10 +149,8 @@ def start(data):
 with tempfile.TemporaryDirectory() as folder:
     server = start(folder)
     try:
-        log_in("admin")
-        must(call("POST", "/engineers", {"name": "ann", "password": "a long secret", "district": "north"}), 201)
-        log_in("ann")
-        for case in most_rows_in_a_file, most_lanes, most_spans:
+        join("ann", "north")
+        for case in most_file_bytes, most_rows_in_a_file, most_lanes, most_spans:
             case()
 
         server.kill()

@@ -4,6 +4,7 @@
 import cores
 import settings
 import system
+import server/attachments
 import server/auth
 import server/config
 import server/http
@@ -19,7 +20,9 @@ import ./run_api
 import ./state { admin_role, database }
 
 // A line is saved in one change, and the most fragmented has 4,000,000 spans.
-const store_options = saved_state.Options { max_change_bytes: 256 << 20 }
+const max_change_bytes = 256 << 20
+
+const file_bytes_per_district = 1 << 30
 
 fn add_routes(edit router: http.Router<Text>) {
   accounts.add_routes(edit router)
@@ -36,7 +39,10 @@ fn sign_in(request: http.SignInRequest) -> auth.SignIn<Text> {
     .limit_by_tenant(member_id => database.state().district_of(member_id) else "")
 }
 
-fn main() {
+fn main() { serve(file_bytes_per_district) }
+
+// `file_quota` is the bytes of uploaded files that each district may keep.
+fn serve(file_quota: Size) {
   system.private_file_modes()  // so that this machine's other users can't read what it saves
   host = settings.host("HOST") else "127.0.0.1"
   port = settings.port("PORT") else 8080
@@ -45,6 +51,9 @@ fn main() {
     staff_role: admin_role,
     logged_params: ["id", "route", "name"],
   }
+
+  files = attachments.Options { max_bytes_per_owner: file_quota }
+  store_options = saved_state.Options { max_change_bytes, files }
 
   // Check the settings first, since opening the data may upgrade it, and that can't be undone.
   http_config.validate(host)

@@ -91,6 +91,29 @@ test "a run's file is kept as it was sent, until it's corrected or withdrawn" wi
   })
 }
 
+fn serve_with_room_for_two_files() -> u8 {
+  serve(2 * Upload {}.file.size) catch _ { return 1 }
+  0
+}
+
+test "a district's engineers share its room for files, and use none of another's" with scenarios {
+  scenarios.run(serve_with_room_for_two_files, settings: scenes.server_settings, () => {
+    (ann, cy, bo) = (engineer_with_route(), engineer("cy"), engineer("bo", "south"))
+    expect upload(ann, "june", Upload {}).status() == 200
+    expect upload(cy, "july", Upload {}).status() == 200
+    refused = upload(cy, "august", Upload {})
+    expect refused.status() == 403 and refused.text_at("error") == "over_quota"
+
+    expect bo.put("/routes/A1", short_route).status() == 204
+    for name in ["june", "july"] { expect upload(bo, name, Upload {}).status() == 200 }
+
+    // A full district can still correct a run, and makes room by withdrawing one.
+    expect upload(ann, "june", Upload { file: file_of(["0,10,3,3", "10,20,4,4"]) }).status() == 200
+    expect ann.delete("/runs/july").status() == 204
+    expect upload(cy, "august", Upload {}).status() == 200
+  })
+}
+
 test "a bad correction is refused, and leaves the earlier run alone" with scenarios {
   with_server(() => {
     ann = engineer_with_route()
