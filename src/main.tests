@@ -1,8 +1,13 @@
 // These tests run the real server on a simulated network, disk and clock.
+import json
 import tasks
 import server/access_test { Customer }
 import server/request_search
-import server/scenarios { becomes_true, kill, move_clock, power_loss, set_disk_fault, start, wait }
+import server/scenarios {
+  Reply, TestClient, anonymous, becomes_true, kill, move_clock, power_loss, set_disk_fault, start,
+  wait,
+}
+import server/two_worlds
 import ./scenes {
   Upload, add_engineer, engineer, engineer_with_route, file_of, is_merged_soon, large_file, log_in,
   long_route, outline, short_route, try_log_in, upload,
@@ -421,6 +426,37 @@ test "a merge that a full disk refused is tried again, with no restart" with sce
     wait(1m)
     expect outline(ann, "/routes/A1/lanes/6?status=gap") == "10001000-20000000 gap"
   })
+}
+
+// This gives two_worlds a request to copy. It ends the client's session, so it returns a new one.
+fn after_new_password(name: Str, client: TestClient) -> TestClient {
+  same = json.object().put("password", "{name} password").put("new_password", "{name} password")
+  expect client.post("/password", same.finish()).status() == 200
+  log_in(name)
+}
+
+// Runs one scene with Ann's change and without it. Bo is in another district, which uses the same
+// names for its route and its run.
+fn expect_to_hide(change: concurrent fn(TestClient) -> Reply) {
+  two_worlds.run(with_server, worlds => {
+    ann = engineer_with_route()
+    bo = after_new_password("bo", engineer("bo", "south"))
+    admin = after_new_password("admin", log_in("admin"))
+    expect upload(ann, "may", Upload { start: "bridge" }).status() == 200
+    _ = worlds.secretly(owner: ann, outsiders: [bo, admin, anonymous()], () => change(ann))
+
+    expect bo.put("/routes/A1", short_route).status() == 204
+    expect upload(bo, "june", Upload { date: "2025-06-01" }).status() == 200
+    worlds.also_get(["/routes/A1/lanes/1?limit=1", "/routes/A1/condition.csv?status=gap"])
+  })
+}
+
+test "nobody outside a district can tell that it uploaded a run" with scenarios {
+  expect_to_hide(ann => upload(ann, "june", Upload {}))
+}
+
+test "nobody outside a district can tell that it described a route" with scenarios {
+  expect_to_hide(ann => ann.put("/routes/A2", short_route))
 }
 
 // The next two tests find each route by themselves, and copy the requests that are sent here.
