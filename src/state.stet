@@ -191,13 +191,15 @@ pub State is saved_state.Stored {
     State { engineers, routes, runs, recordings, pending, lines, pieces } = after
 
     by_admin = engineers.all_changes(before.engineers, (_, _, _) => tx.role >= admin_role)
-    tx.guard_rule("only an admin changes who is in a district", by_admin)
+    kept_by_admin = tx.keeps_rule("only an admin changes who is in a district", by_admin)
+    proved require kept_by_admin
 
     district = before.district_of(tx.user_id)
     own_rows = routes.all_changes(before.routes, ((owner, _), _, _) => district == owner)
       and runs.all_changes(before.runs, ((owner, _), _, _) => district == owner)
       and recordings.all_changes(before.recordings, ((owner, _, _), _, _) => district == owner)
-    tx.guard_rule("an engineer changes only their own district's surveys", own_rows)
+    kept_own_rows = tx.keeps_rule("an engineer changes only their own district's surveys", own_rows)
+    proved require kept_own_rows
 
     new_runs_fit = runs.all_changes(before.runs, ((owner, _), _, saved) => {
       saved is not some(run) or after.has_place_for(owner, run)
@@ -267,7 +269,8 @@ pub State is saved_state.Stored {
         may_change_lane(before, after, tx.user_id, (owner, route, lane))
       })
 
-    tx.guard_rule("an engineer changes only their own district's lines", own_lanes)
+    kept_own_lanes = tx.keeps_rule("an engineer changes only their own district's lines", own_lanes)
+    proved require kept_own_lanes
 
     few_routes =
       routes.all_changes(before.routes, ((owner, _), _, _) => routes.count_under(owner) <= 10_000)
