@@ -84,8 +84,24 @@ pub fn State.trace(self, key: Key) -> Trace {
   trace
 }
 
+spec fn State.piece(self, lane: LaneKey, number: Int) -> Piece? {
+  @pieces.row((lane.0, lane.1, lane.2, number))
+}
+
+// The lane's rows have this heading and these pieces, and no piece follows them.
+pub spec fn State.stores(self, lane: LaneKey, merged: Merged) -> Bool {
+  @lines.row(lane) == some(merged.heading)
+    and (every number, piece in merged.pieces { @piece(lane, number) == some(piece) })
+    and @piece(lane, merged.pieces.size) is none
+}
+
 pub fn State.line(self, lane: LaneKey) -> Merged? {
-  Merged { heading: try @lines.get(lane), pieces: @pieces.all().under(lane).values() }
+  claim if result is some(merged) { @stores(lane, merged) } else { @lines.row(lane) is none }
+
+  heading = try @lines.get(lane)
+  var pieces = List<Piece>()
+  while @pieces.get((lane.0, lane.1, lane.2, pieces.size)) is some(piece) { pieces.push(piece) }
+  Merged { heading, pieces }
 }
 
 // Returns the merges that this makes necessary, as do the next two.
@@ -146,10 +162,27 @@ pub fn State.pending_by_district(self) -> List<List<PendingMerge>> {
 
 // Drops the line if the lane changed while it was being merged.
 pub fn State.finish_merge(edit self, lane: LaneKey, merged: Merged) {
+  claim if (old self).pending.row(lane) == some(merged.heading.revision) {
+    @stores(lane, merged) and @pending.row(lane) is none
+  } else {
+    identical(self, old self)
+  }
+
   if not @is_waiting_for(PendingMerge { lane, revision: merged.heading.revision }) { return }
   @pending.remove(lane)
+  _ = @pieces.remove_range(:under(lane))
   @lines.put(lane, merged.heading)
-  for number, piece in merged.pieces { @pieces.insert((lane.0, lane.1, lane.2, number), piece) }
+  for number, piece in merged.pieces {
+    invariant every other: Int { @piece(lane, other) == merged.pieces[..number].get(other) }
+
+    @pieces.insert((lane.0, lane.1, lane.2, number), piece)
+  }
+}
+
+// A lane's rows hold just one line, so the one that's read is the one that was saved.
+pub proof fn line_reads_back(state: State, lane: LaneKey, saved: Merged) {
+  require state.stores(lane, saved)
+  claim state.line(lane) == some(saved)
 }
 
 // Whether a lane that a route has is either pending or merged, and any other is neither.
@@ -168,7 +201,9 @@ fn State.starts_afresh(self, before: State, lane: LaneKey) -> Bool {
 // Whether the lane's pieces cover its route if it has a line, and there are none if it hasn't.
 fn State.has_whole_line(self, lane: LaneKey) -> Bool {
   merged = @line(lane) else return @pieces.count_under(lane) == 0
-  @routes.get((lane.0, lane.1)) is some(route) and merged.covers(route.extent)
+  @pieces.count_under(lane) == merged.pieces.size
+    and @routes.get((lane.0, lane.1)) is some(route)
+    and merged.covers(route.extent)
 }
 
 fn State.has_place_for(self, district: Str, run: Run) -> Bool {

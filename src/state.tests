@@ -203,6 +203,15 @@ test "a line with a hole in it isn't saved" {
   expect broken == if resumes_at == 10 { none } else { some("a line is saved or removed whole") }
 }
 
+test "a line isn't saved with a piece that can't be reached" {
+  broken = broken_rule_in(unmerged_state(), "", (state, _) => {
+    state.finish_merge(lane, empty_line("old"))
+    state.pieces.put(("north", "A1", "1", each(-1, 2)), empty_line("old").pieces[0])
+  })
+
+  expect broken == "a line is saved or removed whole"
+}
+
 test "a merge that was overtaken by a change isn't saved" {
   var state = example_state(), tx = saved_state.fake_tx("ann", Moment.epoch())
   overtaken = state.put_run(edit tx, ("north", "second"), example_run(), [])[0]
