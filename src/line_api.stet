@@ -2,17 +2,14 @@
 import csv
 import format
 import json { Json }
-import time { Date }
 import server/http { Request, SignedIn }
 import server/sheets
 import server/verbs { Verbs }
 import ./access
-import ./line { Span }
-import ./merged { Merged }
 import ./merges { Progress }
 import ./names { Name }
 import ./state { database, LaneKey, State }
-import ./survey { Position, Roughness, Rutting }
+import ./views { LinePage, SpanView, Status, Wanted, is_wanted, length_of, page_of }
 
 pub fn add_routes(edit router: http.Router<Text>) {
   router.read("GET /routes/:route/lanes", list_lanes)
@@ -50,50 +47,6 @@ fn LaneView.of(state: State, key: LaneKey) -> LaneView {
   }
 }
 
-fn length_of(merged: Merged, status: Status) -> Int {
-  merged.pieces.sum(piece => {
-    piece.sum(span => if status_of(span) == status { span.end - span.start } else { 0 })
-  })
-}
-
-type Status = measured | gap
-
-fn status_of(span: Span) -> Status {
-  if span.measured is none { :gap } else { :measured }
-}
-
-fn is_wanted(span: Span, status: Status?) -> Bool { status is none or status == status_of(span) }
-
-data SpanView is Json {
-  start_cm: Int,
-  end_cm: Int,
-  status: Status,
-  roughness_iri: Roughness?,
-  rutting_mm: Rutting?,
-  survey_date: Date?,
-  run: Text?,
-}
-
-fn SpanView.of(merged: Merged, span: Span) -> SpanView {
-  source = span.measured.map(measured => merged.heading.sources[measured.survey])
-  SpanView {
-    start_cm: span.start,
-    end_cm: span.end,
-    status: status_of(span),
-    roughness_iri: span.measured?.condition.roughness,
-    rutting_mm: span.measured?.condition.rutting,
-    survey_date: source?.date,
-    run: source?.run,
-  }
-}
-
-type PageSize = Int where 1 <= it <= 10_000
-data Wanted is http.Query { from_cm: Position = 0, limit: PageSize = 1_000, status: Status? }
-
-// Pages with the same `revision` are parts of the same line.
-data LinePage { revision: Text, spans: List<SpanView>, next_cm: Int? }
-LinePage is Json
-
 fn show_line(
   caller: SignedIn<Text>,
   request: Request,
@@ -104,24 +57,6 @@ fn show_line(
   database.read(request, state => {
     page_of(access.district_for(state, caller.id).line(state, route, lane), wanted)
   })
-}
-
-fn page_of(merged: Merged, wanted: Wanted) -> LinePage {
-  var page = LinePage { revision: merged.heading.revision, spans: [], next_cm: none }
-  for piece in merged.pieces {
-    first = piece.partition_point(span => span.end <= wanted.from_cm)
-    for span in piece[first..] {
-      if not is_wanted(span, wanted.status) { continue }
-      if page.spans.size == wanted.limit {
-        page.next_cm = span.start
-        return page
-      }
-
-      page.spans.push(SpanView.of(merged, span))
-    }
-  }
-
-  page
 }
 
 data WantedRows is http.Query { status: Status? }
@@ -152,7 +87,7 @@ fn download(
       for piece in merged.pieces {
         for span in piece {
           if not is_wanted(span, wanted.status) { continue }
-          row = SheetRow { route, lane, span: format.Flat(SpanView.of(merged, span)) }
+          row = SheetRow { route, lane, span: format.Flat(SpanView.of(merged.heading, span)) }
           sheet.write_record(row) catch _ { panic("a SheetRow fits its own header") }
         }
 
