@@ -21,6 +21,21 @@ pub spec fn tiles(spans: [Span], start: Int, end: Int) -> Bool {
     and every at in 1..spans.size { spans[at - 1].end == spans[at].start }
 }
 
+pub spec fn is_in_order(spans: [Span]) -> Bool {
+  (every span in spans { span.start < span.end }) and every later in 0..spans.size {
+    every earlier in 0..later { spans[earlier].end <= spans[later].start }
+  }
+}
+
+pub proof fn tiles_are_in_order(spans: [Span], start: Int, end: Int) {
+  require tiles(spans, start, end)
+  claim is_in_order(spans)
+
+  if spans.last() is some(last) {
+    tiles_are_in_order(spans[..spans.size - 1], start, last.start)
+  }
+}
+
 pub type Line { pub readonly extent: Extent, pub readonly spans: List<Span> }
   claim tiles(@spans, @extent.start, @extent.end)
 

@@ -2,8 +2,8 @@
 import json { Json }
 import time { Date }
 import server/http
-import ./line { Span, tiles }
-import ./merged { Heading, Merged, joined }
+import ./line { Span, is_in_order, tiles }
+import ./merged { Heading, Merged, Piece, joined }
 import ./survey { Position, Roughness, Rutting }
 
 pub type Status = measured | gap
@@ -102,20 +102,117 @@ pub data Wanted is http.Query { from_cm: Position = 0, limit: PageSize = 1_000, 
 pub data LinePage { revision: Text, spans: List<SpanView>, next_cm: Int? }
 pub LinePage is Json
 
+// The spans that a request's pages have to show between them.
+pub spec fn asked_from(spans: [Span], from_cm: Int, status: Status?) -> [Span] {
+  spans.filter(span => span.end > from_cm and is_asked_for(span, status))
+}
+
+// The page has the first of the spans that were asked for, and says where the next one starts.
+pub spec fn is_page_of(page: LinePage, heading: Heading, spans: [Span], wanted: Wanted) -> Bool {
+  asked = asked_from(spans, wanted.from_cm, wanted.status)
+  page.revision == heading.revision
+    and page.spans == asked.first_items(wanted.limit).map(span => view_of(heading, span))
+    and page.next_cm == asked.get(wanted.limit)?.start
+}
+
+proof fn splits_at_piece(pieces: [Piece], number: Int) {
+  require 0 <= number < pieces.size
+  claim joined(pieces)
+    == joined(pieces[..number]) + pieces[number].value + joined(pieces[number + 1..])
+}
+
+proof fn middle_is_in_order(before: [Span], middle: [Span], after: [Span]) {
+  require is_in_order(before + middle + after)
+  claim is_in_order(middle)
+
+  prove every at in 0..middle.size { middle[at] == (before + middle + after)[before.size + at] }
+}
+
 pub fn page_of(merged: Merged, wanted: Wanted) -> LinePage {
-  var page = LinePage { revision: merged.heading.revision, spans: [], next_cm: none }
-  for piece in merged.pieces {
+  claim if is_in_order(joined(merged.pieces)) {
+    is_page_of(result, merged.heading, joined(merged.pieces), wanted)
+  }
+
+  (spans, next_cm) = spans_on_page(merged.pieces, wanted)
+  LinePage {
+    revision: merged.heading.revision,
+    spans: spans.map(span => SpanView.of(merged.heading, span)),
+    next_cm,
+  }
+}
+
+fn spans_on_page(pieces: [Piece], wanted: Wanted) -> (List<Span>, Int?) {
+  spec asked = asked_from(joined(pieces), wanted.from_cm, wanted.status)
+  spec is_sorted = is_in_order(joined(pieces))
+  claim if is_sorted { result.0 == asked.first_items(wanted.limit) }
+  claim if is_sorted { result.1 == asked.get(wanted.limit)?.start }
+
+  var spans = List<Span>()
+  for number, piece in pieces {
+    invariant spans.size <= wanted.limit
+    invariant if is_sorted {
+      spans == asked_from(joined(pieces[..number]), wanted.from_cm, wanted.status)
+    }
+
+    proof splits_at_piece(pieces, number)
+    prove if is_sorted { is_in_order(piece) } by {
+      middle_is_in_order(joined(pieces[..number]), piece, joined(pieces[number + 1..]))
+    }
+
     first = piece.partition_point(span => span.end <= wanted.from_cm)
-    for span in piece[first..] {
-      if not is_wanted(span, wanted.status) { continue }
-      if page.spans.size == wanted.limit {
-        page.next_cm = span.start
-        return page
+    prove if is_sorted {
+      every at, span in piece { (at < first) == (span.end <= wanted.from_cm) }
+    }
+
+    prove if is_sorted {
+      asked_from(piece[..first], wanted.from_cm, wanted.status).size == 0
+    }
+
+    spec earlier = spans
+    for at in first..piece.size {
+      invariant spans.size <= wanted.limit
+      invariant if is_sorted {
+        spans == earlier + asked_from(piece[..at], wanted.from_cm, wanted.status)
       }
 
-      page.spans.push(SpanView.of(merged.heading, span))
+      span = piece[at]
+      if not is_wanted(span, wanted.status) { continue }
+      if spans.size == wanted.limit {
+        prove piece.value == piece[..at] + [span] + piece[at + 1..]
+        prove if is_sorted {
+          asked_from(piece, wanted.from_cm, wanted.status)
+            == asked_from(piece[..at], wanted.from_cm, wanted.status)
+              + [span]
+              + asked_from(piece[at + 1..], wanted.from_cm, wanted.status)
+        }
+
+        prove if is_sorted {
+          asked
+            == spans
+              + [span]
+              + asked_from(piece[at + 1..], wanted.from_cm, wanted.status)
+              + asked_from(joined(pieces[number + 1..]), wanted.from_cm, wanted.status)
+        }
+
+        return (spans, span.start)
+      }
+
+      spans.push(span)
     }
   }
 
-  page
+  (spans, none)
+}
+
+// Asking again from a page's `next_cm` gives just the spans that come after that page.
+pub proof fn pages_skip_and_repeat_nothing(
+  spans: [Span],
+  from_cm: Int,
+  status: Status?,
+  limit: Size,
+) {
+  require is_in_order(spans), limit < asked_from(spans, from_cm, status).size
+
+  spec asked = asked_from(spans, from_cm, status)
+  claim asked_from(spans, asked[limit].start, status) == asked[limit..]
 }
