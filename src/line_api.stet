@@ -1,6 +1,5 @@
 // The requests that show a route's merged sections and its gaps.
 import csv
-import format
 import json { Json }
 import server/http { Request, SignedIn }
 import server/sheets
@@ -9,7 +8,7 @@ import ./access
 import ./merges { Progress }
 import ./names { Name }
 import ./state { database, LaneKey, State }
-import ./views { LinePage, SpanView, Status, Wanted, is_wanted, length_of, page_of }
+import ./views { LinePage, SheetRow, Status, Wanted, batches_of, length_of, page_of }
 
 pub fn add_routes(edit router: http.Router<Text>) {
   router.read("GET /routes/:route/lanes", list_lanes)
@@ -60,12 +59,10 @@ fn show_line(
 }
 
 data WantedRows is http.Query { status: Status? }
-data SheetRow is csv.Csv { route: Text, lane: Text, span: format.Flat<SpanView> }
 
 const byte_order_mark = "\u{feff}"  // It tells Excel that the file is UTF-8.
 
-// Sends every lane of the route, as they all were at one moment. That can be millions of rows, so
-// they're sent a piece at a time.
+// Sends every lane of the route, as they all were at one moment.
 fn download(
   caller: SignedIn<Text>,
   edit out: http.Stream,
@@ -83,16 +80,12 @@ fn download(
     var sheet = csv.Writer.for_people(',')
     sheet.write_header<SheetRow>()
     body.add(byte_order_mark)
-    for (lane, merged) in lines {
-      for piece in merged.pieces {
-        for span in piece {
-          if not is_wanted(span, wanted.status) { continue }
-          row = SheetRow { route, lane, span: format.Flat(SpanView.of(merged.heading, span)) }
-          sheet.write_record(row) catch _ { panic("a SheetRow fits its own header") }
-        }
-
-        body.add(sheet.take_text())
+    for batch in batches_of(lines) {
+      for row in batch.rows(route, wanted.status) {
+        sheet.write_record(row) catch _ { panic("a SheetRow fits its own header") }
       }
+
+      body.add(sheet.take_text())
     }
   })
 }

@@ -1,9 +1,12 @@
 // What an engineer is shown of a lane's line. The claims are about the line, whatever its pieces.
+import csv
+import format
 import json { Json }
 import time { Date }
 import server/http
 import ./line { Span, is_in_order, tiles }
 import ./merged { Heading, Merged, Piece, joined }
+import ./names { Name }
 import ./survey { Position, Roughness, Rutting }
 
 pub type Status = measured | gap
@@ -12,9 +15,7 @@ fn status_of(span: Span) -> Status {
   if span.measured is none { :gap } else { :measured }
 }
 
-pub fn is_wanted(span: Span, status: Status?) -> Bool {
-  status is none or status == status_of(span)
-}
+fn is_wanted(span: Span, status: Status?) -> Bool { status is none or status == status_of(span) }
 
 // Whether a request for `status` asks for this span.
 pub spec fn is_asked_for(span: Span, status: Status?) -> Bool {
@@ -80,7 +81,7 @@ pub spec fn view_of(heading: Heading, span: Span) -> SpanView {
   }
 }
 
-pub fn SpanView.of(heading: Heading, span: Span) -> SpanView {
+fn SpanView.of(heading: Heading, span: Span) -> SpanView {
   claim result == view_of(heading, span)
 
   source = span.measured.map(measured => heading.sources[measured.survey])
@@ -215,4 +216,75 @@ pub proof fn pages_skip_and_repeat_nothing(
 
   spec asked = asked_from(spans, from_cm, status)
   claim asked_from(spans, asked[limit].start, status) == asked[limit..]
+}
+
+pub data SheetRow is csv.Csv { route: Text, lane: Text, span: format.Flat<SpanView> }
+
+// A lane's name, and its line.
+pub type LaneLine = (Name, Merged)
+
+// A download can be millions of rows, so they're made and sent a piece of a line at a time.
+pub data Batch { lane: Text, heading: Frozen<Heading>, piece: Piece }
+
+spec fn rows_for(
+  route: Str,
+  lane: Str,
+  heading: Heading,
+  spans: [Span],
+  status: Status?,
+) -> [SheetRow] {
+  spans
+    .filter(span => is_asked_for(span, status))
+    .map(span => SheetRow { route, lane, span: format.Flat(view_of(heading, span)) })
+}
+
+spec fn rows_in(batches: [Batch], route: Str, status: Status?) -> [SheetRow] {
+  batches.flat_map(batch => rows_for(route, batch.lane, batch.heading, batch.piece, status))
+}
+
+// A row for each span that was asked for, in order, one lane after another.
+spec fn whole_sheet(lines: [LaneLine], route: Str, status: Status?) -> [SheetRow] {
+  lines.flat_map(
+    ((lane, merged)) => rows_for(route, lane, merged.heading, joined(merged.pieces), status)
+  )
+}
+
+pub fn batches_of(lines: [LaneLine]) -> List<Batch> {
+  claim every route: Text {
+    every status: Status? {
+      rows_in(result, route, status) == whole_sheet(lines, route, status)
+    }
+  }
+
+  var batches = List<Batch>()
+  for done, (lane, merged) in lines {
+    invariant every route: Text {
+      every status: Status? {
+        rows_in(batches, route, status) == whole_sheet(lines[..done], route, status)
+      }
+    }
+
+    heading = Frozen.of(merged.heading)
+    for number, piece in merged.pieces {
+      invariant every route: Text {
+        every status: Status? {
+          rows_in(batches, route, status)
+            == whole_sheet(lines[..done], route, status)
+              + rows_for(route, lane, heading, joined(merged.pieces[..number]), status)
+        }
+      }
+
+      batches.push(Batch { lane, heading, piece })
+    }
+  }
+
+  batches
+}
+
+pub fn Batch.rows(self, route: Str, status: Status?) -> List<SheetRow> {
+  claim result == rows_for(route, @lane, @heading, @piece, status)
+
+  @piece
+    .filter(span => is_wanted(span, status))
+    .map(span => SheetRow { route, lane: @lane, span: format.Flat(SpanView.of(@heading, span)) })
 }
