@@ -3,12 +3,12 @@ import server/saved_state { Tx }
 import server/store
 import ./merged { Heading, Merged, Piece }
 import ./names { Name }
+import ./recordings { has_recorded, load_trace, save_recordings }
 import ./route { Route }
 import ./run { Run }
 import ./survey { Recording, Trace }
 
 pub const admin_role = 1
-const recordings_per_batch = 5_000
 
 pub data Engineer { district: Name }
 
@@ -65,18 +65,20 @@ pub fn State.readings_on(self, lane: LaneKey) -> Int {
   @runs_on_lane(lane).sum(((_, run)) => run.footprint.readings)
 }
 
+// The trace has the run's direction and origin, and the recordings that are stored for it.
+pub spec fn State.is_trace_of(self, key: Key, trace: Trace) -> Bool {
+  @runs.row(key) is some(run)
+    and trace.direction == run.details.direction
+    and trace.origin == run.origin
+    and has_recorded(@recordings, key, trace.recordings)
+}
+
 // Returns the trace that a run was uploaded with.
 pub fn State.trace(self, key: Key) -> Trace {
-  run = @runs.get(key) else panic("the caller found this run in the same state")
-  var trace = Trace(run.details.direction, run.origin)
-  for batch in @recordings.all().under(key) {
-    for each in batch.value() {
-      trace.add(each.from, each.to, each.condition) catch _ {
-        panic("it was a valid trace when it was saved")
-      }
-    }
-  }
+  claim @is_trace_of(key, result)
 
+  run = @runs.get(key) else panic("the caller found this run in the same state")
+  trace = load_trace(@recordings, key, run.details.direction, run.origin)
   if trace.recordings.size != run.footprint.readings {
     panic("a run is saved with all its recordings")
   }
@@ -118,14 +120,13 @@ pub fn State.put_run(
   run: Run,
   recordings: [Recording],
 ) -> List<PendingMerge> {
+  // Nothing is left of a run that it replaces.
+  claim identical(@runs.row(key), some(run)) and has_recorded(@recordings, key, recordings)
+
   var lanes: List<LaneKey> = [lane_of(key, run)]
   if @runs.get(key) is some(earlier) { lanes.push_unique(lane_of(key, earlier)) }
   @runs.put(key, run)
-  _ = @recordings.remove_range(:under(key))
-  for number, batch in recordings.chunks(recordings_per_batch) {
-    @recordings.insert((key.0, key.1, number), copy batch)
-  }
-
+  save_recordings(edit @recordings, key, recordings)
   lanes.map(lane => @outdate(edit tx, lane))
 }
 

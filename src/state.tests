@@ -3,6 +3,7 @@
 import time
 import server/attachments
 import ./line
+import ./recordings { recordings_per_batch }
 import ./run { Details, Footprint }
 
 fn example_run(readings: Int = 1) -> Run {
