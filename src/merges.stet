@@ -10,10 +10,8 @@ import server/http
 import server/rules
 import server/store
 import server/work_queue
-import ./merged { Heading, Merged, Source }
-import ./line { Extent }
-import ./state { database, PendingMerge, State }
-import ./survey { Survey }
+import ./inputs { inputs_of }
+import ./state { database, PendingMerge }
 
 // A merge reads all of its lane's runs, so it's their size that counts, and not just the upload's.
 const max_readings_to_wait_for = 10_000  // 100 km of survey
@@ -80,27 +78,7 @@ fn log_failure(merge: PendingMerge, failure: error.Error) {
 // Does nothing if the lane has been merged already, or has changed again and so has a later merge.
 fn carry_out(merge: PendingMerge) {
   inputs = store.read_state(database.state(), state => inputs_of(state, merge)) else return
-  merged = cores.compute(() => Merged(inputs.heading, line.merge(inputs.extent, inputs.surveys)))
-    else fail error.unavailable("the merge was interrupted")
+  merged =
+    cores.compute(() => inputs.merge()) else fail error.unavailable("the merge was interrupted")
   database.change(rules.no_caller(), (state, _) => state.finish_merge(merge.lane, merged))
-}
-
-data Inputs { heading: Heading, extent: Extent, surveys: List<Survey> }
-
-fn inputs_of(state: State, merge: PendingMerge) -> Frozen<Inputs>? {
-  if not state.is_waiting_for(merge) { return none }
-
-  (district, route_name, _) = merge.lane
-  route = state.routes.get((district, route_name)) else panic("a pending lane has a route")
-
-  // The order of the uploads settles a tie between their dates.
-  runs = state.runs_on_lane(merge.lane).sorted_by(((_, run)) => run.upload_id[..])
-  sources = runs.map(((name, run)) => Source { run: name, date: run.details.date })
-  surveys = runs.map(((name, run)) => {
-    began_at = route.reference_points.get(run.details.start) else panic("every run fits its route")
-    state.trace((district, name)).place(began_at, run.details.date)
-  })
-
-  heading = Heading { revision: merge.revision, sources }
-  Frozen.of(Inputs { heading, extent: route.extent, surveys })
 }

@@ -57,7 +57,23 @@ pub fn State.runs_on_route(self, route: Key) -> List<(Text, Run)> {
   @runs.all_by(it => it.lane).under(route).to_list().map(((key, run)) => (key.1, run))
 }
 
+pub spec fn State.is_on_lane(self, lane: LaneKey, name: Str) -> Bool {
+  @runs.row((lane.0, name)) is some(run)
+    and run.details.route == lane.1
+    and run.details.lane == lane.2
+}
+
 pub fn State.runs_on_lane(self, lane: LaneKey) -> List<(Text, Run)> {
+  claim every (name, run) in result {
+    @is_on_lane(lane, name) and identical(@runs.row((lane.0, name)), some(run))
+  }
+
+  claim every name: Text {
+    if @is_on_lane(lane, name) {
+      any (listed, _) in result { listed == name }
+    }
+  }
+
   @runs.all_with_key(it => it.lane, lane).to_list().map(((key, run)) => (key.1, run))
 }
 

@@ -92,13 +92,17 @@ spec fn is_mapped(trace: Trace, began_at: Int, recording: Recording, reading: Re
     and reading.condition == recording.condition
 }
 
+// The survey has one reading for each of the trace's recordings, and no others.
+pub spec fn is_placed(trace: Trace, began_at: Int, survey: Survey) -> Bool {
+  survey.readings.size == trace.recordings.size and every at, recording in trace.recordings {
+    in_order = if trace.direction is :forward { at } else { trace.recordings.size - 1 - at }
+    is_mapped(trace, began_at, recording, survey.readings[in_order])
+  }
+}
+
 // Maps a run that began at the position `began_at`.
 pub fn Trace.place(self, began_at: Position, date: Date) -> Survey {
-  claim result.date == date and result.readings.size == @recordings.size
-  claim every at, recording in @recordings {
-    in_order = if @direction is :forward { at } else { @recordings.size - 1 - at }
-    is_mapped(self, began_at, recording, result.readings[in_order])
-  }
+  claim result.date == date and is_placed(self, began_at, result)
 
   // Chainage rises and falls with the linear reference in both directions, so one shift maps it.
   shift = began_at - @origin

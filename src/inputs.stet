@@ -1,0 +1,93 @@
+// What a merge reads from the stored data, and the line that it makes of that.
+import ./line { Extent }
+import ./merged { Heading, Merged, Source, joined }
+import ./route { Route }
+import ./run { Run }
+import ./state { LaneKey, PendingMerge, State }
+import ./survey { Survey, Trace, is_placed }
+
+// `heading.sources` has the run that each of the surveys came from.
+pub data Inputs { heading: Heading, extent: Extent, surveys: List<Survey> }
+
+// The survey has the date and the stored recordings of the district's run, mapped from the
+// reference point where that began.
+spec fn is_survey_of(state: State, district: Str, route: Route, name: Str, survey: Survey) -> Bool {
+  state.runs.row((district, name)) is some(run)
+    and survey.date == run.details.date
+    and route.reference_points.get(run.details.start) is some(began_at)
+    and any trace: Trace {
+      state.is_trace_of((district, name), trace) and is_placed(trace, began_at, survey)
+    }
+}
+
+fn survey_of(state: State, district: Str, route: Route, name: Str) -> Survey {
+  claim is_survey_of(state, district, route, name, result)
+
+  run = state.runs.get((district, name)) else panic("the caller found this run in the same state")
+  began_at = route.reference_points.get(run.details.start) else panic("every run fits its route")
+  state.trace((district, name)).place(began_at, run.details.date)
+}
+
+spec fn upload_id_of(state: State, district: Str, source: Source) -> Text {
+  state.runs.row((district, source.run))?.upload_id else ""
+}
+
+// The sources are all of the lane's runs and no others, in the order of their uploads.
+spec fn lists_runs(state: State, lane: LaneKey, sources: [Source]) -> Bool {
+  (every source in sources {
+    state.is_on_lane(lane, source.run)
+      and state.runs.row((lane.0, source.run))?.details.date == source.date
+  })
+    and (every name: Text {
+      if state.is_on_lane(lane, name) {
+        any source in sources { source.run == name }
+      }
+    })
+    and every later in 0..sources.size {
+      every earlier in 0..later {
+        upload_id_of(state, lane.0, sources[earlier]) <= upload_id_of(state, lane.0, sources[later])
+      }
+    }
+}
+
+// The order of the uploads settles a tie between their dates.
+fn sources_of(state: State, lane: LaneKey) -> List<Source> {
+  claim lists_runs(state, lane, result)
+
+  runs = state.runs_on_lane(lane).sorted_by(((_, run)) => run.upload_id[..])
+  runs.map(((name, run)) => Source { run: name, date: run.details.date })
+}
+
+spec fn are_inputs_of(state: State, merge: PendingMerge, inputs: Inputs) -> Bool {
+  (district, route_name, _) = merge.lane
+  inputs.heading.revision == merge.revision
+    and lists_runs(state, merge.lane, inputs.heading.sources)
+    and state.routes.row((district, route_name)) is some(route)
+    and inputs.extent == route.extent
+    and inputs.surveys.size == inputs.heading.sources.size
+    and every at, source in inputs.heading.sources {
+      is_survey_of(state, district, route, source.run, inputs.surveys[at])
+    }
+}
+
+// Returns none if the lane has been merged already, or has changed again.
+pub fn inputs_of(state: State, merge: PendingMerge) -> Frozen<Inputs>? {
+  claim (result is not none) == (state.pending.row(merge.lane) == some(merge.revision))
+  claim if result is some(inputs) { are_inputs_of(state, merge, inputs) }
+
+  if not state.is_waiting_for(merge) { return none }
+
+  (district, route_name, _) = merge.lane
+  route = state.routes.get((district, route_name)) else panic("a pending lane has a route")
+  sources = sources_of(state, merge.lane)
+  surveys = sources.map(source => survey_of(state, district, route, source.run))
+  heading = Heading { revision: merge.revision, sources }
+  Frozen.of(Inputs { heading, extent: route.extent, surveys })
+}
+
+pub fn Inputs.merge(self) -> Merged {
+  claim result.heading == @heading and joined(result.pieces) == line.merge(@extent, @surveys).spans
+  claim result.covers(@extent)
+
+  Merged(@heading, line.merge(@extent, @surveys))
+}
