@@ -8,3 +8,5 @@ limits src/main.stet
   may edit ($DATA or data) including $MORE_DATA
   // A change that skipped its proof would make what README.md calls proved untrue.
   nobody may use saved_state.Tx.skip_proof
+  // So every stored line comes from a merge, as `carry_out` claims.
+  only src/merges may use src/state.State.finish_merge

@@ -10,8 +10,8 @@ import server/http
 import server/rules
 import server/store
 import server/work_queue
-import ./inputs { inputs_of }
-import ./state { database, PendingMerge }
+import ./inputs { Inputs, inputs_of }
+import ./state { database, PendingMerge, State }
 
 // A merge reads all of its lane's runs, so it's their size that counts, and not just the upload's.
 const max_readings_to_wait_for = 10_000  // 100 km of survey
@@ -77,6 +77,16 @@ fn log_failure(merge: PendingMerge, failure: error.Error) {
 
 // Does nothing if the lane has been merged already, or has changed again and so has a later merge.
 fn carry_out(merge: PendingMerge) {
+  // What's saved is the merge of what was read for this lane.
+  claim before inputs_of(_, asked) { asked == merge }
+  claim before Inputs.merge(given) {
+    any inputs_of returned some(inputs) { identical(given, inputs.value) }
+  }
+
+  claim before State.finish_merge(_, lane, saved) {
+    lane == merge.lane and any Inputs.merge returned made { saved == made }
+  }
+
   inputs = store.read_state(database.state(), state => inputs_of(state, merge)) else return
   merged =
     cores.compute(() => inputs.merge()) else fail error.unavailable("the merge was interrupted")

@@ -31,19 +31,19 @@ pub data PendingMerge { lane: LaneKey, revision: Text }
 
 pub type State {
   pub engineers: store.Table<Text, Engineer> = store.Table(),  // by member id
-  pub routes: store.Table<Key, Route> = store.Table(),
-  pub runs: store.Table<Key, Run, store.InMemory, RunIndexes> = store.Table(),
+  pub readonly routes: store.Table<Key, Route> = store.Table(),
+  pub readonly runs: store.Table<Key, Run, store.InMemory, RunIndexes> = store.Table(),
 
   // What was read from each run's file, by the run's key and then the batch's number. It grows
   // with every survey, and only merges read it.
   recordings: store.Table<(Text, Text, Int), List<Recording>, store.OnDisk> = store.Table(),
 
   // Each lane of a route is in just one of these. `pending` has the revision that it waits for.
-  pub pending: store.Table<LaneKey, Text> = store.Table(),
-  pub lines: store.Table<LaneKey, Heading> = store.Table(),
+  pub readonly pending: store.Table<LaneKey, Text> = store.Table(),
+  pub readonly lines: store.Table<LaneKey, Heading> = store.Table(),
 
   // The spans of each line in `lines`, by its lane and then the piece's number.
-  pub pieces: store.Table<(Text, Text, Text, Int), Piece> = store.Table(),
+  pub readonly pieces: store.Table<(Text, Text, Text, Int), Piece> = store.Table(),
 }
 
 pub State is store.Tables
