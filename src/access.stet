@@ -29,9 +29,11 @@ pub fn District.run(self, state: State, name: Str) -> Run {
 // A lane that's being merged has no line, so nobody is shown one that's out of date.
 pub fn District.line(self, state: State, route: Str, lane: Str) -> Merged {
   key = (@name, route, lane)
-  if state.pending.has(key) {
-    fail error.conflict("A lane is being merged. Try again shortly.", code: "merging")
-  }
+  if state.pending.has(key) { fail still_merging() }
 
   error.found(state.line(key))
+}
+
+pub fn still_merging() -> error.Error {
+  error.conflict("A lane is being merged. Try again shortly.", code: "merging")
 }

@@ -4,11 +4,10 @@ import json { Json }
 import server/http { Request, SignedIn }
 import server/sheets
 import server/verbs { Verbs }
-import ./access
-import ./merges { Progress }
 import ./names { Name }
-import ./state { database, LaneKey, State }
-import ./views { LinePage, SheetRow, Status, Wanted, batches_of, length_of, page_of }
+import ./replies { LaneView }
+import ./state { database }
+import ./views { LinePage, SheetRow, Status, Wanted, batches_of }
 
 pub fn add_routes(edit router: http.Router<Text>) {
   router.read("GET /routes/:route/lanes", list_lanes)
@@ -16,34 +15,10 @@ pub fn add_routes(edit router: http.Router<Text>) {
   router.stream("GET /routes/:route/condition.csv", download)
 }
 
-data LaneView is Json {
-  lane: Text,
-  status: Progress,
-  measured_cm: Int? = none,
-  gap_cm: Int? = none,
-}
-
 data LaneList is Json { lanes: List<LaneView> }
 
 fn list_lanes(caller: SignedIn<Text>, request: Request, route: Name) -> LaneList {
-  database.read(request, state => {
-    district = access.district_for(state, caller.id)
-    lanes = district.route(state, route).lanes
-    LaneList { lanes: lanes.map(lane => LaneView.of(state, (district.name, route, lane))) }
-  })
-}
-
-fn LaneView.of(state: State, key: LaneKey) -> LaneView {
-  lane = key.2
-  if state.pending.has(key) { return LaneView { lane, status: :merging } }
-
-  merged = state.line(key) else panic("each lane is merged or waiting to be")
-  LaneView {
-    lane,
-    status: :merged,
-    measured_cm: length_of(merged, :measured),
-    gap_cm: length_of(merged, :gap),
-  }
+  LaneList { lanes: database.read(request, state => replies.lanes(state, caller.id, route)) }
 }
 
 fn show_line(
@@ -53,9 +28,7 @@ fn show_line(
   lane: Name,
   wanted: Wanted,
 ) -> LinePage {
-  database.read(request, state => {
-    page_of(access.district_for(state, caller.id).line(state, route, lane), wanted)
-  })
+  database.read(request, state => replies.page(state, caller.id, route, lane, wanted))
 }
 
 data WantedRows is http.Query { status: Status? }
@@ -70,11 +43,7 @@ fn download(
   route: Name,
   wanted: WantedRows,
 ) {
-  lines = database.read(request, state => {
-    district = access.district_for(state, caller.id)
-    district.route(state, route).lanes.map(lane => (copy lane, district.line(state, route, lane)))
-  })
-
+  lines = database.read(request, state => replies.lines(state, caller.id, route))
   name = if wanted.status is some(status) { "{route}-{status}.csv" } else { "{route}.csv" }
   out.send_with(http.bytes(200, sheets.content_type, []).as_attachment(name), body => {
     var sheet = csv.Writer.for_people(',')

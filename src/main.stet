@@ -15,6 +15,7 @@ import server/work_queue
 import ./accounts
 import ./line_api
 import ./merges { Merges }
+import ./privacy
 import ./route_api
 import ./run_api
 import ./state { admin_role, database }

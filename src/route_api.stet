@@ -6,6 +6,7 @@ import server/verbs { Verbs }
 import ./access
 import ./merges
 import ./names { Name }
+import ./replies
 import ./route { Lanes, PointName, Route }
 import ./state { database }
 import ./survey { Position }
@@ -31,18 +32,13 @@ data Definition is Json {
 data RouteList is Json { routes: List<Text> }
 
 fn list(caller: SignedIn<Text>, request: Request) -> RouteList {
-  database.read(request, state => {
-    district = access.district_for(state, caller.id)
-    RouteList { routes: state.routes.all().under(district.name).keys().map(((_, name)) => name) }
-  })
+  RouteList { routes: database.read(request, state => replies.route_names(state, caller.id)) }
 }
 
 fn show(caller: SignedIn<Text>, request: Request, route: Name) -> Definition {
-  database.read(request, state => {
-    Route { extent, lanes, reference_points } =
-      access.district_for(state, caller.id).route(state, route)
-    Definition { start_cm: extent.start, end_cm: extent.end, lanes, reference_points }
-  })
+  Route { extent, lanes, reference_points } =
+    database.read(request, state => replies.route(state, caller.id, route))
+  Definition { start_cm: extent.start, end_cm: extent.end, lanes, reference_points }
 }
 
 fn define(caller: SignedIn<Text>, route: Name, given: Definition) -> Response {

@@ -10,6 +10,7 @@ import server/verbs { Verbs }
 import ./access
 import ./merges
 import ./names { Name }
+import ./replies
 import ./route { PointName }
 import ./run { Details, Footprint, Run }
 import ./state { database }
@@ -47,9 +48,7 @@ data RunList is Json { runs: List<RunView> }
 
 fn list(caller: SignedIn<Text>, request: Request, route: Name) -> RunList {
   database.read(request, state => {
-    district = access.district_for(state, caller.id)
-    _ = district.route(state, route)
-    runs = state.runs_on_route(district.key(route))
+    runs = replies.runs(state, caller.id, route)
     RunList { runs: runs.map(((name, run)) => RunView.of(name, run)) }
   })
 }
@@ -116,7 +115,7 @@ fn needed(fields: multipart.Fields, name: Str) -> Text {
 }
 
 fn download(caller: SignedIn<Text>, edit out: http.Stream, request: Request, name: Name) {
-  run = database.read(request, state => access.district_for(state, caller.id).run(state, name))
+  run = database.read(request, state => replies.run(state, caller.id, name))
   attachments.send(request, database.upload_folder(), run.file, "text/csv", "{name}.csv", edit out)
 }
 

@@ -102,7 +102,7 @@ pub fn State.trace(self, key: Key) -> Trace {
   trace
 }
 
-spec fn State.piece(self, lane: LaneKey, number: Int) -> Piece? {
+pub spec fn State.piece(self, lane: LaneKey, number: Int) -> Piece? {
   @pieces.row((lane.0, lane.1, lane.2, number))
 }
 

@@ -1,0 +1,128 @@
+// What each request that reads a district's surveys is shown, given the stored data and who asks.
+// The proofs here and in privacy.stet don't see handlers, so a new request's reading belongs here.
+import json { Json }
+import ./access
+import ./line { is_in_order }
+import ./merged { Merged, joined }
+import ./merges { Progress }
+import ./route { Route }
+import ./run { Run }
+import ./state { LaneKey, State }
+import ./views { LaneLine, LinePage, Wanted, is_page_of, length_of, page_of, total_length }
+
+pub fn route_names(state: State, member_id: Str) -> List<Text> {
+  claim succeeds == (state.engineers.row(member_id) is not none)
+  claim if succeeds and state.engineers.row(member_id) is some(engineer) {
+    every name: Text {
+      result.has(name) == (state.routes.row((engineer.district, name)) is not none)
+    }
+  }
+
+  district = access.district_for(state, member_id)
+  state.routes.all().under(district.name).keys().map(((_, name)) => name)
+}
+
+pub fn route(state: State, member_id: Str, name: Str) -> Route {
+  access.district_for(state, member_id).route(state, name)
+}
+
+pub fn runs(state: State, member_id: Str, route_name: Str) -> List<(Text, Run)> {
+  claim if succeeds and state.engineers.row(member_id) is some(engineer) {
+    (every (name, run) in result {
+      identical(state.runs.row((engineer.district, name)), some(run))
+        and run.details.route == route_name
+    })
+      and every name: Text {
+        if state.runs.row((engineer.district, name))?.details.route == route_name {
+          any (listed, _) in result { listed == name }
+        }
+      }
+  }
+
+  district = access.district_for(state, member_id)
+  _ = district.route(state, route_name)
+  state.runs_on_route(district.key(route_name))
+}
+
+pub fn run(state: State, member_id: Str, name: Str) -> Run {
+  access.district_for(state, member_id).run(state, name)
+}
+
+pub data LaneView is Json {
+  lane: Text,
+  status: Progress,
+  measured_cm: Int? = none,
+  gap_cm: Int? = none,
+}
+
+pub fn lanes(state: State, member_id: Str, route_name: Str) -> List<LaneView> {
+  district = access.district_for(state, member_id)
+  district.route(state, route_name).lanes
+    .map(lane => LaneView.of(state, (district.name, route_name, lane)))
+}
+
+fn LaneView.of(state: State, key: LaneKey) -> LaneView {
+  claim result.lane == key.2 and (result.status is :merging) == (state.pending.row(key) is not none)
+  claim if result.status is :merging { result.measured_cm is none and result.gap_cm is none }
+  claim every merged: Merged {
+    if result.status is :merged and state.stores(key, merged) {
+      result.measured_cm == total_length(joined(merged.pieces), :measured)
+        and result.gap_cm == total_length(joined(merged.pieces), :gap)
+    }
+  }
+
+  lane = key.2
+  if state.pending.has(key) { return LaneView { lane, status: :merging } }
+
+  merged = state.line(key) else panic("each lane is merged or waiting to be")
+  LaneView {
+    lane,
+    status: :merged,
+    measured_cm: length_of(merged, :measured),
+    gap_cm: length_of(merged, :gap),
+  }
+}
+
+pub fn page(state: State, member_id: Str, route_name: Str, lane: Str, wanted: Wanted) -> LinePage {
+  claim if state.engineers.row(member_id) is some(engineer) {
+    key = (engineer.district, route_name, lane)
+    succeeds == (state.pending.row(key) is none and state.lines.row(key) is not none)
+      and every merged: Merged {
+        if succeeds and state.stores(key, merged) and is_in_order(joined(merged.pieces)) {
+          is_page_of(result, merged.heading, joined(merged.pieces), wanted)
+        }
+      }
+  } else {
+    fails
+  }
+
+  page_of(access.district_for(state, member_id).line(state, route_name, lane), wanted)
+}
+
+pub fn lines(state: State, member_id: Str, route_name: Str) -> List<LaneLine> {
+  claim if succeeds {
+    state.engineers.row(member_id) is some(engineer)
+      and state.routes.row((engineer.district, route_name)) is some(shown)
+      and result.size == shown.lanes.size
+      and every at, (lane, merged) in result {
+        lane == shown.lanes[at]
+          and state.stores((engineer.district, route_name, lane), merged)
+          and state.pending.row((engineer.district, route_name, lane)) is none
+      }
+  }
+
+  district = access.district_for(state, member_id)
+  names = district.route(state, route_name).lanes
+  if names.any(lane => state.pending.has((district.name, route_name, lane))) {
+    fail access.still_merging()
+  }
+
+  var found = List<LaneLine>()
+  for lane in names {
+    merged = state.line((district.name, route_name, lane))
+      else panic("each lane is merged or waiting to be")
+    found.push((lane, merged))
+  }
+
+  found
+}
