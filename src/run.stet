@@ -4,7 +4,7 @@ import time { Date }
 import server/attachments
 import ./names { Name }
 import ./route { PointName, Route }
-import ./survey { Chainage, Direction, Trace }
+import ./survey { Chainage, Direction, Position, Trace }
 
 // What the engineer says about a run. `start` is the reference point where it began.
 pub data Details { route: Name, lane: Name, direction: Direction, date: Date, start: PointName }
@@ -48,6 +48,22 @@ pub fn Run.misfit(self, route: Route) -> Misfit? {
   is_on_route = began_at + @footprint.lowest_end > route.extent.start
     and began_at + @footprint.highest_start < route.extent.end
   if is_on_route { none } else { :off_route }
+}
+
+// A run that has its lane and its start fits just if each of its readings is partly on the route.
+pub proof fn fits_if_every_reading_is_on_route(
+  run: Run,
+  route: Route,
+  trace: Trace,
+  began_at: Position,
+) {
+  require not trace.recordings.is_empty(), run.footprint == Footprint.of(trace, run.details.date)
+  require route.lanes.has(run.details.lane),
+    route.reference_points.get(run.details.start) == began_at
+  claim (run.misfit(route) is none)
+    == every reading in trace.place(began_at, run.details.date).readings {
+      route.extent.start < reading.end and reading.start < route.extent.end
+    }
 }
 
 // A date in the future would beat every real survey until then. The first time zone to reach a

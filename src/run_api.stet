@@ -57,6 +57,13 @@ data Uploaded is Json { run: RunView, replaced: Bool }
 
 // The whole file is checked before anything is saved, so a bad correction can't replace a good run.
 fn upload(caller: SignedIn<Text>, request: Request, name: Name, form: multipart.Form) -> Response {
+  // The file counts against the uploader's own district.
+  claim before attachments.create(_, charged, _, _, _, _, _) {
+    any access.district_for(_, member_id) returned district {
+      member_id == caller.id and charged == district.name
+    }
+  }
+
   owner = access.district_for(database.state(), caller.id).name
   details = read_details(form.fields, Clock.now())
   contents = error.check_field("file", form.file("file"), "is needed").content

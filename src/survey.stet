@@ -60,6 +60,27 @@ pub fn Trace.new(direction: Direction, origin: Chainage) -> Trace {
 
 // Adds the next interval that the van drove. With no `condition`, it measured nothing there.
 pub fn Trace.add(edit self, from: Chainage, to: Chainage, condition: Condition?) {
+  // Any interval of up to 10 m that follows the last is accepted, and kept as it was given.
+  claim succeeds == match @direction {
+    :forward => old @reached <= from < to <= from + 1_000
+    :reverse => old @reached >= from > to >= from - 1_000
+  }
+
+  claim if fails {
+    self == old self
+  } else {
+    @direction == old @direction
+      and @origin == old @origin
+      and @reached == to
+      and @recordings
+        == old @recordings
+          + if condition is some(measured) {
+            [Recording { from, to, condition: measured }]
+          } else {
+            []
+          }
+  }
+
   interval = driven(@direction, from, to)
   if interval <= 0 { fail BadInterval.wrong_way }
   if interval > reading_interval { fail BadInterval.too_long }
