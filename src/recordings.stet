@@ -39,6 +39,9 @@ proof fn is_recorded_in(stored: Recordings, run: Key, batches: Batches) {
 // Replaces all that's stored for the run.
 pub fn save_recordings(edit stored: Recordings, run: Key, recordings: [Recording]) {
   claim has_recorded(stored, run, recordings)
+  claim every key: (Text, Text, Int) {
+    (key.0, key.1) == run or stored.row(key) == (old stored).row(key)
+  }
 
   _ = stored.remove_range(:under(run))
   var number = 0

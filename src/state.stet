@@ -124,9 +124,27 @@ pub fn State.line(self, lane: LaneKey) -> Merged? {
 
 // Returns the merges that this makes necessary, as do the next two.
 pub fn State.put_route(edit self, edit tx: Tx, key: Key, route: Route) -> List<PendingMerge> {
+  claim identical(@routes.row(key), some(route))
+  claim if (old self).forgets_no_lane() { @forgets_no_lane() }
+
   @remove_route(key)
   @routes.put(key, route)
-  route.lanes.map(lane => @outdate(edit tx, (key.0, key.1, lane)))
+  var merges = List<PendingMerge>()
+  for done, lane in route.lanes {
+    invariant every earlier in route.lanes[..done] {
+      @pending.row((key.0, key.1, earlier)) is not none
+    }
+
+    invariant every other: LaneKey {
+      (other.0, other.1) == key
+        or (@pending.row(other) == (old self).pending.row(other)
+          and @lines.row(other) == (old self).lines.row(other))
+    }
+
+    merges.push(@outdate(edit tx, (key.0, key.1, lane)))
+  }
+
+  merges
 }
 
 pub fn State.put_run(
@@ -234,6 +252,38 @@ fn may_change_lane(before: State, after: State, user_id: Str, lane: LaneKey) -> 
     or (user_id == "" and before.pending.has(lane) and after.lines.has(lane))
 }
 
+// The lane's route, its runs and their recordings are the same in both states.
+spec fn has_same_inputs(before: State, after: State, lane: LaneKey) -> Bool {
+  identical(after.routes.row((lane.0, lane.1)), before.routes.row((lane.0, lane.1)))
+    and every name: Text {
+      if before.is_on_lane(lane, name) or after.is_on_lane(lane, name) {
+        identical(after.runs.row((lane.0, name)), before.runs.row((lane.0, name)))
+          and every number: Int {
+            after.recordings.row((lane.0, name, number))
+              == before.recordings.row((lane.0, name, number))
+          }
+      }
+    }
+}
+
+// A lane still has a line only if nothing that it was merged from has changed.
+spec fn leaves_no_stale_line(before: State, after: State) -> Bool {
+  every lane: LaneKey {
+    after.lines.row(lane) is none or has_same_inputs(before, after, lane)
+  }
+}
+
+// Each lane of each route has a line, or is down to be merged.
+spec fn State.forgets_no_lane(self) -> Bool {
+  every lane: LaneKey {
+    if @routes.row((lane.0, lane.1)) is some(route) and route.lanes.any(name => name == lane.2) {
+      @pending.row(lane) is not none or @lines.row(lane) is not none
+    }
+  }
+}
+
+pub proof fn new_state_forgets_no_lane() { claim State {}.forgets_no_lane() }
+
 pub State is saved_state.Stored {
   keeps_members = true
   keeps_files = true
@@ -339,5 +389,12 @@ pub State is saved_state.Stored {
       small_lanes,
       message: "A lane can have 1,000 runs and 2,000,000 readings. Withdraw an old run.",
     )
+
+    // These don't use the rules above, so a hole in one of those doesn't hide a route's mistake.
+    // Only the tests that break a rule on purpose skip the proof.
+    if not tx.skips_proof {
+      proved require leaves_no_stale_line(before, after)
+      proved require if before.forgets_no_lane() { after.forgets_no_lane() }
+    }
   }
 }
