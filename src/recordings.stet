@@ -31,11 +31,6 @@ pub spec fn has_recorded(stored: Recordings, run: Key, recordings: [Recording]) 
   }
 }
 
-proof fn is_recorded_in(stored: Recordings, run: Key, batches: Batches) {
-  require has_batches(stored, run, batches.all)
-  claim has_recorded(stored, run, batches.all.flat_map(batch => batch))
-}
-
 // Replaces all that's stored for the run.
 pub fn save_recordings(edit stored: Recordings, run: Key, recordings: [Recording]) {
   claim has_recorded(stored, run, recordings)
@@ -55,8 +50,6 @@ pub fn save_recordings(edit stored: Recordings, run: Key, recordings: [Recording
     spec saved = saved + [batch]
     number += 1
   }
-
-  proof is_recorded_in(stored, run, Batches { all: saved })
 }
 
 pub fn load_trace(stored: Recordings, run: Key, direction: Direction, origin: Chainage) -> Trace {
@@ -82,7 +75,6 @@ pub fn load_trace(stored: Recordings, run: Key, direction: Direction, origin: Ch
     number += 1
   }
 
-  proof is_recorded_in(stored, run, Batches { all: loaded })
   trace
 }
 

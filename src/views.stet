@@ -122,13 +122,6 @@ proof fn splits_at_piece(pieces: [Piece], number: Int) {
     == joined(pieces[..number]) + pieces[number].value + joined(pieces[number + 1..])
 }
 
-proof fn middle_is_in_order(before: [Span], middle: [Span], after: [Span]) {
-  require is_in_order(before + middle + after)
-  claim is_in_order(middle)
-
-  prove every at in 0..middle.size { middle[at] == (before + middle + after)[before.size + at] }
-}
-
 pub fn page_of(merged: Merged, wanted: Wanted) -> LinePage {
   claim if is_in_order(joined(merged.pieces)) {
     is_page_of(result, merged.heading, joined(merged.pieces), wanted)
@@ -150,15 +143,11 @@ fn spans_on_page(pieces: [Piece], wanted: Wanted) -> (List<Span>, Int?) {
 
   var spans = List<Span>()
   for number, piece in pieces {
-    invariant spans.size <= wanted.limit
     invariant if is_sorted {
       spans == asked_from(joined(pieces[..number]), wanted.from_cm, wanted.status)
     }
 
     proof splits_at_piece(pieces, number)
-    prove if is_sorted { is_in_order(piece) } by {
-      middle_is_in_order(joined(pieces[..number]), piece, joined(pieces[number + 1..]))
-    }
 
     first = piece.partition_point(span => span.end <= wanted.from_cm)
     prove if is_sorted {
