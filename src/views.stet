@@ -207,7 +207,7 @@ pub proof fn pages_skip_and_repeat_nothing(
   claim asked_from(spans, asked[limit].start, status) == asked[limit..]
 }
 
-pub data SheetRow is csv.Csv { route: Text, lane: Text, span: format.Flat<SpanView> }
+pub data SheetRow is csv.Csv { route: Str, lane: Str, span: format.Flat<SpanView> }
 
 // A lane's name, and its line.
 pub type LaneLine = (Name, Merged)
