@@ -116,82 +116,68 @@ pub spec fn is_page_of(page: LinePage, heading: Heading, spans: [Span], wanted: 
     and page.next_cm == asked.get(wanted.limit)?.start
 }
 
-proof fn splits_at_piece(pieces: [Piece], number: Int) {
-  require 0 <= number < pieces.size
-  claim joined(pieces)
-    == joined(pieces[..number]) + pieces[number].value + joined(pieces[number + 1..])
-}
-
 pub fn page_of(merged: Merged, wanted: Wanted) -> LinePage {
   claim if is_in_order(joined(merged.pieces)) {
     is_page_of(result, merged.heading, joined(merged.pieces), wanted)
   }
 
-  (spans, next_cm) = spans_on_page(merged.pieces, wanted)
+  // One more than fits says where the next page starts.
+  spans = first_wanted(merged.pieces, wanted, wanted.limit + 1)
   LinePage {
     revision: merged.heading.revision,
-    spans: spans.map(span => SpanView.of(merged.heading, span)),
-    next_cm,
+    spans: spans.first_items(wanted.limit).map(span => SpanView.of(merged.heading, span)),
+    next_cm: spans.get(wanted.limit)?.start,
   }
 }
 
-fn spans_on_page(pieces: [Piece], wanted: Wanted) -> (List<Span>, Int?) {
-  spec asked = asked_from(joined(pieces), wanted.from_cm, wanted.status)
+fn first_wanted(pieces: [Piece], wanted: Wanted, count: Size) -> List<Span> {
   spec is_sorted = is_in_order(joined(pieces))
-  claim if is_sorted { result.0 == asked.first_items(wanted.limit) }
-  claim if is_sorted { result.1 == asked.get(wanted.limit)?.start }
+  claim if is_sorted {
+    result == asked_from(joined(pieces), wanted.from_cm, wanted.status).first_items(count)
+  }
 
   var spans = List<Span>()
   for number, piece in pieces {
     invariant if is_sorted {
-      spans == asked_from(joined(pieces[..number]), wanted.from_cm, wanted.status)
+      spans
+        == asked_from(joined(pieces[..number]), wanted.from_cm, wanted.status).first_items(count)
     }
 
-    proof splits_at_piece(pieces, number)
-
-    first = piece.partition_point(span => span.end <= wanted.from_cm)
-    prove if is_sorted {
-      every at, span in piece { (at < first) == (span.end <= wanted.from_cm) }
-    }
-
-    prove if is_sorted {
-      asked_from(piece[..first], wanted.from_cm, wanted.status).size == 0
-    }
-
-    spec earlier = spans
-    for at in first..piece.size {
-      invariant spans.size <= wanted.limit
-      invariant if is_sorted {
-        spans == earlier + asked_from(piece[..at], wanted.from_cm, wanted.status)
-      }
-
-      span = piece[at]
-      if not is_wanted(span, wanted.status) { continue }
-      if spans.size == wanted.limit {
-        prove piece.value == piece[..at] + [span] + piece[at + 1..]
-        prove if is_sorted {
-          asked_from(piece, wanted.from_cm, wanted.status)
-            == asked_from(piece[..at], wanted.from_cm, wanted.status)
-              + [span]
-              + asked_from(piece[at + 1..], wanted.from_cm, wanted.status)
-        }
-
-        prove if is_sorted {
-          asked
-            == spans
-              + [span]
-              + asked_from(piece[at + 1..], wanted.from_cm, wanted.status)
-              + asked_from(joined(pieces[number + 1..]), wanted.from_cm, wanted.status)
-        }
-
-        return (spans, span.start)
-      }
-
-      spans.push(span)
-    }
+    prove joined(pieces) == joined(pieces[..number]) + piece.value + joined(pieces[number + 1..])
+    spans.append(first_wanted_in(piece, wanted, count - spans.size))
   }
 
-  (spans, none)
+  spans
+}
+
+fn first_wanted_in(piece: [Span], wanted: Wanted, count: Size) -> List<Span> {
+  spec is_sorted = is_in_order(piece)
+  claim if is_sorted {
+    result == asked_from(piece, wanted.from_cm, wanted.status).first_items(count)
+  }
+
+  first = piece.partition_point(span => span.end <= wanted.from_cm)
+  prove if is_sorted {
+    every at, span in piece { (at < first) == (span.end <= wanted.from_cm) }
+  }
+
+  prove if is_sorted {
+    asked_from(piece[..first], wanted.from_cm, wanted.status).size == 0
+  }
+
+  var spans = List<Span>()
+  for at in first..piece.size {
+    invariant spans.size <= count
+    invariant if is_sorted {
+      spans == asked_from(piece[..at], wanted.from_cm, wanted.status)
+    }
+
+    prove piece == piece[..at] + piece[at..]
+    if spans.size == count { break }
+    if is_wanted(piece[at], wanted.status) { spans.push(piece[at]) }
+  }
+
+  spans
 }
 
 // Asking again from a page's `next_cm` gives just the spans that come after that page.
