@@ -306,6 +306,29 @@ test "a merge that a power failure cut short is done after the restart" with sce
   })
 }
 
+test "a restart resumes every district's merges" with scenarios {
+  with_server(() => {
+    clients = [engineer("ann"), engineer("bo", "south")]
+    for client in clients {
+      expect client.put("/routes/A1", long_route.replace(`["1"]`, `["1","2","3","4"]`)).status()
+        == 204
+      expect upload(client, "june", Upload { lane: "4", file: large_file() }).status() == 202
+    }
+
+    wait(1s)
+    set_disk_fault(:slow(1s))
+    _ = tasks.map_index(2, at => clients[at].post("/routes/A1/merge", ""))
+    for client in clients { expect client.get("/routes/A1/lanes/4").status() == 409 }
+    power_loss()
+    set_disk_fault(:ok)
+    start([])
+    wait(5s)  // which is well before the first retry
+    for client in clients {
+      expect outline(client, "/routes/A1/lanes/4?status=gap") == "10001000-20000000 gap"
+    }
+  })
+}
+
 test "one district's backlog doesn't hold up another's merge" with scenarios {
   with_server(() => {
     (north, south) = (List.filled_by(4, at => engineer("north{at}")), engineer("bo", "south"))

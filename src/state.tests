@@ -149,6 +149,31 @@ test "no line is out of date" {
   expect broken.all(rule => rule == "no line is out of date")
 }
 
+test "a run that moves to another lane has to outdate the one that it left" {
+  var before = example_state(), setup = saved_state.fake_tx("ann", Moment.epoch())
+  _ = before.put_route(edit setup, ("north", "A2"), example_route())
+  broken = broken_rule_in(before, "ann", (state, tx) => {
+    _ = state.runs.update(("north", "first"), run => run.details.route = "A2")
+    _ = state.outdate(edit tx, ("north", "A2", "1"))
+  })
+
+  expect broken == "no line is out of date"
+}
+
+test "a route can't drop a lane and keep its line, or gain one that nobody will merge" {
+  var before = example_state()
+  before.runs.remove(("north", "first"))
+  keeps_first = each(true, false)
+  lanes: route.Lanes = if keeps_first { ["1", "2"] } else { ["2"] }
+  outdated = if keeps_first { "1" } else { "2" }
+  broken = broken_rule_in(before, "ann", (state, tx) => {
+    state.routes.put(("north", "A1"), Route { ..example_route(), lanes })
+    _ = state.outdate(edit tx, ("north", "A1", outdated))
+  })
+
+  expect broken == "no line is out of date"
+}
+
 type RecordingsEdit = replace | append | remove
 
 test "a change to a run's recordings alone has to outdate its lane" {
