@@ -36,6 +36,17 @@ test "only an admin adds and removes engineers" with scenarios {
   })
 }
 
+test "a removed engineer's runs stay with the district" with scenarios {
+  with_server(() => {
+    (admin, ann, cy) = (log_in("admin"), engineer_with_route(), engineer("cy"))
+    expect upload(ann, "june", Upload {}).status() == 200
+    path = "/engineers/{admin.get("/engineers").text_at("engineers.0.id")}"
+    expect admin.delete(path).status() == 204 and ann.get("/runs/june/file").status() == 401
+    expect cy.get("/runs/june/file").body == Upload {}.file
+    expect outline(cy) == "0-1000 june, 1000-2000 june, 2000-10000 gap"
+  })
+}
+
 test "an engineer replaces the password that the admin chose" with scenarios {
   with_server(() => {
     change = `{"password":"ann password","new_password":"only ann knows"}`
@@ -67,6 +78,7 @@ test "a route that makes no sense is refused" with scenarios {
       (`["1","2"]`, `[]`, "lanes"),
       (`["1","2"]`, `["1","1"]`, "lanes"),
       (`"east":10000`, `"east":10001`, "reference_points"),
+      (`"start_cm":0`, `"start_cm":1`, "reference_points"),
       (`"east"`, `"west"`, "reference_points"),
     ]
 
@@ -74,6 +86,31 @@ test "a route that makes no sense is refused" with scenarios {
       reply = ann.put("/routes/A1", short_route.replace(right, wrong))
       expect reply.status() == 400 and reply.text_at("field").starts_with(field)
     }
+  })
+}
+
+test "the longest and widest route is shown and downloaded whole, and no wider one" with scenarios {
+  with_server(() => {
+    ann = engineer("ann")
+    lanes = List.filled_by(33, at => "{at}")
+    template = `{"start_cm":7,"end_cm":200000007,"lanes":LANES,"reference_points":{"west":7}}`
+    refused = ann.put("/routes/A1", template.replace("LANES", json.encode(lanes)))
+    expect refused.text_at("field") == "lanes"
+
+    widest = template.replace("LANES", json.encode(copy lanes[..32]))
+    expect ann.put("/routes/A1", widest).status() == 204 and ann.get("/routes/A1").body == widest
+    expect ann.get("/routes/A1/condition.csv").body.lines()[1..].join("\n")
+      == lanes[..32].map(lane => "A1,{lane},7,200000007,gap,,,,").join("\n")
+  })
+}
+
+test "a run is listed as it was uploaded" with scenarios {
+  with_server(() => {
+    ann = engineer_with_route()
+    file = file_of(["30,20,1,1", "20,10,,", "10,0,2,2"])
+    expect upload(ann, "june", Upload { direction: "reverse", start: "east", file }).status() == 200
+    expect ann.get("/routes/A1/runs").json_at("runs")
+      == `[{"name":"june","route":"A1","lane":"1","direction":"reverse","date":"2026-06-01","start":"east","readings":2}]`
   })
 }
 
@@ -95,6 +132,9 @@ test "a run's file is kept as it was sent, until it's corrected or withdrawn" wi
     expect ann.get("/runs/june/file").status() == 404
   })
 }
+
+// slow/limits.py fills this much, which is too much for a scene.
+expect file_bytes_per_district == 1_073_741_824
 
 fn serve_with_room_for_two_files() -> u8 {
   serve(2 * Upload {}.file.size) catch _ { return 1 }

@@ -34,6 +34,8 @@ test "a bad row is refused, with its line" {
     "10,20,,1",
     "10,20,-1,1",
     "10,20,1,9999",
+    "10,20,100.001,1",
+    "10,20,1,1000.001",
     "10,19.999,1,1",
     "ten,20,1,1",
     "10000000,10000010,1,1",
@@ -47,6 +49,7 @@ test "a bad row is refused, with its line" {
 expect refusal(header + "0,10,1,1\n", :reverse)
   == "chainage must count up in a forward run, and down in reverse, on line 2"
 
+expect refusal(header + "0,10,100,1000\n10,20,0,0\n") == "accepted"
 expect refusal(each("", header, header + "0,10,,\n")) == "the file has no readings"
 expect refusal([0xff, 0xfe]) == "the file isn't UTF-8 text"
 expect refusal("from_m,to_m,roughness_iri\n0,10,1\n").contains("rutting_mm")

@@ -41,12 +41,14 @@ fn log_in(url: Url, name: Str) -> web.Client {
   api
 }
 
-// The run that's named after `direction` has a reading for every 10 m of `driven_m`.
+// The run that's named after `direction` has a reading for every 10 m of `driven_m`. A column that
+// isn't read pads the longest run's file to within 2% of the largest upload, which is 32 MiB.
 fn upload(api: web.Client, direction: Str, date: Str, start_point: Str, driven_m: Int) {
   step = if direction == "forward" { 10 } else { -10 }
-  var file = "from_m,to_m,roughness_iri,rutting_mm\n"
+  var file = "from_m,to_m,roughness_iri,rutting_mm,notes\n"
+  notes = "x".repeat(142)
   for row in 0..driven_m / 10 {
-    file.add("{row * step},{(row + 1) * step},1.5,{row % 100}\n")
+    file.add("{row * step},{(row + 1) * step},1.5,{row % 100},{notes}\n")
   }
 
   form = multipart.encode([
