@@ -150,14 +150,17 @@ test "no line is out of date" {
 }
 
 test "a run that moves to another lane has to outdate the one that it left" {
-  var before = example_state(), setup = saved_state.fake_tx("ann", Moment.epoch())
-  _ = before.put_route(edit setup, ("north", "A2"), example_route())
+  var before = example_state()
+  before.routes.put(("north", "A2"), example_route())
+  before.pending.put(("north", "A2", "1"), "old")
+  outdates_both = each(true, false)
   broken = broken_rule_in(before, "ann", (state, tx) => {
     _ = state.runs.update(("north", "first"), run => run.details.route = "A2")
     _ = state.outdate(edit tx, ("north", "A2", "1"))
+    if outdates_both { _ = state.outdate(edit tx, lane) }
   })
 
-  expect broken == "no line is out of date"
+  expect broken == if outdates_both { none } else { some("no line is out of date") }
 }
 
 test "a route can't drop a lane and keep its line, or gain one that nobody will merge" {
