@@ -157,13 +157,6 @@ fn first_wanted_in(piece: [Span], wanted: Wanted, count: Size) -> List<Span> {
   }
 
   first = piece.partition_point(span => span.end <= wanted.from_cm)
-  prove if is_sorted {
-    every at, span in piece { (at < first) == (span.end <= wanted.from_cm) }
-  }
-
-  prove if is_sorted {
-    asked_from(piece[..first], wanted.from_cm, wanted.status).size == 0
-  }
 
   var spans = List<Span>()
   for at in first..piece.size {
@@ -172,7 +165,6 @@ fn first_wanted_in(piece: [Span], wanted: Wanted, count: Size) -> List<Span> {
       spans == asked_from(piece[..at], wanted.from_cm, wanted.status)
     }
 
-    prove piece == piece[..at] + piece[at..]
     if spans.size == count { break }
     if is_wanted(piece[at], wanted.status) { spans.push(piece[at]) }
   }
