@@ -26,6 +26,7 @@
 - A route can't be deleted while it has runs, or changed so that one would be refused.
 - A merge that fails, as on a full disk, is logged and tried again every 30 s. Its lane is `merging` until then.
 - A run's file is read once, as it's uploaded. It's kept for download, and later merges use the readings that were saved with it.
+- An upload that would take its district past its room for files gets 403 `over_quota`. The file that a correction replaces doesn't count.
 - An admin sees no surveys. A removed engineer's runs stay with the district.
 - The name of a district, route, lane or run is 1 to 64 ASCII letters, digits and `-_.`, begins with a letter or a digit, and is case sensitive.
 - Limits: an upload is 32 MiB. A route is 2,000 km long with 32 lanes, and positions and chainage are within 10,000 km of zero. A lane has 1,000 runs and 2,000,000 readings. A district has 10,000 routes, and 1 GiB of files.
