@@ -73,7 +73,7 @@ These hold for every input, of calls that return. Those about stored rows take i
 | A merge is given every run on its lane and no other, in the order of their upload ids. Each has its own name and date, and is mapped from its own reference point | inputs.stet | That a later upload gets a larger id is only tested |
 | A merge's sections and gaps are sorted, never overlap, and leave out no position of the route. A section has the values of a reading that covers all of it, and no survey with a later date measured any part of it. No survey measured any part of a gap | line.stet | |
 | The line that's saved for a lane is the one that its merge made, span for span, and it's read back the same. It's saved just if the lane is still waiting for that revision | merged.stet, merges.stet, state.stet | That each change gives the lane a new revision is checked at run time |
-| A page has the first of the stored line's spans that were asked for, with their values, run and date, and following `next_cm` skips and repeats none. A lane's two lengths are those of its whole line, and add up to the route's. A download's batches have a row for each span that was asked for, in order, for every lane | views.stet, replies.stet | Reading the query, writing JSON and CSV, and the loop that sends the batches are only tested |
+| A page has the first of the stored line's spans that were asked for, with their values, run and date, and following `next_cm` skips and repeats none. A lane's two lengths are those of its whole line, and add up to the route's. A download's batches have a row for each span that was asked for, in order, for every lane | views.stet, replies.stet | Reading the query, putting each lane in the list of lanes, writing JSON and CSV, and the loop that sends the batches are only tested |
 | No request leaves a lane's line in place after changing its route, its runs or their recordings. Each lane of a route always has a line or a pending merge | state.stet | That a pending merge is carried out is only tested |
 | Only an admin changes who is in a district. Only a district's engineers change its routes, runs, recordings and lines, except that a worker may give a pending lane its line. A file counts against its uploader's district | state.stet, run_api.stet | Who is signed in, and the counting of a quota, come from Stet's libraries |
 | What's read for a route, its lanes, a page, a download or a run's file doesn't depend on another district's data, and nor does a refusal of those. The lists of routes and of runs have just the district's own | privacy.stet, replies.stet | It trusts each handler to pass the real caller, and says nothing of timing. The lists' order and refusals, and the replies to writes, are only tested |
