@@ -1,45 +1,10 @@
 // Surveys the longest route in both directions through the built server, kills it, and checks each
 // row of the download. slow/limits.py tries the other limits.
 import exec
-import json { Json }
-import multipart
-import settings
-import tasks
 import web
+import ./built
 
-const password = "a long secret"
 const route_m = 2_000_000
-
-data Session is Json { token: Text }
-data Lane is Json { status: Text }
-data Lanes is Json { lanes: List<Lane> }
-
-// Starts the server, and waits until it says that it's ready.
-fn start() -> exec.Child {
-  program = settings.program("PROGRAM") else panic("PROGRAM isn't set")
-  admin_settings: List<exec.EnvVar> = [
-    exec.EnvVar { name: "ADMIN_NAME", value: "admin" },
-    exec.EnvVar { name: "ADMIN_PASSWORD", value: password },
-  ]
-
-  options = exec.Start {
-    output: :pipe,
-    error: :inherit,
-    settings: admin_settings,
-    overrides: exec.any_environment(),
-  }
-
-  :started(server) = exec.start(program, options) else panic("the server didn't start")
-  if Exec.stream(server, :output)?.next() is none { panic("the server didn't start") }
-  server
-}
-
-fn log_in(url: Url, name: Str) -> web.Client {
-  var api = web.Client { site: web.site(url) }
-  login = json.object().put("name", name).put("password", password).finish()
-  api.auth = web.bearer_from_secret(api.post_json<Session>("/login", login).token, url)
-  api
-}
 
 // The run that's named after `direction` has a reading for every 10 m of `driven_m`. A column that
 // isn't read pads the longest run's file to within 2% of the largest upload, which is 32 MiB.
@@ -51,26 +16,8 @@ fn upload(api: web.Client, direction: Str, date: Str, start_point: Str, driven_m
     file.add("{row * step},{(row + 1) * step},1.5,{row % 100},{notes}\n")
   }
 
-  form = multipart.encode([
-    :field("route", "A1"),
-    :field("lane", "1"),
-    :field("direction", direction),
-    :field("date", date),
-    :field("start", start_point),
-    :file("file", "run.csv", "text/csv", file),
-  ])
-
-  put = web.Request { method: "PUT", body: :bytes(form.content_type, form.body) }
-  if api.request("/runs/{direction}", put).status != 202 { panic("the upload waited to be merged") }
-}
-
-fn wait_for_merge(api: web.Client) {
-  for _ in 0..600 {
-    if api.get_json<Lanes>("/routes/A1/lanes").lanes[0].status == "merged" { return }
-    _ = tasks.sleep(100ms)
-  }
-
-  panic("the lane was never merged")
+  run = built.Upload { route: "A1", direction, date, start: start_point, file }
+  if built.upload(api, direction, run) != 202 { panic("the upload didn't get 202") }
 }
 
 // The forward run is older, and stops 10 m short of the end. The reverse run covers the 1,000 km
@@ -88,12 +35,8 @@ fn expected_row(number: Int) -> Text {
 }
 
 fn main() {
-  url = settings.url("URL") else panic("URL isn't set")
-  var server = start()
-  ann = json.object().put("name", "ann").put("password", password).put("district", "north").finish()
-  _ = log_in(url, "admin").request("/engineers", web.Request { method: "POST", body: :json(ann) })
-
-  api = log_in(url, "ann")
+  var server = built.start()
+  api = built.engineer()
   route =
     `{"start_cm":0,"end_cm":200000000,"lanes":["1"],"reference_points":{"west":0,"east":199999000}}`
   _ = api.request("/routes/A1", web.Request { method: "PUT", body: :json(route) })
@@ -101,8 +44,8 @@ fn main() {
   upload(api, "forward", "2020-06-01", "west", route_m - 10)
 
   _ = exec.stop(server, :kill, 0s)
-  server = start()
-  wait_for_merge(api)
+  server = built.start()
+  built.wait_for_merge(api, "A1")
 
   sheet = api.request("/routes/A1/condition.csv", web.Request { max_body: 64 << 20 })
   rows = sheet.text().lines()
@@ -111,5 +54,5 @@ fn main() {
     if row != expected_row(number) { panic("row {number} is {row}") }
   }
 
-  if exec.stop(server, :term, 10s) is not :exited(0) { panic("the server didn't stop cleanly") }
+  built.stop(server)
 }
