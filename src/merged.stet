@@ -7,6 +7,23 @@ const spans_per_piece = 5_000
 
 pub type Piece = Frozen<List<Span>>
 
+// A piece as a table's row. A list grows by doubling as it's read back, so without the trim, lines
+// could take twice the memory after a restart, and a server that was running might not start again.
+pub data SavedPiece { piece: Piece }
+
+pub SavedPiece is StandIn {
+  fn stand_in(self) -> List<Span> { @piece.value }
+
+  fn from_stand_in(take spans: List<Span>) -> SavedPiece? {
+    spans.shrink_to_fit()
+    SavedPiece { piece: Frozen.of(spans) }
+  }
+}
+
+pub proof fn piece_reads_back(saved: SavedPiece) {
+  claim SavedPiece.from_stand_in(saved.stand_in()) == some(saved)
+}
+
 pub data Source { run: Text, date: Date }
 
 // A section's `survey` is a position in `sources`.

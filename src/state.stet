@@ -1,7 +1,7 @@
 // The stored data, and the rules that every change to it has to follow.
 import server/saved_state { Tx }
 import server/store
-import ./merged { Heading, Merged, Piece }
+import ./merged { Heading, Merged, Piece, SavedPiece }
 import ./names { Name }
 import ./recordings { has_recorded, load_trace, save_recordings }
 import ./route { Route }
@@ -43,7 +43,7 @@ pub type State {
   pub readonly lines: store.Table<LaneKey, Heading> = store.Table(),
 
   // The spans of each line in `lines`, by its lane and then the piece's number.
-  pub readonly pieces: store.Table<(Text, Text, Text, Int), Piece> = store.Table(),
+  pub readonly pieces: store.Table<(Text, Text, Text, Int), SavedPiece> = store.Table(),
 }
 
 pub State is store.Tables
@@ -103,7 +103,7 @@ pub fn State.trace(self, key: Key) -> Trace {
 }
 
 pub spec fn State.piece(self, lane: LaneKey, number: Int) -> Piece? {
-  @pieces.row((lane.0, lane.1, lane.2, number))
+  @pieces.row((lane.0, lane.1, lane.2, number))?.piece
 }
 
 // The lane's rows have this heading and these pieces, and no piece follows them.
@@ -118,7 +118,7 @@ pub fn State.line(self, lane: LaneKey) -> Merged? {
 
   heading = try @lines.get(lane)
   var pieces = List<Piece>()
-  while @pieces.get((lane.0, lane.1, lane.2, pieces.size)) is some(piece) { pieces.push(piece) }
+  while @pieces.get((lane.0, lane.1, lane.2, pieces.size)) is some(row) { pieces.push(row.piece) }
   Merged { heading, pieces }
 }
 
@@ -210,7 +210,7 @@ pub fn State.finish_merge(edit self, lane: LaneKey, merged: Merged) {
   for number, piece in merged.pieces {
     invariant every other: Int { @piece(lane, other) == merged.pieces[..number].get(other) }
 
-    @pieces.insert((lane.0, lane.1, lane.2, number), piece)
+    @pieces.insert((lane.0, lane.1, lane.2, number), SavedPiece { piece })
   }
 }
 

@@ -235,7 +235,8 @@ test "a line with a hole in it isn't saved" {
 test "a line isn't saved with a piece that can't be reached" {
   broken = broken_rule_in(unmerged_state(), "", (state, _) => {
     state.finish_merge(lane, empty_line("old"))
-    state.pieces.put(("north", "A1", "1", each(-1, 2)), empty_line("old").pieces[0])
+    stray = SavedPiece { piece: empty_line("old").pieces[0] }
+    state.pieces.put(("north", "A1", "1", each(-1, 2)), stray)
   })
 
   expect broken == "a line is saved or removed whole"
