@@ -25,6 +25,11 @@ test "a spreadsheet's file is read, whatever the order of its columns" {
     == [Recording { from: 0, to: 1_000, condition: Condition { roughness: 1.5, rutting: 4 } }]
 }
 
+test "columns that aren't read may have the same name" {
+  file = "from_m,to_m,roughness_iri,flag,rutting_mm,flag\n0,10,1.5,ok,4,ok\n"
+  expect refusal(file) == "accepted"
+}
+
 test "a bad row is refused, with its line" {
   row = each(
     "20,10,1,1",
