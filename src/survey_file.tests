@@ -30,6 +30,48 @@ test "columns that aren't read may have the same name" {
   expect refusal(file) == "accepted"
 }
 
+// There are few, so that they often repeat.
+const other_headings: List<Text> = [
+  "", " ", "flag", "Flag ", "0", "1 flag", "to", "speed,\n\"km/h\"",
+]
+
+data OtherColumn { place: u8, heading: u8, cell: Text }
+
+fn file_with(others: [OtherColumn], take rows: List<List<Text>>) -> Text {
+  for other in others {
+    place = Int(other.place) % (rows[0].size + 1)
+    heading = other_headings[Int(other.heading) % other_headings.size]
+    for number, edit row in rows {
+      row.insert(place, if number == 0 { heading } else { other.cell })
+    }
+  }
+
+  var file = csv.Writer.for_programs(',')
+  for row in rows { file.write_row(row) }
+  file.take_text()
+}
+
+type OtherColumns = List<OtherColumn> where it.size <= max_columns - 5
+
+test "other columns make no difference, whatever they're called and wherever they are" (
+  others: OtherColumns,
+) {
+  plain = header + "0,10,1.5,4\n10,20,,\n20,25,2,0\n"
+  expect read_trace(file_with(others, csv.rows(plain, ',')), :forward)
+    == read_trace(plain, :forward)
+}
+
+test "a column that's read can't be given twice" (others: OtherColumns) {
+  twice = "from_m,to_m,roughness_iri,rutting_mm,{each("to_m", " Rutting_MM")}\n0,10,1,1,5\n"
+  expect refusal(file_with(others, csv.rows(twice, ',')))
+    == "two columns have the same name, on line 1"
+}
+
+test "a heading's line breaks count toward a bad row's line" {
+  file = "\u{feff}\n\"a\nb\",\"a\nb\",{header},,0,10,1,1\n,,10,20,1,\n"
+  expect refusal(file).ends_with("line 6")
+}
+
 test "a bad row is refused, with its line" {
   row = each(
     "20,10,1,1",
