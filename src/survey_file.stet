@@ -31,8 +31,9 @@ pub fn read_trace(contents: [u8], direction: Direction) -> Trace fails error.Err
 }
 
 fn read_rows(text: Str, direction: Direction) -> Trace {
-  var rows = csv.named_reader(text, ',', max_columns)
-  rows.rename_columns(name => name.trim().lower_ascii())
+  numbered = with_other_columns_numbered(text)
+  var rows = csv.named_reader(numbered, ',', max_columns)
+  rows.rename_columns(column_name)
   if not rows.next() { fail no_readings() }
 
   var trace = Trace(direction, origin: current_row(rows).from_m.units)
@@ -48,6 +49,29 @@ fn read_rows(text: Str, direction: Direction) -> Trace {
 
     if not rows.next() { return trace }
   }
+}
+
+fn column_name(heading: Str) -> Text { heading.trim().lower_ascii() }
+
+// The reader refuses two columns with one name, even if neither is read, so this puts a number
+// before each of those headings. Every row stays on its line. `csv.with_changes` won't do, since it
+// parses the whole file with no limit on a row's cells.
+fn with_other_columns_numbered(text: Str) -> Text {
+  var header = csv.reader(text, ',')
+  header.max_cells = max_columns
+  if not header.next() { fail no_readings() }
+
+  read_columns = csv.column_names<Row>()
+  var numbered = csv.Writer.for_programs(',')
+  for column, heading in header.row {
+    is_read = read_columns.has(column_name(heading))
+    numbered.write_cell(if is_read { heading } else { "{column} {heading}" })
+  }
+
+  last_header_line = header.line + header.row.sum(heading => heading.count("\n"))
+  var below: Str = text
+  for _ in 0..last_header_line { below = below.cut('\n').1 else "" }
+  "\n".repeat(header.line - 1) + numbered.take_text() + below
 }
 
 fn current_row(rows: csv.Reader) -> Row { rows.decode<Row>(csv.RecordOptions { trim_cells: true }) }

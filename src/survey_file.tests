@@ -1,3 +1,4 @@
+import tasks
 import ./survey { Recording }
 
 const header = "from_m,to_m,roughness_iri,rutting_mm\n"
@@ -72,6 +73,12 @@ test "a heading's line breaks count toward a bad row's line" {
   expect refusal(file).ends_with("line 6")
 }
 
+test "a row of commas is refused before it fills the memory" {
+  file = header + ",".repeat(1_000_000)
+  limits = tasks.Limits { memory: 8 << 20 }
+  expect tasks.isolated(limits: limits, () => refusal(file)).ends_with("line 2")
+}
+
 test "a bad row is refused, with its line" {
   row = each(
     "20,10,1,1",
@@ -97,7 +104,10 @@ expect refusal(header + "0,10,1,1\n", :reverse)
   == "chainage must count up in a forward run, and down in reverse, on line 2"
 
 expect refusal(header + "0,10,100,1000\n10,20,0,0\n") == "accepted"
-expect refusal(each("", header, header + "0,10,,\n")) == "the file has no readings"
+
+expect refusal(each("", "\n", header.trim(), header, header + "0,10,,\n"))
+  == "the file has no readings"
+
 expect refusal([0xff, 0xfe]) == "the file isn't UTF-8 text"
 expect refusal("from_m,to_m,roughness_iri\n0,10,1\n").contains("rutting_mm")
 
