@@ -139,6 +139,20 @@ def most_file_bytes():
     must(upload_padded("other-district", 100), 200)
 
 
+def most_spans_on_a_route():
+    """A district's whole quota on one route, so that a download of its gaps skips 54 million sections."""
+    join("cy", "east")
+    lanes = [str(number) for number in range(1, 33)]
+    define("fullest", lanes, {"west": 0})
+    contents = "from_m,to_m,roughness_iri,rutting_mm\n" + "".join(f"{at},{at + 1},1,1\n" for at in range(1_700_000))
+    for lane in lanes:
+        must(upload_file(f"fullest-{lane}", "fullest", lane, "west", contents), 202)
+    merged_lanes("fullest")
+    gaps = timed("fullest, gaps", lambda: must(call("GET", "/routes/fullest/condition.csv?status=gap"), 200))
+    assert gaps.decode().splitlines()[1:] == [f"fullest,{lane},170000000,{LONGEST_CM},gap,,,," for lane in lanes]
+    log_in("ann")
+
+
 def start(data):
     settings = {"PORT": PORT, "DATA": data, "ADMIN_NAME": "admin", "ADMIN_PASSWORD": "a long secret"}
     server = subprocess.Popen([PROGRAM], env=os.environ | settings, stdout=subprocess.PIPE)
@@ -150,7 +164,7 @@ with tempfile.TemporaryDirectory() as folder:
     server = start(folder)
     try:
         join("ann", "north")
-        for case in most_file_bytes, most_rows_in_a_file, most_lanes, most_spans:
+        for case in most_file_bytes, most_rows_in_a_file, most_lanes, most_spans, most_spans_on_a_route:
             case()
 
         server.kill()
