@@ -1,6 +1,8 @@
 // The requests that show a route's merged sections and its gaps.
 import csv
+import error
 import json { Json }
+import tasks
 import server/http { Request, SignedIn }
 import server/sheets
 import server/verbs { Verbs }
@@ -12,7 +14,12 @@ import ./views { LinePage, SheetRow, Status, Wanted, batches_of }
 pub fn add_routes(edit router: http.Router<Text>) {
   router.read("GET /routes/:route/lanes", list_lanes)
   router.read("GET /routes/:route/lanes/:lane", show_line)
-  router.stream("GET /routes/:route/condition.csv", download)
+
+  // The CPU limit starts over only when bytes are sent, and a download of the gaps may pass over
+  // a hundred million sections without sending any.
+  router.with(http.Options { cpu: 10s }, group => {
+    group.stream("GET /routes/:route/condition.csv", download)
+  })
 }
 
 data LaneList is Json { lanes: List<LaneView> }
@@ -55,6 +62,7 @@ fn download(
       }
 
       body.add(sheet.take_text())
+      if not tasks.yield_now() { fail error.unavailable("the download was interrupted") }
     }
   })
 }
