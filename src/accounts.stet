@@ -70,6 +70,8 @@ fn list_engineers(_: Staff<Text>, request: Request) -> EngineerList {
 // What the engineer uploaded belongs to their district, so it stays.
 fn remove_engineer(admin: Staff<Text>, request: Request, id: Str) -> Response {
   database.write(request, admin, (state, tx) => {
+    claim if succeeds { state.engineers.row(id) is none }
+
     _ = error.found(state.engineers.get(id))
     members.remove_account(edit tx, id, members.as_staff(admin), database)
     state.engineers.remove(id)

@@ -4,8 +4,8 @@ import tasks
 import server/access_test { Customer }
 import server/request_search
 import server/scenarios {
-  Reply, TestClient, anonymous, becomes_true, kill, move_clock, power_loss, set_disk_fault, start,
-  wait,
+  Reply, TestClient, anonymous, becomes_true, checkpoint, consistently, kill, move_clock,
+  power_loss, set_disk_fault, start, wait,
 }
 import server/two_worlds
 import ./scenes {
@@ -44,6 +44,25 @@ test "a removed engineer's runs stay with the district" with scenarios {
     expect admin.delete(path).status() == 204 and ann.get("/runs/june/file").status() == 401
     expect cy.get("/runs/june/file").body == Upload {}.file
     expect outline(cy) == "0-1000 june, 1000-2000 june, 2000-10000 gap"
+  })
+}
+
+// So that a removal can be done again after a backup is restored.
+test "the audit log says which run, route or engineer was removed" with scenarios {
+  with_server(() => {
+    (admin, ann) = (log_in("admin"), engineer_with_route())
+    expect upload(ann, "june", Upload {}).status() == 200
+    id = admin.get("/engineers").text_at("engineers.0.id")
+    for (client, kind, name) in [
+      (ann, "runs", "june"),
+      (ann, "routes", "A1"),
+      (admin, "engineers", id[..]),
+    ] {
+      since = checkpoint()
+      expect client.delete("/{kind}/{name}").status() == 204
+      expect since.log_lines()
+        .any(line => line.contains("DELETE /{kind}") and line.ends_with(" on {name}"))
+    }
   })
 }
 
@@ -471,7 +490,12 @@ test "a long lane's lengths add up all the pieces of its line" with scenarios {
   })
 }
 
-test "a merge that a full disk refused is tried again, with no restart" with scenarios {
+fn failed_merges(since: scenarios.Checkpoint, lane: Str) -> Int {
+  since.log_lines()
+    .count(line => line.contains("a merge failed") and line.contains("lane=\"{lane}\""))
+}
+
+test "a merge that a full disk refused is tried again every 30 s, with no restart" with scenarios {
   with_server(() => {
     ann = engineer("ann")
     lanes = `["1","2","3","4","5","6"]`
@@ -484,6 +508,11 @@ test "a merge that a full disk refused is tried again, with no restart" with sce
     set_disk_fault(:full)
     wait(1m)
     expect ann.get("/routes/A1/lanes/6").status() == 409
+
+    since = checkpoint()
+    expect becomes_true(31s, () => failed_merges(since, "6") == 1)
+    expect consistently(28s, () => failed_merges(since, "6") == 1)
+    expect becomes_true(4s, () => failed_merges(since, "6") == 2)
 
     set_disk_fault(:ok)
     wait(1m)
