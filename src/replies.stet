@@ -22,11 +22,23 @@ pub fn route_names(state: State, member_id: Str) -> List<Text> {
   state.routes.all().under(district.name).keys().map(((_, name)) => name)
 }
 
+// The route with this name in the member's district.
+spec fn own_route(state: State, member_id: Str, name: Str) -> Route? {
+  if state.engineers.row(member_id) is some(engineer) {
+    state.routes.row((engineer.district, name))
+  } else {
+    none
+  }
+}
+
 pub fn route(state: State, member_id: Str, name: Str) -> Route {
+  claim identical(own_route(state, member_id, name), if succeeds { some(result) } else { none })
+
   access.district_for(state, member_id).route(state, name)
 }
 
 pub fn runs(state: State, member_id: Str, route_name: Str) -> List<(Text, Run)> {
+  claim succeeds == (own_route(state, member_id, route_name) is not none)
   claim if succeeds and state.engineers.row(member_id) is some(engineer) {
     (every (name, run) in result {
       identical(state.runs.row((engineer.district, name)), some(run))
@@ -45,6 +57,12 @@ pub fn runs(state: State, member_id: Str, route_name: Str) -> List<(Text, Run)> 
 }
 
 pub fn run(state: State, member_id: Str, name: Str) -> Run {
+  claim if state.engineers.row(member_id) is some(engineer) {
+    identical(state.runs.row((engineer.district, name)), if succeeds { some(result) } else { none })
+  } else {
+    fails
+  }
+
   access.district_for(state, member_id).run(state, name)
 }
 
@@ -56,20 +74,38 @@ pub data LaneView is Json {
 }
 
 pub fn lanes(state: State, member_id: Str, route_name: Str) -> List<LaneView> {
+  claim succeeds == (own_route(state, member_id, route_name) is not none)
+  claim if succeeds and state.engineers.row(member_id) is some(engineer) {
+    own_route(state, member_id, route_name) is some(shown)
+      and result.size == shown.lanes.size
+      and every at, lane in shown.lanes {
+        is_view_of(state, (engineer.district, route_name, lane), result[at])
+      }
+  }
+
   district = access.district_for(state, member_id)
   district.route(state, route_name).lanes
     .map(lane => LaneView.of(state, (district.name, route_name, lane)))
 }
 
-fn LaneView.of(state: State, key: LaneKey) -> LaneView {
-  claim result.lane == key.2 and (result.status is :merging) == (state.pending.row(key) is not none)
-  claim if result.status is :merging { result.measured_cm is none and result.gap_cm is none }
-  claim every merged: Merged {
-    if result.status is :merged and state.stores(key, merged) {
-      result.measured_cm == total_length(joined(merged.pieces), :measured)
-        and result.gap_cm == total_length(joined(merged.pieces), :gap)
+// A lane that's being merged has no lengths, and any other has those of its stored line.
+spec fn is_view_of(state: State, key: LaneKey, view: LaneView) -> Bool {
+  view.lane == key.2
+    and (view.status is :merging) == (state.pending.row(key) is not none)
+    and if view.status is :merging {
+      view.measured_cm is none and view.gap_cm is none
+    } else {
+      every merged: Merged {
+        if state.stores(key, merged) {
+          view.measured_cm == total_length(joined(merged.pieces), :measured)
+            and view.gap_cm == total_length(joined(merged.pieces), :gap)
+        }
+      }
     }
-  }
+}
+
+fn LaneView.of(state: State, key: LaneKey) -> LaneView {
+  claim is_view_of(state, key, result)
 
   lane = key.2
   if state.pending.has(key) { return LaneView { lane, status: :merging } }
@@ -100,6 +136,15 @@ pub fn page(state: State, member_id: Str, route_name: Str, lane: Str, wanted: Wa
 }
 
 pub fn lines(state: State, member_id: Str, route_name: Str) -> List<LaneLine> {
+  // The district's own route is refused only while one of its lanes is being merged.
+  claim if fails
+      and state.engineers.row(member_id) is some(engineer)
+      and own_route(state, member_id, route_name) is some(shown) {
+    any lane in shown.lanes {
+      state.pending.row((engineer.district, route_name, lane)) is not none
+    }
+  }
+
   claim if succeeds {
     state.engineers.row(member_id) is some(engineer)
       and state.routes.row((engineer.district, route_name)) is some(shown)
