@@ -13,7 +13,7 @@ import ./names { Name }
 import ./replies
 import ./route { PointName }
 import ./run { Details, Footprint, Run }
-import ./state { database }
+import ./state { database, State }
 import ./survey { Direction }
 import ./survey_file
 
@@ -62,6 +62,20 @@ fn upload(caller: SignedIn<Text>, request: Request, name: Name, form: multipart.
     any access.district_for(_, member_id) returned district {
       member_id == caller.id and charged == district.name
     }
+  }
+
+  // The run is saved with the details that were read from the form, and with its own file's trace.
+  claim before State.put_run(_, _, key, saved, recordings) {
+    key.1 == name
+      and (any read_details returned given { saved.details == given })
+      and any survey_file.read_trace(_, direction) returned parsed {
+        direction == saved.details.direction
+          and saved.origin == parsed.origin
+          and recordings == parsed.recordings
+          and any Footprint.of(measured, _) returned made {
+            measured == parsed and saved.footprint == made
+          }
+      }
   }
 
   owner = access.district_for(database.state(), caller.id).name
