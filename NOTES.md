@@ -6,6 +6,7 @@
 - **What makes an upload a correction?** Here the engineer names each run, and an upload under a name that the district has used replaces that run. So a correction can also mend a wrong route, lane or date.
 - **What does a van's file look like?** The spec gives no format, so README.md defines a CSV. Its first row is taken to begin at the reference point.
 - **Who may see what?** Here a route belongs to one district, and only that district's engineers see or change it.
+- **Is the CSV download for a spreadsheet, or for a program?** Here it's for a spreadsheet. So a route, lane or run whose name would become a number or a date, such as `007`, `1-2` or `2026-06-01`, has a `'` before it, which a program would have to remove.
 
 ## Rules that must always hold
 1. A lane's merged sections never overlap, and are sorted by position.
