@@ -7,7 +7,9 @@ An HTTP service that maps survey vans' runs, in either direction, onto a route's
     stet build
     ADMIN_NAME=admin ADMIN_PASSWORD='a long secret' tmp/main
 
-It listens on `HOST` (127.0.0.1) and `PORT` (8080), and keeps its data in the folder `DATA` (data). The admin adds each engineer to a district, and an engineer describes a route and uploads a run:
+It listens on `HOST` (127.0.0.1) and `PORT` (8080), and keeps its data in the folder `DATA` (data). Merged lines stay in memory, at about 5 MB for each 1,000 km of surveyed lane, so give it twice what they'll take.
+
+The admin adds each engineer to a district, and an engineer describes a route and uploads a run:
 
 ```sh
 api=http://127.0.0.1:8080
@@ -67,13 +69,15 @@ These hold for every input, of calls that return. Those about stored rows take i
 
 | What's proved | Where, in src/ | Where the proof stops |
 |-|-|-|
-| An interval of up to 10 m that follows the last is accepted, and kept as it was given. Each recorded reading is mapped once, to the place that the van had driven to, with its values and the length of its interval, in both directions | survey.stet | Reading the file and the form is only tested |
-| A run with a known lane and start fits its route just if each of its readings is at least partly on it | run.stet | That an upload saves the run with its own file's recordings and footprint is only tested |
+| An interval of up to 10 m that follows the last is accepted, and kept as it was given. Each recorded reading is mapped once, to the place that the van had driven to, with its values and the length of its interval, in both directions | survey.stet | |
+| A run with a known lane and start fits its route just if each of its readings is at least partly on it | run.stet | |
+| An upload is saved under its name, with the details and the recordings that were read from it | run_api.stet | Reading the file and the form is only tested |
 | The recordings that are read back for a run are the ones that were saved last, with nothing of a run that it replaced | recordings.stet, state.stet | |
 | A merge is given every run on its lane and no other, in the order of their upload ids. Each has its own name and date, and is mapped from its own reference point | inputs.stet | That a later upload gets a larger id is only tested |
 | A merge's sections and gaps are sorted, never overlap, and leave out no position of the route. A section has the values of a reading that covers all of it, and no survey with a later date measured any part of it. No survey measured any part of a gap | line.stet | |
 | The line that's saved for a lane is the one that its merge made, span for span, and it's read back the same. It's saved just if the lane is still waiting for that revision | merged.stet, merges.stet, state.stet | That each change gives the lane a new revision is checked at run time |
-| A page has the first of the stored line's spans that were asked for, with their values, run and date, and following `next_cm` skips and repeats none. A lane's two lengths are those of its whole line, and add up to the route's. A download's batches have a row for each span that was asked for, in order, for every lane | views.stet, replies.stet | Reading the query, putting each lane in the list of lanes, writing JSON and CSV, and the loop that sends the batches are only tested |
+| A page has the first of the stored line's spans that were asked for, with their values, run and date, and following `next_cm` skips and repeats none. A lane's two lengths are those of its whole line, and add up to the route's. A download's batches have a row for each span that was asked for, in order, for every lane | views.stet, replies.stet | Reading the query, writing JSON and CSV, and the loop that sends the batches are only tested |
+| An engineer is given the route or the run that they name, if their district has it. A route's list of lanes has every lane, and its download is refused only while one is being merged | replies.stet | |
 | No request leaves a lane's line in place after changing its route, its runs or their recordings. Each lane of a route always has a line or a pending merge | state.stet | That a pending merge is carried out is only tested |
 | Only an admin changes who is in a district. Only a district's engineers change its routes, runs, recordings and lines, except that a worker may give a pending lane its line. A file counts against its uploader's district | state.stet, run_api.stet | Who is signed in, and the counting of a quota, come from Stet's libraries |
 | What's read for a route, its lanes, a page, a download or a run's file doesn't depend on another district's data, and nor does a refusal of those. The lists of routes and of runs have just the district's own | privacy.stet, replies.stet | It trusts each handler to pass the real caller, and says nothing of timing. The lists' order and refusals, and the replies to writes, are only tested |
@@ -88,4 +92,5 @@ These hold for every input, of calls that return. Those about stored rows take i
 ### Only tested
 - src/model.tests compares every page, length and CSV row from the running server with a plain model, through generated uploads, corrections, withdrawals, changes to routes and power failures.
 - src/main.tests covers finishing a merge after a crash or a disk fault, engineers who act at once, which merges go to the background, districts taking turns, dates in the future, quotas and accounts. It also runs the server with and without one district's change, and compares every reply that an outsider gets.
-- test/run.stet takes the longest route and a file of nearly 32 MiB through the built server. `slow/limits.py tmp/main 8081` tries the other limits, in about a minute, with 1 GB of memory and 3 GB of disk.
+- test/restart.stet fills the built server's memory, and starts it again with the same limit.
+- test/run.stet takes the longest route and a file of nearly 32 MiB through the built server. `slow/limits.py tmp/main 8081` tries the other limits, in about two minutes, with 4 GB of memory and 8 GB of disk.
