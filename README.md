@@ -71,7 +71,7 @@ These hold for every input, of calls that return. Those about stored rows take i
 |-|-|-|
 | An interval of up to 10 m that follows the last is accepted, and kept as it was given. Each recorded reading is mapped once, to the place that the van had driven to, with its values and the length of its interval, in both directions | survey.stet | |
 | A run with a known lane and start fits its route just if each of its readings is at least partly on it | run.stet | |
-| An upload is saved under its name, with the details and the recordings that were read from it | run_api.stet | Reading the file and the form is only tested |
+| A run that an upload saves has its name, and the details and recordings that were read from it | run_api.stet | Reading the file and the form, and that it's saved at all, are only tested |
 | The recordings that are read back for a run are the ones that were saved last, with nothing of a run that it replaced | recordings.stet, state.stet | |
 | A merge is given every run on its lane and no other, in the order of their upload ids. Each has its own name and date, and is mapped from its own reference point | inputs.stet | That a later upload gets a larger id is only tested |
 | A merge's sections and gaps are sorted, never overlap, and leave out no position of the route. A section has the values of a reading that covers all of it, and no survey with a later date measured any part of it. No survey measured any part of a gap | line.stet | |
