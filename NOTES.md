@@ -1,15 +1,7 @@
 # Notes
 
 ## Open questions about the spec
-- **Is lane 1 going forward the same lane as lane 1 in reverse?** Here it is. The spec merges surveys "from both travel directions" and "all the surveys for a lane", so the direction only says how a run is mapped. To keep the two sides of a road apart, give their lanes different names, such as `L1` and `R1`.
-- **Which of two surveys on the same date wins?** Here it's the one uploaded last. A correction counts as a new upload.
-- **What makes an upload a correction?** Here the engineer names each run, and an upload under a name that the district has used replaces that run. So a correction can also mend a wrong route, lane or date.
-- **What does a van's file look like?** The spec gives no format, so README.md defines a CSV. Its first row is taken to begin at the reference point.
-- **Who may see what?** Here a route belongs to one district, and only that district's engineers see or change it.
-- **How much of the server's memory may one district use?** Here it has no share of its own. Lines and routes are kept in memory, where the limits below let one district have 3 GB or more of lines, and 17 GB of reference points. Once memory is full, every district's uploads get 507, and lanes that are waiting stay `merging` until someone makes room. The alternatives are a quota on both, or keeping them on disk.
-- **What if a van drives on past the end of the route?** Here a run with a reading wholly outside the route is refused, since its start or direction is probably wrong. So the engineer has to trim the file. The alternative is to drop those readings.
-- **How old can a survey be?** Here any past date is accepted, so one that's mistyped as 0026-06-01 loses to every other survey.
-- **Is the CSV download for a spreadsheet, or for a program?** Here it's for a spreadsheet. So a route, lane or run whose name would become a number or a date, such as `007`, `1-2` or `2026-06-01`, has a `'` before it, which a program would have to remove.
+None.
 
 ## Rules that must always hold
 1. A lane's merged sections never overlap, and are sorted by position.
@@ -19,15 +11,29 @@
 5. Once I've uploaded a corrected run, nothing of the earlier one is shown.
 6. An upload that was accepted gets merged, even if the server crashes.
 7. Nobody outside my district sees or changes its surveys.
+8. Nothing outside a route ever shows in its sections, gaps or lengths.
+9. Driving on past the end never moves or changes what a run shows on the route.
+10. A run that an earlier version accepted, with a date from 1970 on, is still accepted and gives the same line.
 
 ## Other rules
+- Both directions merge into the lane that's named. To keep the two sides of a road apart, give their lanes different names, such as `L1` and `R1`.
+- On equal dates the last upload wins. A correction counts as a new upload.
+- An upload under a name that the district has used is a correction, even if it's a late retry of an earlier one. So a correction can also mend a wrong route, lane or date.
+- A van's file is the CSV that README.md defines, and its first row begins at the reference point.
+- Districts are private: a route belongs to one, and only that district's engineers see or change it.
+- The download is for a spreadsheet. So a route, lane or run whose name would become a number or a date, such as `007`, `1-2` or `2026-06-01`, has a `'` before it.
+- A district has no share of memory of its own. Once memory is full, every district's uploads get 507, and lanes that are waiting stay `merging` until someone makes room.
 - A section or a gap includes its start, and stops just short of its end.
 - Each section comes from one reading. Neighbors with equal values aren't joined, and an older reading is cut where a newer one covers part of it.
 - An older survey shows wherever a newer one measured nothing.
-- A reading that straddles an end of the route is cut there in the merged line.
-- One bad row refuses the whole file, and the run that it would have replaced stays. A row can't have just one of its two values, or go back over the row above it. A blank line is skipped, but a row of empty cells is a bad row.
-- A survey date that hasn't yet begun anywhere on Earth is refused.
-- A route can't be deleted while it has runs, or changed so that one would be refused.
+- A run fits its route if some part of one of its readings is on the route, and no part of any is more than 500 m outside it, in either direction. A row with blank values isn't a reading, and a reading that only touches an end isn't on the route.
+- Any other run gets 400. The message says that no reading is on the route, if that's so, and otherwise how far past the end the run goes, in meters with two decimals.
+- What lies outside the route is left out of the merged line, so a reading that straddles an end is cut there. It stays with the run, shows if the route is lengthened, and counts in the run's `readings` and the lane's limits.
+- A run's `beyond_cm` is how far its readings reach outside the route as that's now described, or 0. Runs that were stored before it was added have it too.
+- One bad row refuses the whole file, and the run that it would have replaced stays. A row can't have just one of its two values, or go back over the row above it.
+- A blank line is skipped. So is a row after the header whose cells are all empty or only spaces, however many it has, up to the limit on columns. It's never the first row, and it counts in an error's line number. A row with anything else in any cell, even a tab, isn't skipped.
+- A survey date that hasn't yet begun anywhere on Earth is refused, and so is one before 1970-01-01. A run that's already stored with such an early date stays, and doesn't block a change to its route.
+- A route can't be deleted while it has runs, or changed so that one would lose its lane or its start, or no longer fit. Both get 409.
 - A merge that fails, as on a full disk, is logged and tried again every 30 s. Its lane is `merging` until then.
 - A run's file is read once, as it's uploaded. It's kept for download, and later merges use the readings that were saved with it. A download that starts just as the run is corrected may get 503, and can be tried again.
 - An upload that would take its district past its room for files gets 403 `over_quota`. The file that a correction replaces doesn't count.
