@@ -218,6 +218,20 @@ test "a survey's date is accepted from when it begins in the first time zone" wi
   })
 }
 
+test "a survey can't be dated before 1970" with scenarios {
+  with_server(() => {
+    (ann, file) = (engineer_with_route(), file_of(["0,10,1,2"]))
+    expect upload(ann, "old", Upload { date: "1970-01-01", file }).status() == 200
+    for date in ["1969-12-31", "0026-06-01"] {
+      refused = upload(ann, "old", Upload { date, file })
+      expect refused.status() == 400 and refused.text_at("field") == "date"
+    }
+
+    expect ann.get("/routes/A1/runs").text_at("runs.0.date") == "1970-01-01"
+    expect outline(ann) == "0-1000 old, 1000-10000 gap"
+  })
+}
+
 test "a route can't change so as to strand a run" with scenarios {
   with_server(() => {
     ann = engineer_with_route()

@@ -121,6 +121,10 @@ fn read_details(fields: multipart.Fields, now: Moment) -> Details {
     fail error.with_field(error.bad_request("can't be in the future"), "date")
   }
 
+  if run.is_too_early(date) {
+    fail error.with_field(error.bad_request("can't be before 1970-01-01"), "date")
+  }
+
   direction = Direction.from_name(needed(fields, "direction"))
   Details {
     route: error.check_field("route", Name.of(needed(fields, "route")), "isn't a name"),
