@@ -31,8 +31,8 @@ pub fn read_trace(contents: [u8], direction: Direction) -> Trace fails error.Err
 }
 
 fn read_rows(text: Str, direction: Direction) -> Trace {
-  numbered = with_other_columns_numbered(text)
-  var rows = csv.named_reader(numbered, ',', max_columns)
+  tidy_text = tidied(text)
+  var rows = csv.named_reader(tidy_text, ',', max_columns)
   rows.rename_columns(column_name)
   if not rows.next() { fail no_readings() }
 
@@ -54,9 +54,10 @@ fn read_rows(text: Str, direction: Direction) -> Trace {
 fn column_name(heading: Str) -> Text { heading.trim().lower_ascii() }
 
 // The reader refuses two columns with one name, even if neither is read, so this puts a number
-// before each of those headings. Every row stays on its line. `csv.with_changes` won't do, since it
+// before each of those headings. It also refuses an empty row of the wrong length, so this makes
+// each empty row a blank line. Every row stays on its line. `csv.with_changes` won't do, since it
 // parses the whole file with no limit on a row's cells.
-fn with_other_columns_numbered(text: Str) -> Text {
+fn tidied(text: Str) -> Text {
   var header = csv.reader(text, ',')
   header.max_cells = max_columns
   if not header.next() { fail no_readings() }
@@ -71,7 +72,30 @@ fn with_other_columns_numbered(text: Str) -> Text {
   last_header_line = header.line + header.row.sum(heading => heading.count("\n"))
   var below: Str = text
   for _ in 0..last_header_line { below = below.cut('\n').1 else "" }
-  "\n".repeat(header.line - 1) + numbered.take_text() + below
+  var file = "\n".repeat(header.line - 1) + numbered.take_text()
+  add_with_empty_rows_blank(edit file, below)
+  file
+}
+
+fn add_with_empty_rows_blank(edit file: Text, rows: Str) {
+  var rest: Str = rows, is_in_quotes = false
+  loop {
+    (line, below) = rest.cut('\n')
+    cells = if below is none { line } else { line.trim_suffix("\r") }
+    if is_in_quotes or not is_empty_row(cells) { file.add(line) }
+    if line.count("\"") % 2 == 1 { is_in_quotes = not is_in_quotes }
+    rest = below else return
+    file.push('\n')
+  }
+}
+
+fn is_empty_row(line: Str) -> Bool {
+  line.split(',').all(cell => is_empty_cell(cell)) and line.count(",") < max_columns
+}
+
+fn is_empty_cell(cell: Str) -> Bool {
+  unquoted = cell.strip_prefix("\"")?.strip_suffix("\"") else cell
+  unquoted.bytes.all(byte => byte == ' ')
 }
 
 fn current_row(rows: csv.Reader) -> Row { rows.decode<Row>(csv.RecordOptions { trim_cells: true }) }

@@ -79,6 +79,53 @@ test "a row of commas is refused before it fills the memory" {
   expect tasks.isolated(limits: limits, () => refusal(file)).ends_with("line 2")
 }
 
+test "empty rows are skipped, aren't the origin, and count toward a bad row's line" {
+  file = header + ",,,\n100,110,1,2\n , , , \n,,\n110,120,3,4\n,,,\n"
+  trace = read_trace(file, :forward)
+  expect trace.origin == 10_000
+  expect trace.recordings == [
+    Recording { from: 10_000, to: 11_000, condition: Condition { roughness: 1, rutting: 2 } },
+    Recording { from: 11_000, to: 12_000, condition: Condition { roughness: 3, rutting: 4 } },
+  ]
+
+  expect refusal(file.replace("110,120,3,4", each("110,120,x,4", ",,3,4"))).contains("on line 6")
+}
+
+test "an empty row may have as many cells as a file may have columns" {
+  expect refusal(header + "0,10,1,1\n" + ",".repeat(999)) == "accepted"
+  expect refusal(header + "0,10,1,1\n" + ",".repeat(1_000)).ends_with("line 3")
+}
+
+const empty_cells: List<Text> = ["", " ", "   ", `""`, `" "`]
+
+type EmptyCells = List<u8> where it.size <= max_columns
+data EmptyRow { place: u8, cells: EmptyCells }
+
+test "empty rows make no difference, wherever they are below the header" (empties: List<EmptyRow>) {
+  // The second line of the note only looks like an empty row.
+  var rows: List<Text> = ["note,{header.trim()}", "\"a\n\"\"\n\",5,15,,", ",15,20,2,0"]
+  plain = rows.join("\n")
+  for empty in empties {
+    cells = empty.cells.map(kind => empty_cells[Int(kind) % empty_cells.size])
+    rows.insert(1 + Int(empty.place) % rows.size, cells.join(","))
+  }
+
+  expect read_trace(rows.join(each("\n", "\r\n")), :forward) == read_trace(plain, :forward)
+}
+
+test "a row with anything else in a cell isn't skipped" {
+  row = each("x,,,,", ",,,,x", ",,,,,x", ",\t,,,", `",",,,,`, `"""",,,,`, ` "",,,,`, ",,,,\r")
+  expect refusal("note,{header},0,10,1,1\n{row}").contains("line 3")
+}
+
+test "a line inside a quoted cell isn't an empty row" {
+  expect refusal(header + "0,10,1,1\n10,20,\"\n\" \"\n\",\n")
+    == "there's text after a cell's closing quote, on line 4"
+}
+
+// Only a blank line is skipped above the header.
+expect refusal(",,,\n" + header + "0,10,1,1\n").contains("from_m")
+
 test "a bad row is refused, with its line" {
   row = each(
     "20,10,1,1",
@@ -105,7 +152,7 @@ expect refusal(header + "0,10,1,1\n", :reverse)
 
 expect refusal(header + "0,10,100,1000\n10,20,0,0\n") == "accepted"
 
-expect refusal(each("", "\n", header.trim(), header, header + "0,10,,\n"))
+expect refusal(each("", "\n", header.trim(), header, header + "0,10,,\n", header + ",,,\n"))
   == "the file has no readings"
 
 expect refusal([0xff, 0xfe]) == "the file isn't UTF-8 text"
