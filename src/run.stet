@@ -4,14 +4,15 @@ import time { Date }
 import server/attachments
 import ./names { Name }
 import ./route { PointName, Route }
-import ./survey { Chainage, Direction, Position, Trace }
+import ./survey { Chainage, Direction, Position, Reach, Trace }
 
 // What the engineer says about a run. `start` is the reference point where it began.
 pub data Details { route: Name, lane: Name, direction: Direction, date: Date, start: PointName }
 
 // Enough about a run's readings to check it against a route without loading them. The two
-// positions are measured from the run's reference point.
-pub data Footprint { readings: Int, lowest_end: Int, highest_start: Int }
+// positions are measured from the run's reference point. Older runs were saved without `reach`, so
+// ask `State.reach` for that.
+pub data Footprint { readings: Int, lowest_end: Int, highest_start: Int, reach: Reach? = none }
 
 pub fn Footprint.of(trace: Trace, date: Date) -> Footprint {
   require not trace.recordings.is_empty()
@@ -21,6 +22,7 @@ pub fn Footprint.of(trace: Trace, date: Date) -> Footprint {
     readings: readings.size,
     lowest_end: readings[0].end,
     highest_start: readings[readings.size - 1].start,
+    reach: trace.reach(),
   }
 }
 

@@ -3,10 +3,10 @@ import server/saved_state { Tx }
 import server/store
 import ./merged { Heading, Merged, Piece, SavedPiece }
 import ./names { Name }
-import ./recordings { has_recorded, load_trace, save_recordings }
+import ./recordings { has_recorded, load_reach, load_trace, save_recordings }
 import ./route { Route }
 import ./run { Run }
-import ./survey { Recording, Trace }
+import ./survey { Reach, Recording, Trace }
 
 pub const admin_role = 1
 
@@ -35,7 +35,7 @@ pub type State {
   pub readonly runs: store.Table<Key, Run, store.InMemory, RunIndexes> = store.Table(),
 
   // What was read from each run's file, by the run's key and then the batch's number. It grows
-  // with every survey, and only merges read it.
+  // with every survey, and only merges and `reach` read it.
   recordings: store.Table<(Text, Text, Int), List<Recording>, store.OnDisk> = store.Table(),
 
   // Each lane of a route is in just one of these. `pending` has the revision that it waits for.
@@ -100,6 +100,12 @@ pub fn State.trace(self, key: Key) -> Trace {
   }
 
   trace
+}
+
+// An older run's reach has to be read from the disk.
+fn State.reach(self, key: Key, run: Run) -> Reach {
+  run.footprint.reach
+    else load_reach(@recordings, key, run.details.direction, run.origin, run.footprint.readings)
 }
 
 pub spec fn State.piece(self, lane: LaneKey, number: Int) -> Piece? {

@@ -262,3 +262,34 @@ test "a run's recordings are read back, and go when it's corrected or withdrawn"
   _ = state.remove_run(edit tx, key)
   expect state.recordings.size() == 0
 }
+
+// The van starts measuring after 3 m, and takes `count` readings of `length` cm each.
+fn example_trace(direction: survey.Direction, count: Size, length: Int = 7) -> Trace {
+  sign = if direction is :forward { 1 } else { -1 }
+  var trace = Trace(direction, 25)
+  for at in 0..count {
+    from = 25 + sign * (300 + at * length)
+    trace.add(from, from + sign * length, survey.Condition { roughness: 1, rutting: 2 })
+  }
+
+  trace
+}
+
+// If `is_older`, it's as a version that didn't save a reach left it.
+fn State.add_example(edit self, key: Key, trace: Trace, is_older: Bool) -> Run {
+  var run = example_run(), tx = saved_state.fake_tx("ann", Moment.epoch())
+  run.details.direction = trace.direction
+  run.origin = trace.origin
+  run.footprint = Footprint.of(trace, run.details.date)
+  if is_older { run.footprint.reach = none }
+  _ = @put_run(edit tx, key, run, trace.recordings)
+  run
+}
+
+test "a run's reach is the same whether it was saved, or is read from its recordings" {
+  count = each(1, 2, recordings_per_batch, recordings_per_batch + 1, 3 * recordings_per_batch)
+  trace = example_trace(each(survey.Direction.all), count)
+  var state = example_state()
+  run = state.add_example(("north", "first"), trace, is_older: each(true, false))
+  expect state.reach(("north", "first"), run) == Reach { near: 300, far: 300 + 7 * count }
+}

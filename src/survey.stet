@@ -92,6 +92,25 @@ pub fn Trace.add(edit self, from: Chainage, to: Chainage, condition: Condition?)
   }
 }
 
+// How far the van had driven from its reference point when its first reading began, and when its
+// last one ended.
+pub data Reach { near: Int, far: Int }
+
+pub fn Reach.of(
+  direction: Direction,
+  origin: Chainage,
+  first: Recording,
+  last: Recording,
+) -> Reach {
+  Reach { near: driven(direction, origin, first.from), far: driven(direction, origin, last.to) }
+}
+
+pub fn Trace.reach(self) -> Reach {
+  require not @recordings.is_empty()
+
+  Reach.of(@direction, @origin, @recordings[0], @recordings[@recordings.size - 1])
+}
+
 // One run's readings on a route, from the lowest position to the highest.
 pub type Survey { pub readonly date: Date, pub readonly readings: List<Reading> }
   claim every reading in @readings { reading.start < reading.end }
