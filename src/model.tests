@@ -10,6 +10,7 @@ type RouteName = a1 | a2
 type LaneName = left | right
 type RunName = red | green | blue
 type Short = Int where 0 <= it <= 5
+type Stray = Int where 5 <= it <= 20
 type Day = Int where 1 <= it <= 3
 
 // A route of about 30 cm, with one reference point near its middle.
@@ -26,6 +27,8 @@ fn Layout.lanes(self) -> List<LaneName> {
 // The van drives `skipped` cm without measuring, and then measures for `extra` + 1 cm.
 data Step { skipped: Short, extra: Short }
 
+// The van drives three times `idle` cm before its first step. With `stray`, it takes a last reading
+// that ends that many cm more than 500 m from its start, so either just too far out or not quite.
 data DrawnRun {
   route: RouteName,
   lane: LaneName,
@@ -35,6 +38,8 @@ data DrawnRun {
   first: Step,
   second: Step? = none,
   third: Step? = none,
+  idle: Short = 0,
+  stray: Stray? = none,
 }
 
 type Action =
@@ -48,12 +53,13 @@ type Actions = List<Action> where it.size <= 12
 // Each reading as the distances that the van had driven at its two ends. The first begins at the
 // reference point, or after a blank row.
 fn DrawnRun.intervals(self) -> List<(Int, Int)> {
-  var intervals = List<(Int, Int)>(), driven = 0
+  var intervals = List<(Int, Int)>(), driven = 3 * @idle
   for step in [some(@first), @second, @third].filter_map(step => step) {
     intervals.push((driven + step.skipped, driven + step.skipped + step.extra + 1))
     driven += step.skipped + step.extra + 1
   }
 
+  if @stray is some(cm) { intervals.push((50_000 + cm - 2, 50_000 + cm)) }
   intervals
 }
 
@@ -63,13 +69,22 @@ fn DrawnRun.reading_at(self, layout: Layout, position: Int) -> Int? {
   @intervals().find_where(((from, to)) => from <= driven < to)
 }
 
-fn DrawnRun.fits(self, layout: Layout) -> Bool {
-  var on_route = Set<Int>()
-  for position in layout.start..layout.end() {
-    if @reading_at(layout, position) is some(number) { on_route.add(number) }
+// For each centimeter that it measured, how far that reaches outside the route, or 0.
+fn DrawnRun.distances_outside(self, layout: Layout) -> List<Int> {
+  var distances = List<Int>()
+  for (from, to) in @intervals() {
+    for driven in from..to {
+      position = if @is_reverse { layout.point() - driven - 1 } else { layout.point() + driven }
+      distances.push(max(0, max(layout.start - position, position + 1 - layout.end())))
+    }
   }
 
-  layout.lanes().has(@lane) and on_route.size == @intervals().size
+  distances
+}
+
+fn DrawnRun.fits(self, layout: Layout) -> Bool {
+  distances = @distances_outside(layout)
+  layout.lanes().has(@lane) and distances.has(0) and distances.all(cm => cm <= 50_000)
 }
 
 fn DrawnRun.chainage_m(self, driven: Int) -> Text {
@@ -80,9 +95,8 @@ fn DrawnRun.chainage_m(self, driven: Int) -> Text {
 // A reading's roughness is its number, and its rutting is `serial`, which no other upload has.
 fn DrawnRun.as_upload(self, serial: Int) -> Upload {
   var rows = List<Text>()
-  if @first.skipped > 0 {
-    rows.push("{@chainage_m(0)},{@chainage_m(@first.skipped)},,")
-  }
+  unmeasured = @intervals()[0].0
+  if unmeasured > 0 { rows.push("{@chainage_m(0)},{@chainage_m(unmeasured)},,") }
 
   for number, (from, to) in @intervals() {
     rows.push("{@chainage_m(from)},{@chainage_m(to)},{number},{serial}")
@@ -259,5 +273,33 @@ test "they agree when runs overlap, tie and are corrected, and the clock goes ba
     :upload(:north, :red, DrawnRun { ..shorter, route: :a2, lane: :right, is_reverse: true }),
     :describe(:north, :a2, Layout { drops_right: true }),
     :withdraw(:north, :green),
+  ])
+}
+
+test "they agree when vans drive past either end, and the route changes under them" with scenarios {
+  step = Step { skipped: 0, extra: 5 }
+  late = DrawnRun {
+    route: :a1,
+    lane: :left,
+    is_reverse: each(false, true),
+    day: 2,
+    first_chainage: 7,
+    first: step,
+    second: step,
+    third: step,
+    idle: 4,
+    stray: 15,
+  }
+
+  compare_after_each([
+    :upload(:north, :red, late),
+    :upload(:north, :red, DrawnRun { ..late, stray: 16 }),
+    :upload(:north, :green, DrawnRun { ..late, idle: 5, stray: none }),
+    :describe(:north, :a1, Layout { start: 1, past_25: 4 }),
+    :upload(:north, :red, DrawnRun { ..late, stray: none }),
+    :describe(:north, :a1, Layout { start: 2, past_25: 3 }),
+    :describe(:north, :a1, Layout { start: 3, past_25: 2 }),
+    :restart_an_hour_earlier,
+    :describe(:north, :a1, Layout { past_12: if late.is_reverse { 5 } else { 0 } }),
   ])
 }

@@ -33,6 +33,6 @@ pub fn Route.new(
   Route { extent: Extent { start, end }, lanes, reference_points }
 }
 
-fn invalid(field: Str, take reason: error.Sentence) -> error.Error {
+pub fn invalid(field: Str, take reason: error.Sentence) -> error.Error {
   error.with_field(error.bad_request(reason), field)
 }

@@ -45,7 +45,7 @@ fn define(caller: SignedIn<Text>, route: Name, given: Definition) -> Response {
   defined = Route(given.start_cm, given.end_cm, given.lanes, given.reference_points)
   pending = database.change(caller, (state, tx) => {
     key = access.district_for(state, tx.user_id).key(route)
-    if state.runs_on_route(key).any(((_, run)) => run.misfit(defined) is not none) {
+    if state.runs_on_route(key).any(((name, run)) => not state.fits((key.0, name), run, defined)) {
       fail error.conflict(
         "A run would lose its lane or its start, or be off the route.",
         code: "has_runs",

@@ -2,9 +2,14 @@
 import error
 import time { Date }
 import server/attachments
+import ./line { Extent }
 import ./names { Name }
-import ./route { PointName, Route }
-import ./survey { Chainage, Direction, Position, Reach, Trace }
+import ./route { PointName, Route, invalid }
+import ./survey { Chainage, Direction, Position, Reach, Reading, Trace, reading_interval }
+
+const max_overrun = 50_000  // 500 m
+
+type Meters = Decimal(2)
 
 // What the engineer says about a run. `start` is the reference point where it began.
 pub data Details { route: Name, lane: Name, direction: Direction, date: Date, start: PointName }
@@ -35,37 +40,67 @@ pub data Run {
   upload_id: Text,
 }
 
-pub table Misfit | field: Str | problem: error.Sentence {
-  unknown_lane   | "lane"     | "isn't one of the route's lanes"
-  unknown_start  | "start"    | "isn't one of the route's reference points"
-  off_route      | "file"     | "has readings beyond the route's ends"
+// Neither distance is less than the run's own, and both are exact unless it's an older run.
+pub fn Run.most_reach(self) -> Reach {
+  Footprint { lowest_end, highest_start, reach, .. } = @footprint
+  reach else match @details.direction {
+    :forward => Reach { near: lowest_end - 1, far: highest_start + reading_interval }
+    :reverse => Reach { near: -highest_start - 1, far: reading_interval - lowest_end }
+  }
 }
 
-// A reading may straddle an end of the route, since routes aren't multiples of 10 m. One that's
-// wholly outside suggests a wrong reference point or direction, which would misplace all the rest.
-pub fn Run.misfit(self, route: Route) -> Misfit? {
+// How far the van could drive before it left the route. It's none if the route lacks its start.
+fn Run.room_on(self, route: Route) -> Int? {
+  began_at = try route.reference_points.get(@details.start)
+  match @details.direction {
+    :forward => route.extent.end - began_at
+    :reverse => began_at - route.extent.start
+  }
+}
+
+pub type Misfit = unknown_lane | unknown_start | off_route | overruns(Int)
+
+// Vans rarely stop on the line. But a run that misses the route, or goes on far past its end,
+// suggests a wrong reference point or direction, which would misplace all of its readings.
+pub fn Run.misfit(self, reach: Reach, route: Route) -> Misfit? {
   if not route.lanes.has(@details.lane) { return :unknown_lane }
 
-  began_at = route.reference_points.get(@details.start) else return :unknown_start
-  is_on_route = began_at + @footprint.lowest_end > route.extent.start
-    and began_at + @footprint.highest_start < route.extent.end
-  if is_on_route { none } else { :off_route }
+  room = @room_on(route) else return :unknown_start
+  if reach.near >= room { return :off_route }
+  if reach.far - room > max_overrun { :overruns(reach.far - room) } else { none }
 }
 
-// A run that has its lane and its start fits just if each of its readings is partly on the route.
-pub proof fn fits_if_every_reading_is_on_route(
+pub fn Misfit.refusal(self) -> error.Error {
+  match self {
+    :unknown_lane => invalid("lane", "isn't one of the route's lanes")
+    :unknown_start => invalid("start", "isn't one of the route's reference points")
+    :off_route => invalid("file", "no reading is on the route")
+    :overruns(cm) => invalid("file", "the run goes {Meters.units(cm)} m past the end of the route")
+  }
+}
+
+spec fn is_on(extent: Extent, reading: Reading) -> Bool {
+  extent.start < reading.end and reading.start < extent.end
+}
+
+// A run that has its lane and its start fits just if part of a reading is on the route, and no part
+// of any is more than 500 m outside it.
+pub proof fn fits_if_on_route_and_near_it(
   run: Run,
   route: Route,
   trace: Trace,
   began_at: Position,
 ) {
-  require not trace.recordings.is_empty(), run.footprint == Footprint.of(trace, run.details.date)
+  require not trace.recordings.is_empty(), run.details.direction == trace.direction
   require route.lanes.has(run.details.lane),
     route.reference_points.get(run.details.start) == began_at
-  claim (run.misfit(route) is none)
-    == every reading in trace.place(began_at, run.details.date).readings {
-      route.extent.start < reading.end and reading.start < route.extent.end
-    }
+  require route.extent.start <= began_at <= route.extent.end
+
+  spec readings = trace.place(began_at, run.details.date).readings
+  claim (run.misfit(trace.reach(), route) is none)
+    == ((any reading in readings { is_on(route.extent, reading) }) and every reading in readings {
+      route.extent.start - 50_000 <= reading.start and reading.end <= route.extent.end + 50_000
+    })
 }
 
 // A date in the future would beat every real survey until then. The first time zone to reach a

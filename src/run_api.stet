@@ -100,9 +100,7 @@ fn upload(caller: SignedIn<Text>, request: Request, name: Name, form: multipart.
         state.routes.get(district.key(details.route)),
         "isn't one of your district's routes",
       )
-      if run.misfit(route) is some(misfit) {
-        fail error.with_field(error.bad_request(misfit.problem), misfit.field)
-      }
+      if run.misfit(trace.reach(), route) is some(misfit) { fail misfit.refusal() }
 
       replaced = state.runs.has(district.key(name))
       (

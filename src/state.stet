@@ -102,10 +102,14 @@ pub fn State.trace(self, key: Key) -> Trace {
   trace
 }
 
-// An older run's reach has to be read from the disk.
+// An older run's reach has to be read from the disk, so try `Run.most_reach` first.
 fn State.reach(self, key: Key, run: Run) -> Reach {
   run.footprint.reach
     else load_reach(@recordings, key, run.details.direction, run.origin, run.footprint.readings)
+}
+
+pub fn State.fits(self, key: Key, run: Run, route: Route) -> Bool {
+  run.misfit(run.most_reach(), route) is none or run.misfit(@reach(key, run), route) is none
 }
 
 pub spec fn State.piece(self, lane: LaneKey, number: Int) -> Piece? {
@@ -247,8 +251,8 @@ fn State.has_whole_line(self, lane: LaneKey) -> Bool {
     and merged.covers(route.extent)
 }
 
-fn State.has_place_for(self, district: Str, run: Run) -> Bool {
-  @routes.get((district, run.details.route)) is some(route) and run.misfit(route) is none
+fn State.has_place_for(self, key: Key, run: Run) -> Bool {
+  @routes.get((key.0, run.details.route)) is some(route) and @fits(key, run, route)
 }
 
 // A merge is saved for no user. Any code can make such a change, so all that it may do is give a
@@ -309,12 +313,12 @@ pub State is saved_state.Stored {
     kept_own_rows = tx.keeps_rule("an engineer changes only their own district's surveys", own_rows)
     proved require kept_own_rows
 
-    new_runs_fit = runs.all_changes(before.runs, ((owner, _), _, saved) => {
-      saved is not some(run) or after.has_place_for(owner, run)
+    new_runs_fit = runs.all_changes(before.runs, (key, _, saved) => {
+      saved is not some(run) or after.has_place_for(key, run)
     })
 
     old_runs_fit = routes.all_changes(before.routes, (key, _, _) => {
-      after.runs_on_route(key).all(((_, run)) => after.has_place_for(key.0, run))
+      after.runs_on_route(key).all(((name, run)) => after.has_place_for((key.0, name), run))
     })
 
     tx.guard_rule("every run fits its route", new_runs_fit and old_runs_fit)

@@ -283,6 +283,7 @@ fn State.add_example(edit self, key: Key, trace: Trace, is_older: Bool) -> Run {
   run.footprint = Footprint.of(trace, run.details.date)
   if is_older { run.footprint.reach = none }
   _ = @put_run(edit tx, key, run, trace.recordings)
+  @pending.put(lane, "old")  // since every fake Tx makes the same ids
   run
 }
 
@@ -292,4 +293,33 @@ test "a run's reach is the same whether it was saved, or is read from its record
   var state = example_state()
   run = state.add_example(("north", "first"), trace, is_older: each(true, false))
   expect state.reach(("north", "first"), run) == Reach { near: 300, far: 300 + 7 * count }
+}
+
+// A run from "km0" can drive `room` cm on it.
+fn route_with(room: survey.Position, direction: survey.Direction) -> Route {
+  Route(0, room, ["1"], Map.of_pairs([("km0", if direction is :forward { 0 } else { room })]))
+}
+
+test "a route has to keep a reading of each run, older or not, and end within 500 m of the rest" {
+  (direction, length) = (each(survey.Direction.all), each(1, 400, 1_000))
+  (count, room, fits) = each(
+    (1, 301, true),
+    (1, 300, false),
+    (52_000 / length, 2_300, true),
+    (52_000 / length, 2_299, false),
+  )
+
+  var before = example_state()
+  _ = before.add_example(
+    ("north", "first"),
+    example_trace(direction, count, length),
+    each(true, false),
+  )
+  broken = broken_rule_in(
+    before,
+    "ann",
+    (state, tx) => _ = state.put_route(edit tx, ("north", "A1"), route_with(room, direction)),
+  )
+
+  expect broken == if fits { none } else { some("every run fits its route") }
 }
