@@ -129,7 +129,7 @@ test "a run is listed as it was uploaded" with scenarios {
     file = file_of(["30,20,1,1", "20,10,,", "10,0,2,2"])
     expect upload(ann, "june", Upload { direction: "reverse", start: "east", file }).status() == 200
     expect ann.get("/routes/A1/runs").json_at("runs")
-      == `[{"name":"june","route":"A1","lane":"1","direction":"reverse","date":"2026-06-01","start":"east","readings":2}]`
+      == `[{"name":"june","route":"A1","lane":"1","direction":"reverse","date":"2026-06-01","start":"east","readings":2,"beyond_cm":0}]`
   })
 }
 
@@ -145,7 +145,7 @@ test "a run's file is kept as it was sent, until it's corrected or withdrawn" wi
     start([])
     expect ann.get("/runs/june/file").body == corrected.file
     expect ann.get("/routes/A1/runs").json_at("runs")
-      == `[{"name":"june","route":"A1","lane":"2","direction":"forward","date":"2026-06-01","start":"west","readings":1}]`
+      == `[{"name":"june","route":"A1","lane":"2","direction":"forward","date":"2026-06-01","start":"west","readings":1,"beyond_cm":0}]`
 
     expect ann.delete("/runs/june").status() == 204
     expect ann.get("/runs/june/file").status() == 404
@@ -253,6 +253,10 @@ fn sections(client: TestClient) -> List<Text> {
     .map(cells => "{cells[2]}-{cells[3]} {cells[5]} {cells[6]}")
 }
 
+fn listed_beyond(client: TestClient, route: Str = "A1") -> Int {
+  client.get("/routes/{route}/runs").int_at("runs.0.beyond_cm")
+}
+
 fn end_route_at(client: TestClient, end_cm: Int) -> Int {
   client.put("/routes/A1", short_route.replace(`"end_cm":10000`, "\"end_cm\":{end_cm}")).status()
 }
@@ -263,18 +267,19 @@ test "what a van measured past the end is kept, and shows only while the route i
     (ann, file) = (engineer_with_route(), file_of(["0,10,1,2", "45,55,3,4", "55,65,5,6"]))
     reply = upload(ann, "late", Upload { start: "bridge", file })
     expect reply.status() == 200 and reply.int_at("run.readings") == 3
+    expect reply.int_at("run.beyond_cm") == 1_500 and listed_beyond(ann) == 1_500
     cut = "0-5000 gap, 5000-6000 late, 6000-9500 gap, 9500-10000 late"
     expect outline(ann) == cut
     expect sections(ann) == ["5000-6000 1.000 2.000", "9500-10000 3.000 4.000"]
     expect ann.get("/routes/A1/lanes").int_at("lanes.0.measured_cm") == 1_500
     expect ann.get("/runs/late/file").body == file
 
-    expect end_route_at(ann, 12_000) == 204
+    expect end_route_at(ann, 12_000) == 204 and listed_beyond(ann) == 0
     expect outline(ann).ends_with("9500-10500 late, 10500-11500 late, 11500-12000 gap")
     expect sections(ann)
       == ["5000-6000 1.000 2.000", "9500-10500 3.000 4.000", "10500-11500 5.000 6.000"]
 
-    expect end_route_at(ann, 10_000) == 204
+    expect end_route_at(ann, 10_000) == 204 and listed_beyond(ann) == 1_500
     expect outline(ann) == cut
     expect sections(ann) == ["5000-6000 1.000 2.000", "9500-10000 3.000 4.000"]
   })
@@ -287,6 +292,7 @@ test "a run's readings may reach 500 m past the end, and its blank rows further"
     run = Upload { direction: "reverse", start: "bridge", file }
     reply = upload(ann, "late", run)
     expect reply.status() == 200 and reply.int_at("run.readings") == 2
+    expect reply.int_at("run.beyond_cm") == 50_000
 
     refused = upload(ann, "late", Upload { ..run, file: file.replace("460,450", "459.99,449.99") })
     expect refused.status() == 400 and refused.text_at("field") == "file"
@@ -320,11 +326,12 @@ test "a route can be shortened until a run goes 500 m past its end" with scenari
     route = `{"start_cm":0,"end_cm":END,"lanes":["1"],"reference_points":{"west":0}}`
     expect ann.put("/routes/B", route.replace("END", "100000")).status() == 204
     run = Upload { route: "B", file: file_of(["0,10,1,2", "990,1000,3,4"]) }
-    expect upload(ann, "june", run).status() == 200
+    expect upload(ann, "june", run).int_at("run.beyond_cm") == 0
 
     expect ann.put("/routes/B", route.replace("END", "50000")).status() == 204
     expect ann.put("/routes/B", route.replace("END", "49999")).status() == 409
     expect ann.get("/routes/B").body == route.replace("END", "50000")
+    expect listed_beyond(ann, "B") == 50_000
     expect outline(ann, "/routes/B/lanes/1") == "0-1000 june, 1000-50000 gap"
   })
 }

@@ -82,6 +82,10 @@ fn DrawnRun.distances_outside(self, layout: Layout) -> List<Int> {
   distances
 }
 
+fn DrawnRun.beyond(self, layout: Layout) -> Int {
+  @distances_outside(layout).max() else panic("every run has a reading")
+}
+
 fn DrawnRun.fits(self, layout: Layout) -> Bool {
   distances = @distances_outside(layout)
   layout.lanes().has(@lane) and distances.has(0) and distances.all(cm => cm <= 50_000)
@@ -196,6 +200,15 @@ fn expect_to_show(client: TestClient, model: Model, route: RouteName) {
 
   expect client.get("/routes/{route.name}/condition.csv").body.lines()[1..].join("\n")
     == rows.join("\n")
+
+  runs = client.get("/routes/{route.name}/runs")
+  beyond = List.filled_by(
+    runs.int_at("runs.size"),
+    at => (runs.text_at("runs.{at}.name"), runs.int_at("runs.{at}.beyond_cm")),
+  )
+
+  kept = model.runs.filter(run => run.drawn.route == route)
+  expect beyond.sorted() == kept.map(run => ("{run.name.name}", run.drawn.beyond(layout))).sorted()
 }
 
 fn compare_after_each(actions: [Action]) {
@@ -214,6 +227,7 @@ fn compare_after_each(actions: [Action]) {
           reply = upload(clients[Int(district)], name.name, drawn.as_upload(serial))
           expect reply.status() == if fits { 200 } else { 400 }
           if fits {
+            expect reply.int_at("run.beyond_cm") == drawn.beyond(model.layouts[Int(drawn.route)])
             model.runs.retain(run => run.name != name)
             model.runs.push(KeptRun { name, drawn, serial })
           }

@@ -37,23 +37,27 @@ pub fn route(state: State, member_id: Str, name: Str) -> Route {
   access.district_for(state, member_id).route(state, name)
 }
 
-pub fn runs(state: State, member_id: Str, route_name: Str) -> List<(Text, Run)> {
+// Returns each run with its name, and how far it goes outside the route.
+pub fn runs(state: State, member_id: Str, route_name: Str) -> List<(Text, Run, Int)> {
   claim succeeds == (own_route(state, member_id, route_name) is not none)
   claim if succeeds and state.engineers.row(member_id) is some(engineer) {
-    (every (name, run) in result {
+    (every (name, run, beyond) in result {
       identical(state.runs.row((engineer.district, name)), some(run))
         and run.details.route == route_name
+        and own_route(state, member_id, route_name) is some(shown)
+        and (run.footprint.reach is not some(reach) or beyond == run.beyond(reach, shown))
     })
       and every name: Text {
         if state.runs.row((engineer.district, name))?.details.route == route_name {
-          any (listed, _) in result { listed == name }
+          any (listed, _, _) in result { listed == name }
         }
       }
   }
 
   district = access.district_for(state, member_id)
-  _ = district.route(state, route_name)
+  described = district.route(state, route_name)
   state.runs_on_route(district.key(route_name))
+    .map(((name, run)) => (name, run, state.beyond(district.key(name), run, described)))
 }
 
 pub fn run(state: State, member_id: Str, name: Str) -> Run {

@@ -58,6 +58,12 @@ fn Run.room_on(self, route: Route) -> Int? {
   }
 }
 
+// How far the run's readings go outside a route that it fits.
+pub fn Run.beyond(self, reach: Reach, route: Route) -> Int {
+  room = @room_on(route) else panic("every run fits its route")
+  max(reach.far - room, 0)
+}
+
 pub type Misfit = unknown_lane | unknown_start | off_route | overruns(Int)
 
 // Vans rarely stop on the line. But a run that misses the route, or goes on far past its end,

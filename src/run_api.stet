@@ -37,11 +37,12 @@ data RunView is Json {
   date: Date,
   start: Text,
   readings: Int,
+  beyond_cm: Int,
 }
 
-fn RunView.of(name: Str, run: Run) -> RunView {
+fn RunView.of(name: Str, run: Run, beyond_cm: Int) -> RunView {
   Details { route, lane, direction, date, start } = run.details
-  RunView { name, route, lane, direction, date, start, readings: run.footprint.readings }
+  RunView { name, route, lane, direction, date, start, readings: run.footprint.readings, beyond_cm }
 }
 
 data RunList is Json { runs: List<RunView> }
@@ -49,7 +50,7 @@ data RunList is Json { runs: List<RunView> }
 fn list(caller: SignedIn<Text>, request: Request, route: Name) -> RunList {
   database.read(request, state => {
     runs = replies.runs(state, caller.id, route)
-    RunList { runs: runs.map(((name, run)) => RunView.of(name, run)) }
+    RunList { runs: runs.map(((name, run, beyond)) => RunView.of(name, run, beyond)) }
   })
 }
 
@@ -104,7 +105,7 @@ fn upload(caller: SignedIn<Text>, request: Request, name: Name, form: multipart.
 
       replaced = state.runs.has(district.key(name))
       (
-        Uploaded { run: RunView.of(name, run), replaced },
+        Uploaded { run: RunView.of(name, run, run.beyond(trace.reach(), route)), replaced },
         state.put_run(edit tx, district.key(name), run, trace.recordings),
       )
     },

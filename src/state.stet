@@ -112,6 +112,10 @@ pub fn State.fits(self, key: Key, run: Run, route: Route) -> Bool {
   run.misfit(run.most_reach(), route) is none or run.misfit(@reach(key, run), route) is none
 }
 
+pub fn State.beyond(self, key: Key, run: Run, route: Route) -> Int {
+  if run.beyond(run.most_reach(), route) == 0 { 0 } else { run.beyond(@reach(key, run), route) }
+}
+
 pub spec fn State.piece(self, lane: LaneKey, number: Int) -> Piece? {
   @pieces.row((lane.0, lane.1, lane.2, number))?.piece
 }

@@ -323,3 +323,13 @@ test "a route has to keep a reading of each run, older or not, and end within 50
 
   expect broken == if fits { none } else { some("every run fits its route") }
 }
+
+test "how far a run goes past the end is exact, older or not" {
+  (direction, length) = (each(survey.Direction.all), each(1, 400, 1_000))
+  var state = example_state()
+  key: Key = ("north", "first")
+  run = state.add_example(key, example_trace(direction, 2_000 / length, length), each(true, false))
+  for (room, beyond) in [(301, 1_999), (2_299, 1), (2_300, 0), (2_301, 0), (9_000, 0)] {
+    expect state.beyond(key, run, route_with(room, direction)) == beyond
+  }
+}
