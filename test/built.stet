@@ -33,7 +33,7 @@ pub fn stop(server: exec.Child) {
   if exec.stop(server, :term, 10s) is not :exited(0) { panic("the server didn't stop cleanly") }
 }
 
-fn log_in(name: Str) -> web.Client {
+pub fn log_in(name: Str) -> web.Client {
   url = settings.url("URL") else panic("URL isn't set")
   var api = web.Client { site: web.site(url) }
   login = json.object().put("name", name).put("password", password).finish()

@@ -1,0 +1,2 @@
+
+2433168274 11958 20 2 8757
