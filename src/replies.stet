@@ -41,11 +41,9 @@ pub fn route(state: State, member_id: Str, name: Str) -> Route {
 pub fn runs(state: State, member_id: Str, route_name: Str) -> List<(Text, Run, Int)> {
   claim succeeds == (own_route(state, member_id, route_name) is not none)
   claim if succeeds and state.engineers.row(member_id) is some(engineer) {
-    (every (name, run, beyond) in result {
+    (every (name, run, _) in result {
       identical(state.runs.row((engineer.district, name)), some(run))
         and run.details.route == route_name
-        and own_route(state, member_id, route_name) is some(shown)
-        and (run.footprint.reach is not some(reach) or beyond == run.beyond(reach, shown))
     })
       and every name: Text {
         if state.runs.row((engineer.district, name))?.details.route == route_name {
@@ -54,10 +52,18 @@ pub fn runs(state: State, member_id: Str, route_name: Str) -> List<(Text, Run, I
       }
   }
 
+  claim if succeeds and own_route(state, member_id, route_name) is some(shown) {
+    every (_, run, beyond) in result {
+      if run.footprint.reach is some(reach) { beyond == run.beyond(reach, shown) }
+    }
+  }
+
   district = access.district_for(state, member_id)
   described = district.route(state, route_name)
-  state.runs_on_route(district.key(route_name))
-    .map(((name, run)) => (name, run, state.beyond(district.key(name), run, described)))
+  found = state.runs_on_route(district.key(route_name))
+  listed = found.map(((name, run)) => (name, run, state.beyond(district.key(name), run, described)))
+  prove every at, (name, run) in found { listed[at].0 == name and identical(listed[at].1, run) }
+  listed
 }
 
 pub fn run(state: State, member_id: Str, name: Str) -> Run {

@@ -21,6 +21,13 @@ pub fn Route.new(
   take lanes: Lanes,
   take reference_points: Map<PointName, Position>,
 ) -> Route {
+  // So a van can leave the route only by the end that it drives toward.
+  claim if succeeds {
+    every _, position in result.reference_points {
+      result.extent.start <= position <= result.extent.end
+    }
+  }
+
   if end <= start { fail invalid("end_cm", "must be more than start_cm") }
   if end - start > max_length {
     fail invalid("end_cm", "must be within 2,000 km of start_cm")

@@ -21,6 +21,7 @@ pub data Footprint { readings: Int, lowest_end: Int, highest_start: Int, reach: 
 
 pub fn Footprint.of(trace: Trace, date: Date) -> Footprint {
   require not trace.recordings.is_empty()
+  claim result.reach == some(trace.reach())
 
   readings = trace.place(0, date).readings
   Footprint {
@@ -107,6 +108,53 @@ pub proof fn fits_if_on_route_and_near_it(
     == ((any reading in readings { is_on(route.extent, reading) }) and every reading in readings {
       route.extent.start - 50_000 <= reading.start and reading.end <= route.extent.end + 50_000
     })
+}
+
+spec fn distance_outside(extent: Extent, reading: Reading) -> Int {
+  max(0, max(extent.start - reading.start, reading.end - extent.end))
+}
+
+// No reading goes further outside the route than `beyond` says, and one goes just that far.
+pub proof fn beyond_is_the_furthest_outside(
+  run: Run,
+  route: Route,
+  trace: Trace,
+  began_at: Position,
+) {
+  require not trace.recordings.is_empty(), run.details.direction == trace.direction
+  require route.reference_points.get(run.details.start) == began_at
+  require route.extent.start <= began_at <= route.extent.end
+
+  spec readings = trace.place(began_at, run.details.date).readings
+  spec beyond = run.beyond(trace.reach(), route)
+  claim every reading in readings { distance_outside(route.extent, reading) <= beyond }
+  claim any reading in readings { distance_outside(route.extent, reading) == beyond }
+}
+
+// So `State.fits` and `State.beyond` needn't read an older run that's well clear of the limits.
+pub proof fn most_reach_errs_on_the_safe_side(run: Run, route: Route, trace: Trace) {
+  require not trace.recordings.is_empty(), run.details.direction == trace.direction
+  require run.footprint == Footprint { ..Footprint.of(trace, run.details.date), reach: none }
+  require route.reference_points.has(run.details.start)
+  claim if run.misfit(run.most_reach(), route) is none { run.misfit(trace.reach(), route) is none }
+  claim run.beyond(trace.reach(), route) <= run.beyond(run.most_reach(), route)
+}
+
+// Earlier versions accepted a run just if each of its readings was partly on the route.
+pub proof fn fits_if_every_reading_is_on_route(
+  run: Run,
+  route: Route,
+  trace: Trace,
+  began_at: Position,
+) {
+  require not trace.recordings.is_empty(), run.details.direction == trace.direction
+  require route.lanes.has(run.details.lane),
+    route.reference_points.get(run.details.start) == began_at
+  require every reading in trace.place(began_at, run.details.date).readings {
+    is_on(route.extent, reading)
+  }
+
+  claim run.misfit(trace.reach(), route) is none
 }
 
 // A date in the future would beat every real survey until then. The first time zone to reach a

@@ -54,6 +54,16 @@ pub fn State.district_of(self, member_id: Str) -> Text? { @engineers.get(member_
 
 // Returns each run with its name.
 pub fn State.runs_on_route(self, route: Key) -> List<(Text, Run)> {
+  claim every (name, run) in result {
+    identical(@runs.row((route.0, name)), some(run)) and run.details.route == route.1
+  }
+
+  claim every name: Text {
+    if @runs.row((route.0, name))?.details.route == route.1 {
+      any (listed, _) in result { listed == name }
+    }
+  }
+
   @runs.all_by(it => it.lane).under(route).to_list().map(((key, run)) => (key.1, run))
 }
 
@@ -109,10 +119,14 @@ fn State.reach(self, key: Key, run: Run) -> Reach {
 }
 
 pub fn State.fits(self, key: Key, run: Run, route: Route) -> Bool {
+  claim if run.footprint.reach is some(reach) { result == (run.misfit(reach, route) is none) }
+
   run.misfit(run.most_reach(), route) is none or run.misfit(@reach(key, run), route) is none
 }
 
 pub fn State.beyond(self, key: Key, run: Run, route: Route) -> Int {
+  claim if run.footprint.reach is some(reach) { result == run.beyond(reach, route) }
+
   if run.beyond(run.most_reach(), route) == 0 { 0 } else { run.beyond(@reach(key, run), route) }
 }
 

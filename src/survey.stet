@@ -154,3 +154,29 @@ pub fn Trace.place(self, began_at: Position, date: Date) -> Survey {
 
   Survey { date, readings: if @direction is :forward { readings } else { readings.reversed() } }
 }
+
+// Recordings that are added to a run don't move or change its earlier readings. If they all begin
+// at least `room` from the reference point, they add none that comes nearer to it than that.
+pub proof fn driving_on_changes_nothing_behind(
+  short: Trace,
+  long: Trace,
+  began_at: Position,
+  date: Date,
+  room: Int,
+) {
+  require long.direction == short.direction, long.origin == short.origin
+  require short.recordings.size <= long.recordings.size,
+    long.recordings[..short.recordings.size] == short.recordings
+  require every added in long.recordings[short.recordings.size..] {
+    (added.from - long.origin).abs() >= room
+  }
+
+  spec before = short.place(began_at, date).readings
+  spec after = long.place(began_at, date).readings
+  claim match long.direction {
+    :forward => after[..before.size] == before
+      and every added in after[before.size..] { added.start >= began_at + room }
+    :reverse => after[after.size - before.size..] == before
+      and every added in after[..after.size - before.size] { added.end <= began_at - room }
+  }
+}
