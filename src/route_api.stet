@@ -16,8 +16,10 @@ pub fn add_routes(edit router: http.Router<Text>) {
   router.read("GET /routes/:route", show)
   router.write("POST /routes/:route/merge", merge_again)
   router.write("DELETE /routes/:route", delete)
+
+  // A change may have to read the recordings of every older run on the route, for `State.fits`.
   router.with(
-    http.Options { max_body: 256 << 10 },
+    http.Options { max_body: 256 << 10, cpu: 10s },
     group => group.write("PUT /routes/:route", define),
   )
 }
