@@ -113,6 +113,18 @@ def most_rows_in_a_file():
     timed("dense, withdrawal", lambda: must(call("DELETE", "/runs/dense"), 204))
 
 
+def latest_stop():
+    """The longest route's run goes on for 500 m, and empty rows fill the rest of the largest upload."""
+    define("late", ["1"], {"west": 0})
+    rows = "".join(f"{at},{at + 10},1,1\n" for at in range(0, 2_000_500, 10))
+    contents = f"from_m,to_m,roughness_iri,rutting_mm\n{rows}"
+    contents += ",,,\n" * (((32 << 20) - 1_024 - len(contents)) // 4)
+    reply = timed("late, upload", lambda: must(upload_file("late", "late", "1", "west", contents), 202))
+    run = json.loads(reply)["run"]
+    assert (run["readings"], run["beyond_cm"]) == (200_050, 50_000), run
+    check("late", LONGEST_CM, 200_000)
+
+
 def join(name, district):
     log_in("admin")
     must(call("POST", "/engineers", {"name": name, "password": "a long secret", "district": district}), 201)
@@ -164,7 +176,7 @@ with tempfile.TemporaryDirectory() as folder:
     server = start(folder)
     try:
         join("ann", "north")
-        for case in most_file_bytes, most_rows_in_a_file, most_lanes, most_spans, most_spans_on_a_route:
+        for case in most_file_bytes, most_rows_in_a_file, latest_stop, most_lanes, most_spans, most_spans_on_a_route:
             case()
 
         server.kill()
