@@ -1,13 +1,15 @@
 # Pavement Survey Merger
 
-An HTTP service that maps survey vans' runs, in either direction, onto a route's linear reference, and merges each lane's runs into one condition line. Where runs overlap the newest wins, and whatever nobody measured is flagged as a gap. NOTES.md has the rules and the open questions.
+An HTTP service that maps survey vans' runs, in either direction, onto a route's linear reference, and merges each lane's runs into one condition line. Where runs overlap the newest wins, and whatever nobody measured is flagged as a gap. NOTES.md has the rules.
 
 ## Running it
 
     stet build
     ADMIN_NAME=admin ADMIN_PASSWORD='a long secret' tmp/main
 
-It listens on `HOST` (127.0.0.1) and `PORT` (8080), and keeps its data in the folder `DATA` (data). Merged lines stay in memory, at about 5 MB for each 1,000 km of surveyed lane, so give it twice what they'll take.
+It listens on `HOST` (127.0.0.1) and `PORT` (8080), and keeps its data in the folder `DATA` (data). Merged lines stay in memory, at about 5 MB for each 1,000 km of surveyed lane, so give it twice what they'll take. A district has no share of its own, so one district can fill the server for all: its limits allow 3 GB or more of lines, and 17 GB of reference points. A real network is far below those sizes.
+
+Data from earlier versions opens as it is. They refuse it once this version has saved a run, so going back needs a backup.
 
 The admin adds each engineer to a district, and an engineer describes a route and uploads a run:
 
@@ -45,14 +47,16 @@ It's UTF-8 CSV with a header, and a row for each interval in the order that it w
 | `roughness_iri` | 0 to 100 m/km, with up to three decimals |
 | `rutting_mm` | 0 to 1,000 mm, with up to three decimals |
 
-Where the van measured nothing, leave both values blank, or leave out the row unless it's the first.
+Where the van measured nothing, leave both values blank, or leave out the row unless it's the first. Below the header, a row whose cells are all empty or only spaces is skipped, and isn't the first row.
+
+A van may drive on for up to 500 m past the end of the route, so long as part of one reading is on it. The rest stays with the run, but is left out of the merged line. A run's `beyond_cm`, in the upload's reply and the list of runs, is how far its readings reach outside the route, or 0.
 
 ## Requests
 | Request | What it does |
 |-|-|
 | `PUT /routes/:route` | Describes a route, or changes it and merges it again |
 | `GET /routes`, `GET /routes/:route`, `DELETE /routes/:route` | Lists, shows and deletes the district's routes |
-| `PUT /runs/:name` | Uploads a run, or replaces the one with that name. The reply's `replaced` says which |
+| `PUT /runs/:name` | Uploads a run, or replaces the one with that name. The reply's `replaced` says which. Its date can't be before 1970, or in the future |
 | `GET /routes/:route/runs`, `GET /runs/:name/file`, `DELETE /runs/:name` | Lists runs, downloads a file as it was sent, and withdraws a run |
 | `GET /routes/:route/lanes` | Each lane's `status` (`merged` or `merging`), and its measured and unmeasured length |
 | `GET /routes/:route/lanes/:lane` | A page of sections and gaps. `?limit=` is up to 10,000, and `?from_cm=` takes the last page's `next_cm`. If `revision` differs between pages, start again |
@@ -70,11 +74,12 @@ These hold for every input, of calls that return. Those about stored rows take i
 | What's proved | Where, in src/ | Where the proof stops |
 |-|-|-|
 | An interval of up to 10 m that follows the last is accepted, and kept as it was given. Each recorded reading is mapped once, to the place that the van had driven to, with its values and the length of its interval, in both directions | survey.stet | |
-| A run with a known lane and start fits its route just if each of its readings is at least partly on it | run.stet | |
+| A run with a known lane and start fits its route just if part of a reading is on it, and no part of any is more than 500 m outside it. So one whose readings are all partly on it still fits. The `beyond_cm` in the list of runs is the furthest that a reading goes outside | run.stet, route.stet, state.stet, replies.stet | A run from an earlier version has its ends read back from its recordings, which is only tested. So are the upload's reply and the refusals' messages |
+| Driving on past the end neither moves nor changes a run's earlier readings, and adds none on the route | survey.stet | It's about mapping. That the merged line is then the same is only tested |
 | A run that an upload saves has its name, and the details and recordings that were read from it | run_api.stet | Reading the file and the form, and that it's saved at all, are only tested |
 | The recordings that are read back for a run are the ones that were saved last, with nothing of a run that it replaced | recordings.stet, state.stet | |
 | A merge is given every run on its lane and no other, in the order of their upload ids. Each has its own name and date, and is mapped from its own reference point | inputs.stet | That a later upload gets a larger id is only tested |
-| A merge's sections and gaps are sorted, never overlap, and leave out no position of the route. A section has the values of a reading that covers all of it, and no survey with a later date measured any part of it. No survey measured any part of a gap | line.stet | |
+| A merge's sections and gaps are sorted, never overlap, leave out no position of the route, and have none outside it. A section has the values of a reading that covers all of it, and no survey with a later date measured any part of it. No survey measured any part of a gap | line.stet | |
 | The line that's saved for a lane is the one that its merge made, span for span, and it's read back the same. It's saved just if the lane is still waiting for that revision | merged.stet, merges.stet, state.stet | That each change gives the lane a new revision is checked at run time |
 | A page has the first of the stored line's spans that were asked for, with their values, run and date, and following `next_cm` skips and repeats none. A lane's two lengths are those of its whole line, and add up to the route's. A download's batches have a row for each span that was asked for, in order, for every lane | views.stet, replies.stet | Reading the query, writing JSON and CSV, and the loop that sends the batches are only tested |
 | An engineer is given the route or the run that they name, if their district has it. A route's list of lanes has every lane, and its download is refused only while one is being merged | replies.stet | |
@@ -90,7 +95,9 @@ These hold for every input, of calls that return. Those about stored rows take i
 - Every run fits its route, and a district's routes and a lane's runs and readings are within their limits.
 
 ### Only tested
-- src/model.tests compares every page, length and CSV row from the running server with a plain model, through generated uploads, corrections, withdrawals, changes to routes and power failures.
-- src/main.tests covers finishing a merge after a crash or a disk fault, engineers who act at once, which merges go to the background, districts taking turns, dates in the future, quotas and accounts. It also runs the server with and without one district's change, and compares every reply that an outsider gets.
+- src/model.tests compares every page, length, CSV row and `beyond_cm` from the running server with a plain model, through generated uploads, corrections, withdrawals, changes to routes and power failures.
+- src/main.tests covers finishing a merge after a crash or a disk fault, engineers who act at once, which merges go to the background, districts taking turns, dates in the future or before 1970, quotas and accounts. It also runs the server with and without one district's change, and compares every reply that an outsider gets.
+- src/survey_file.tests covers reading a file, and skipping its empty rows.
+- test/upgrade.stet starts the built server on data that the last version wrote.
 - test/restart.stet fills the built server's memory, and starts it again with the same limit.
 - test/run.stet takes the longest route and a file of nearly 32 MiB through the built server. `slow/limits.py tmp/main 8081` tries the other limits, in about two minutes, with 4 GB of memory and 8 GB of disk.
