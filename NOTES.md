@@ -7,19 +7,27 @@ None.
 1. A lane's merged sections never overlap, and are sorted by position.
 2. Every position on a route is in a measured section or in a flagged gap, never in neither.
 3. Where two surveys cover the same position, I get the value from the one with the later date.
-4. A reading lands where the van took it, and keeps its length, whichever way the van drove.
+4. A reading lands where the van took it, and keeps its length when it's placed, whichever way the van drove.
 5. Once I've uploaded a corrected run, nothing of the earlier one is shown.
 6. An upload that was accepted gets merged, even if the server crashes.
 7. Nobody outside my district sees or changes its surveys.
 8. Nothing outside a route ever shows in its sections, gaps or lengths.
 9. Driving on past the end never moves or changes what a run shows on the route.
-10. A run that an earlier version accepted, with a date from 1970 on, is still accepted and gives the same line.
+10. A file without marks that an earlier version accepted, with a date from 1970 on, is still accepted and gives the same line. A run that such a version stored has no marks, whatever its file holds, until it's uploaded again.
+11. Drift never carries past a mark: each reading is placed from the point that begins its leg, and never shows outside that leg's points.
 
 ## Other rules
 - Both directions merge into the lane that's named. To keep the two sides of a road apart, give their lanes different names, such as `L1` and `R1`.
 - On equal dates the last upload wins. A correction counts as a new upload.
 - An upload under a name that the district has used is a correction, even if it's a late retry of an earlier one. So a correction can also mend a wrong route, lane or date.
-- A van's file is the CSV that README.md defines, and its first row begins at the reference point.
+- A van's file is the CSV that README.md defines. If its first mark names the run's `start`, the run begins at that row, and any rows above are run-up, however far they go. Otherwise it begins at its first row.
+- A mark's name is case sensitive. Spaces and tabs around it are ignored, as in the other cells, so a point whose own name begins or ends with one can't be marked.
+- A file with two `reference_point` columns is refused, unless both are blank all the way down.
+- A leg goes from where the run begins, or from a mark, to the next mark or the end of the file. Its readings are never stretched or shrunk. Whatever lies past the next mark's point is left out of the merged line, even where the next leg measured nothing, and a reading that straddles the point is cut there.
+- What's left out at a mark, or as run-up, counts in `readings` and the lane's limits. It doesn't count toward `beyond_cm`, the 500 m limit, or having a reading on the route.
+- A mark is bad if it names no point of the route, if its point isn't further along than the one where its leg began, or if it drifts either way by more than 20 m plus 1% of the distance between those two. A first mark that names `start` is never bad, and has drift 0.
+- An upload with a bad mark gets 400, with the reason and the line of the first one. A bad row anywhere in the file is reported before a bad mark, and a bad mark before a run that doesn't fit.
+- Moving a point moves the leg that begins there, and the cut of the leg that ends there. A run's marks are shown against the route as it's now described, even while its lane is merging.
 - Districts are private: a route belongs to one, and only that district's engineers see or change it.
 - The download is for a spreadsheet. So a route, lane or run whose name would become a number or a date, such as `007`, `1-2` or `2026-06-01`, has a `'` before it.
 - A district has no share of memory of its own. Once memory is full, every district's uploads get 507, and lanes that are waiting stay `merging` until someone makes room.
@@ -33,10 +41,10 @@ None.
 - One bad row refuses the whole file, and the run that it would have replaced stays. A row can't have just one of its two values, or go back over the row above it.
 - A blank line is skipped. So is a row after the header whose cells are all empty or only spaces, however many it has, up to the limit on columns. It's never the first row, and it counts in an error's line number. A row with anything else in any cell, even a tab, isn't skipped.
 - A survey date that hasn't yet begun anywhere on Earth is refused, and so is one before 1970-01-01. A run that's already stored with such an early date stays, and doesn't block a change to its route.
-- A route can't be deleted while it has runs, or changed so that one would lose its lane or its start, or no longer fit. Both get 409.
+- A route can't be deleted while it has runs, or changed so that one would lose its lane or its start, have a bad mark, or no longer fit. Both get 409.
 - A merge that fails, as on a full disk, is logged and tried again every 30 s. Its lane is `merging` until then.
-- A run's file is read once, as it's uploaded. It's kept for download, and later merges use the readings that were saved with it. A download that starts just as the run is corrected may get 503, and can be tried again.
+- A run's file is read once, as it's uploaded. It's kept for download, and later merges use the readings and marks that were saved with it. A download that starts just as the run is corrected may get 503, and can be tried again.
 - An upload that would take its district past its room for files gets 403 `over_quota`. The file that a correction replaces doesn't count.
 - An admin sees no surveys. A removed engineer's runs stay with the district.
 - The name of a district, route, lane or run is 1 to 64 ASCII letters, digits and `-_.`, begins with a letter or a digit, and is case sensitive.
-- Limits: an upload is 32 MiB, with 1,000 columns. A route's description is 256 KiB, which is about 11,000 reference points, whose names are 64 bytes. A route is 2,000 km long with 32 lanes, and positions and chainage are within 10,000 km of zero. A lane has 1,000 runs and 2,000,000 readings. A district has 10,000 routes, and 100,000 files of 1 GiB in all.
+- Limits: an upload is 32 MiB, with 1,000 columns. A route's description is 256 KiB, which is about 11,000 reference points, whose names are 64 bytes. A route is 2,000 km long with 32 lanes, and positions and chainage are within 10,000 km of zero. A lane has 1,000 runs, 2,000,000 readings and 50,000 marks. A district has 10,000 routes, and 100,000 files of 1 GiB in all.
