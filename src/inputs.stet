@@ -1,4 +1,5 @@
 // What a merge reads from the stored data, and the line that it makes of that.
+import ./legs { Legs }
 import ./line { Extent }
 import ./merged { Heading, Merged, Source, joined }
 import ./route { Route }
@@ -16,7 +17,8 @@ spec fn is_survey_of(state: State, district: Str, route: Route, name: Str, surve
     and survey.date == run.details.date
     and route.reference_points.get(run.details.start) is some(began_at)
     and any trace: Trace {
-      state.is_trace_of((district, name), trace) and is_placed(trace, began_at, survey)
+      state.is_trace_of((district, name), trace)
+        and is_placed(trace, Legs(trace.direction, began_at), survey)
     }
 }
 
@@ -25,7 +27,7 @@ fn survey_of(state: State, district: Str, route: Route, name: Str) -> Survey {
 
   run = state.runs.get((district, name)) else panic("the caller found this run in the same state")
   began_at = route.reference_points.get(run.details.start) else panic("every run fits its route")
-  state.trace((district, name)).place(began_at, run.details.date)
+  state.trace((district, name)).place(Legs(run.details.direction, began_at), run.details.date)
 }
 
 spec fn upload_id_of(state: State, district: Str, source: Source) -> Text {

@@ -1,4 +1,5 @@
 import time { Date }
+import ./legs { Legs }
 import ./survey { Direction, Trace }
 
 fn condition(roughness: Int) -> Condition {
@@ -9,7 +10,7 @@ fn condition(roughness: Int) -> Condition {
 fn survey_of(day: Int, intervals: [(Int, Int)]) -> Survey {
   var trace = Trace(:forward, 0)
   for (from, to) in intervals { trace.add(from, to, condition(from)) }
-  trace.place(0, Date.of(2026, 3, day) else panic("that's a date"))
+  trace.place(Legs(trace.direction, 0), Date.of(2026, 3, day) else panic("that's a date"))
 }
 
 fn outline(line: Line) -> Text {

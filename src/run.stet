@@ -2,6 +2,7 @@
 import error
 import time { Date }
 import server/attachments
+import ./legs { Legs }
 import ./line { Extent }
 import ./names { Name }
 import ./route { PointName, Route, invalid }
@@ -23,7 +24,7 @@ pub fn Footprint.of(trace: Trace, date: Date) -> Footprint {
   require not trace.recordings.is_empty()
   claim result.reach == some(trace.reach())
 
-  readings = trace.place(0, date).readings
+  readings = trace.place(Legs(trace.direction, 0), date).readings
   Footprint {
     readings: readings.size,
     lowest_end: readings[0].end,
@@ -103,7 +104,7 @@ pub proof fn fits_if_on_route_and_near_it(
     route.reference_points.get(run.details.start) == began_at
   require route.extent.start <= began_at <= route.extent.end
 
-  spec readings = trace.place(began_at, run.details.date).readings
+  spec readings = trace.place(Legs(trace.direction, began_at), run.details.date).readings
   claim (run.misfit(trace.reach(), route) is none)
     == ((any reading in readings { is_on(route.extent, reading) }) and every reading in readings {
       route.extent.start - 50_000 <= reading.start and reading.end <= route.extent.end + 50_000
@@ -125,7 +126,7 @@ pub proof fn beyond_is_the_furthest_outside(
   require route.reference_points.get(run.details.start) == began_at
   require route.extent.start <= began_at <= route.extent.end
 
-  spec readings = trace.place(began_at, run.details.date).readings
+  spec readings = trace.place(Legs(trace.direction, began_at), run.details.date).readings
   spec beyond = run.beyond(trace.reach(), route)
   claim every reading in readings { distance_outside(route.extent, reading) <= beyond }
   claim any reading in readings { distance_outside(route.extent, reading) == beyond }
@@ -150,7 +151,7 @@ pub proof fn fits_if_every_reading_is_on_route(
   require not trace.recordings.is_empty(), run.details.direction == trace.direction
   require route.lanes.has(run.details.lane),
     route.reference_points.get(run.details.start) == began_at
-  require every reading in trace.place(began_at, run.details.date).readings {
+  require every reading in trace.place(Legs(trace.direction, began_at), run.details.date).readings {
     is_on(route.extent, reading)
   }
 

@@ -1,5 +1,6 @@
 // What a van recorded, and where that lies on a route. All distances are in centimeters.
 import time { Date }
+import ./legs { Legs }
 
 pub const reading_interval = 1_000
 pub const max_chainage = 1_000_000_000  // 10,000 km
@@ -8,6 +9,9 @@ pub type Direction = forward | reverse
 
 // The van's own count of distance. It can start anywhere, and counts down in reverse.
 pub type Chainage = Int where -max_chainage <= it <= max_chainage
+
+// How far a van has driven since the first row of its file.
+pub type Distance = Int where 0 <= it <= 2 * max_chainage
 
 // A place on a route's linear reference.
 pub type Position = Int where 0 <= it <= max_chainage
@@ -25,15 +29,15 @@ pub data Reading { start: Int, end: Int, condition: Condition }
 
 // How far a van drives while its chainage goes from `from` to `to`. It's negative if the chainage
 // counts the wrong way.
-fn driven(direction: Direction, from: Chainage, to: Chainage) -> Int {
+pub fn driven(direction: Direction, from: Chainage, to: Chainage) -> Int {
   match direction {
     :forward => to - from
     :reverse => from - to
   }
 }
 
-// One run's recordings, in the order that they were driven. `origin` is the chainage at the
-// reference point where the run began, and `reached` is the latest.
+// One run's recordings, in the order that they were driven. `origin` is the chainage at its first
+// row, and `reached` is the latest.
 pub type Trace {
   pub readonly direction: Direction,
   pub readonly origin: Chainage,
@@ -92,8 +96,8 @@ pub fn Trace.add(edit self, from: Chainage, to: Chainage, condition: Condition?)
   }
 }
 
-// How far the van had driven from its reference point when its first reading began, and when its
-// last one ended.
+// How far the van had driven from its first row when its first reading began, and when its last one
+// ended.
 pub data Reach { near: Int, far: Int }
 
 pub fn Reach.of(
@@ -118,39 +122,54 @@ pub type Survey { pub readonly date: Date, pub readonly readings: List<Reading> 
     every earlier in 0..later { @readings[earlier].end <= @readings[later].start }
   }
 
-// Whether `reading` is as long as the recorded interval, has the recorded values, and is entered
-// as far from `began_at` as the van had driven, on the side that it drove toward.
-spec fn is_mapped(trace: Trace, began_at: Int, recording: Recording, reading: Reading) -> Bool {
+// Whether the van had already driven as far as the point that ends its leg, by its own count.
+spec fn is_left_out(trace: Trace, legs: Legs, recording: Recording) -> Bool {
   distance = (recording.from - trace.origin).abs()
-  is_in_place = match trace.direction {
-    :forward => reading.start == began_at + distance
-    :reverse => reading.end == began_at - distance
-  }
-
-  is_in_place
-    and reading.end - reading.start == (recording.to - recording.from).abs()
-    and reading.condition == recording.condition
-}
-
-// The survey has one reading for each of the trace's recordings, and no others.
-pub spec fn is_placed(trace: Trace, began_at: Int, survey: Survey) -> Bool {
-  survey.readings.size == trace.recordings.size and every at, recording in trace.recordings {
-    in_order = if trace.direction is :forward { at } else { trace.recordings.size - 1 - at }
-    is_mapped(trace, began_at, recording, survey.readings[in_order])
+  any leg in 0..legs.ties.size - 1 {
+    (tie, next) = (legs.ties[leg], legs.ties[leg + 1])
+    legs.is_on_leg(leg, distance)
+      and distance - tie.distance >= (next.position - tie.position).abs()
   }
 }
 
-// Maps a run that began at the position `began_at`.
-pub fn Trace.place(self, began_at: Position, date: Date) -> Survey {
-  claim result.date == date and is_placed(self, began_at, result)
+// Whether `reading` has the recorded values, and is entered as far from the point that begins its
+// leg as the van had driven since, on the side that it drove toward. It's as long as the recorded
+// interval, unless that would take it past the point that ends its leg, where it's cut.
+spec fn is_mapped(trace: Trace, legs: Legs, recording: Recording, reading: Reading) -> Bool {
+  distance = (recording.from - trace.origin).abs()
+  length = (recording.to - recording.from).abs()
+  reading.condition == recording.condition and any leg, tie in legs.ties {
+    since = distance - tie.distance
+    cut = legs.ties.get(leg + 1)?.position
+    legs.is_on_leg(leg, distance) and match trace.direction {
+      :forward => reading.start == tie.position + since
+        and reading.end == min(reading.start + length, cut else reading.start + length)
+      :reverse => reading.end == tie.position - since
+        and reading.start == max(reading.end - length, cut else reading.end - length)
+    }
+  }
+}
 
-  // Chainage rises and falls with the linear reference in both directions, so one shift maps it.
-  shift = began_at - @origin
-  readings = @recordings.map(each => Reading {
-    start: min(each.from, each.to) + shift,
-    end: max(each.from, each.to) + shift,
-    condition: each.condition,
-  })
+// The survey has one reading for each of the trace's recordings that isn't left out, and no others.
+pub spec fn is_placed(trace: Trace, legs: Legs, survey: Survey) -> Bool {
+  kept = trace.recordings.filter(each => not is_left_out(trace, legs, each))
+  survey.readings.size == kept.size and every at, recording in kept {
+    in_order = if trace.direction is :forward { at } else { kept.size - 1 - at }
+    is_mapped(trace, legs, recording, survey.readings[in_order])
+  }
+}
+
+pub fn Trace.place(self, legs: Legs, date: Date) -> Survey {
+  require legs.direction == @direction
+  claim result.date == date and is_placed(self, legs, result)
+
+  readings = @recordings.filter_map(
+    each => legs.place(
+      driven(@direction, @origin, each.from),
+      driven(@direction, each.from, each.to),
+      each.condition,
+    )
+  )
 
   Survey { date, readings: if @direction is :forward { readings } else { readings.reversed() } }
 }
@@ -171,8 +190,8 @@ pub proof fn driving_on_changes_nothing_behind(
     (added.from - long.origin).abs() >= room
   }
 
-  spec before = short.place(began_at, date).readings
-  spec after = long.place(began_at, date).readings
+  spec before = short.place(Legs(short.direction, began_at), date).readings
+  spec after = long.place(Legs(long.direction, began_at), date).readings
   claim match long.direction {
     :forward => after[..before.size] == before
       and every added in after[before.size..] { added.start >= began_at + room }
