@@ -4,6 +4,7 @@ import ./legs { Legs, Tie }
 import ./route { Route }
 import ./survey { Direction, Distance, Position, driven }
 
+pub const max_marks_on_lane = 50_000
 const base_drift = 2_000  // 20 m
 
 // The van was at `point` once it had driven `distance`.

@@ -69,12 +69,12 @@ fn upload(caller: SignedIn<Text>, request: Request, name: Name, form: multipart.
   claim before State.put_run(_, _, key, saved, recordings) {
     key.1 == name
       and (any read_details returned given { saved.details == given })
-      and any survey_file.read_trace(_, direction) returned parsed {
+      and any survey_file.read_run(_, direction) returned parsed {
         direction == saved.details.direction
-          and saved.origin == parsed.origin
-          and recordings == parsed.recordings
+          and saved.origin == parsed.trace.origin
+          and recordings == parsed.trace.recordings
           and any Footprint.of(measured, _) returned made {
-            measured == parsed and saved.footprint == made
+            measured == parsed.trace and saved.footprint == made
           }
       }
   }
@@ -82,7 +82,8 @@ fn upload(caller: SignedIn<Text>, request: Request, name: Name, form: multipart.
   owner = access.district_for(database.state(), caller.id).name
   details = read_details(form.fields, Clock.now())
   contents = error.check_field("file", form.file("file"), "is needed").content
-  trace = request.compute(() => Frozen.of(survey_file.read_trace(contents, details.direction)))
+  surveyed = request.compute(() => Frozen.of(survey_file.read_run(contents, details.direction)))
+  trace = surveyed.trace
   footprint = request.compute(() => Footprint.of(trace, details.date))
 
   var at: Size = 0

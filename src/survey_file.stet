@@ -1,9 +1,11 @@
 // Reads the CSV file that a van's run is uploaded as. README.md describes it.
 import csv
 import error
-import ./survey { BadInterval, Condition, Direction, Roughness, Rutting, Trace }
+import ./marks { max_marks_on_lane }
+import ./survey { BadInterval, Condition, Direction, Distance, Roughness, Rutting, Trace, driven }
 
 const max_columns = 1_000
+const mark_column = "reference_point"
 
 type Hundredths = Decimal(2)
 type Meters = Hundredths where -10_000_000 <= it <= 10_000_000
@@ -15,10 +17,15 @@ data Row is csv.Csv {
   rutting_mm: Rutting?,
 }
 
+// A row with a name in its `reference_point`, which hasn't yet been checked against a route.
+pub data MarkedRow { point: Text, distance: Distance, line: Int }
+
+pub data SurveyFile { trace: Trace, marks: List<MarkedRow> }
+
 // Fails with a 400 that gives the line, unless the whole file is valid and measured something.
-pub fn read_trace(contents: [u8], direction: Direction) -> Trace fails error.Error {
+pub fn read_run(contents: [u8], direction: Direction) -> SurveyFile fails error.Error {
   text = contents.utf8() else fail error.bad_request("the file isn't UTF-8 text")
-  trace = read_rows(text, direction) catch failure {
+  file = read_rows(text, direction) catch failure {
     match failure {
       csv.ParseError(e) => fail e.error()
       csv.RecordError(e) => fail e.error()
@@ -26,17 +33,18 @@ pub fn read_trace(contents: [u8], direction: Direction) -> Trace fails error.Err
     }
   }
 
-  if trace.recordings.is_empty() { fail no_readings() }
-  trace
+  if file.trace.recordings.is_empty() { fail no_readings() }
+  file
 }
 
-fn read_rows(text: Str, direction: Direction) -> Trace {
-  tidy_text = tidied(text)
+fn read_rows(text: Str, direction: Direction) -> SurveyFile {
+  header = read_header(text)
+  tidy_text = tidied(text, header)
   var rows = csv.named_reader(tidy_text, ',', max_columns)
   rows.rename_columns(column_name)
   if not rows.next() { fail no_readings() }
 
-  var trace = Trace(direction, origin: current_row(rows).from_m.units)
+  var trace = Trace(direction, origin: current_row(rows).from_m.units), marks = List<MarkedRow>()
   loop {
     row = current_row(rows)
     trace.add(
@@ -47,29 +55,61 @@ fn read_rows(text: Str, direction: Direction) -> Trace {
       fail bad_interval(reason, rows.line)
     }
 
-    if not rows.next() { return trace }
+    // One mark more than a lane may have is enough to get the run refused, and millions would fill
+    // the request's memory.
+    if header.marked_point(rows.row) is some(point) and marks.size <= max_marks_on_lane {
+      distance = driven(direction, trace.origin, row.from_m.units)
+      marks.push(MarkedRow { point, distance, line: rows.line })
+    }
+
+    if not rows.next() { return SurveyFile { trace, marks } }
   }
+}
+
+data Header { headings: List<Text>, line: Size, mark_columns: List<Int> }
+
+fn read_header(text: Str) -> Header {
+  var rows = csv.reader(text, ',')
+  rows.max_cells = max_columns
+  if not rows.next() { fail no_readings() }
+
+  var mark_columns = List<Int>()
+  for column, heading in rows.row {
+    if column_name(heading) == mark_column { mark_columns.push(column) }
+  }
+
+  Header { headings: rows.row, line: rows.line, mark_columns }
+}
+
+const padding = ascii_set(" \t")
+
+// A file without marks has always been accepted with this column twice, so only a mark refuses it.
+fn Header.marked_point(self, cells: [Text]) -> Text? {
+  for column in @mark_columns {
+    point = cells[column].trim_chars(padding)
+    if point.is_empty() { continue }
+    if @mark_columns.size > 1 { fail csv.ParseError { line: @line, kind: :duplicate_column } }
+    return point
+  }
+
+  none
 }
 
 fn column_name(heading: Str) -> Text { heading.trim().lower_ascii() }
 
-// The reader refuses two columns with one name, even if neither is read, so this puts a number
+// The reader refuses two columns with one name, even if a Row has neither, so this puts a number
 // before each of those headings. It also refuses an empty row of the wrong length, so this makes
 // each empty row a blank line. Every row stays on its line. `csv.with_changes` won't do, since it
 // parses the whole file with no limit on a row's cells.
-fn tidied(text: Str) -> Text {
-  var header = csv.reader(text, ',')
-  header.max_cells = max_columns
-  if not header.next() { fail no_readings() }
-
+fn tidied(text: Str, header: Header) -> Text {
   read_columns = csv.column_names<Row>()
   var numbered = csv.Writer.for_programs(',')
-  for column, heading in header.row {
+  for column, heading in header.headings {
     is_read = read_columns.has(column_name(heading))
     numbered.write_cell(if is_read { heading } else { "{column} {heading}" })
   }
 
-  last_header_line = header.line + header.row.sum(heading => heading.count("\n"))
+  last_header_line = header.line + header.headings.sum(heading => heading.count("\n"))
   var below: Str = text
   for _ in 0..last_header_line { below = below.cut('\n').1 else "" }
   var file = "\n".repeat(header.line - 1) + numbered.take_text()

@@ -3,8 +3,10 @@ import ./survey { Recording }
 
 const header = "from_m,to_m,roughness_iri,rutting_mm\n"
 
+fn read_trace(contents: [u8], direction: Direction) -> Trace { read_run(contents, direction).trace }
+
 fn refusal(contents: [u8], direction: Direction = :forward) -> Text {
-  _ = read_trace(contents, direction) catch e {
+  _ = read_run(contents, direction) catch e {
     expect e.status == 400
     return "{e.public_message()}"
   }
@@ -166,4 +168,37 @@ test "any rows are either read or refused with a 400" (
     header + rows.map(((from, to, value)) => "{from},{to},{value},1\n").join(""),
     direction,
   )
+}
+
+const marked_header = "from_m,to_m,roughness_iri,rutting_mm,reference_point\n"
+
+test "a name is a mark at its row's from_m, even if the row has no values" {
+  rows = "500,490,1,1, \n\n413,403,2,2,\t Old Bridge \n,,,,\n403,393,,,\"a,b\"\n393,383,,,\"\"\n"
+  heading = each("reference_point", " Reference_POINT ")
+  expect read_run(marked_header.replace("reference_point", heading) + rows, :reverse).marks == [
+    MarkedRow { point: "Old Bridge", distance: 8_700, line: 4 },
+    MarkedRow { point: "a,b", distance: 9_700, line: 6 },
+  ]
+}
+
+test "a mark is found wherever its column is" (others: OtherColumns) {
+  plain = marked_header + "0,10,1.5,4,\n10,20,,,bridge\n"
+  marks = read_run(file_with(others, csv.rows(plain, ',')), :forward).marks
+  expect marks.map(mark => (mark.point, mark.distance)) == [("bridge", 1_000)]
+}
+
+expect read_run(header + "0,10,1,1\n", :forward).marks.is_empty()
+expect refusal(marked_header + "0,10,1,1,\n,,,,bridge\n").contains("on line 3")
+
+test "the column for marks can be given twice only if there are none" {
+  twice = "Reference_point,{marked_header}"
+  expect refusal(twice + ",0,10,1,1, \n") == "accepted"
+  expect refusal(twice + each("west,0,10,1,1,", ",0,10,1,1,west", "west,0,10,1,1,west"))
+    == "two columns have the same name, on line 1"
+}
+
+test "a file with more marks than a lane may have still has too many once it's read" {
+  rows = List.filled_by(max_marks_on_lane + 2, at => "{at},{at + 1},1,1,p{at}\n")
+  file = read_run(marked_header + rows.join(""), :forward)
+  expect file.marks.size == 50_001 and file.trace.recordings.size == 50_002
 }
