@@ -1,24 +1,25 @@
 // What a merge reads from the stored data, and the line that it makes of that.
-import ./legs { Legs }
 import ./line { Extent }
+import ./marks { are_legs_of }
 import ./merged { Heading, Merged, Source, joined }
 import ./route { Route }
 import ./run { Run }
 import ./state { LaneKey, PendingMerge, State }
 import ./survey { Survey, Trace, is_placed }
+import ./legs { Legs }
 
 // `heading.sources` has the run that each of the surveys came from.
 pub data Inputs { heading: Heading, extent: Extent, surveys: List<Survey> }
 
 // The survey has the date and the stored recordings of the district's run, mapped from the
-// reference point where that began.
+// reference points where that began and that it marked.
 spec fn is_survey_of(state: State, district: Str, route: Route, name: Str, survey: Survey) -> Bool {
   state.runs.row((district, name)) is some(run)
     and survey.date == run.details.date
-    and route.reference_points.get(run.details.start) is some(began_at)
-    and any trace: Trace {
+    and any trace: Trace, legs: Legs {
       state.is_trace_of((district, name), trace)
-        and is_placed(trace, Legs(trace.direction, began_at), survey)
+        and are_legs_of(route, run.details.start, run.marks.all.value, legs)
+        and is_placed(trace, legs, survey)
     }
 }
 
@@ -26,8 +27,8 @@ fn survey_of(state: State, district: Str, route: Route, name: Str) -> Survey {
   claim is_survey_of(state, district, route, name, result)
 
   run = state.runs.get((district, name)) else panic("the caller found this run in the same state")
-  began_at = route.reference_points.get(run.details.start) else panic("every run fits its route")
-  state.trace((district, name)).place(Legs(run.details.direction, began_at), run.details.date)
+  legs = run.legs_on(route) catch _ { panic("every run fits its route") }
+  state.trace((district, name)).place(legs, run.details.date)
 }
 
 spec fn upload_id_of(state: State, district: Str, source: Source) -> Text {

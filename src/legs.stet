@@ -42,6 +42,13 @@ fn Legs.leg_at(self, distance: Int) -> Int {
   @ties[1..].partition_point(tie => tie.distance <= distance)
 }
 
+// Whether the van had reached the point that ends its leg, by its own count, at `distance`.
+pub fn Legs.cuts_off(self, distance: Int) -> Bool {
+  leg = @leg_at(distance)
+  @ties.get(leg + 1) is some(next)
+    and distance - @ties[leg].distance >= driven(@direction, @ties[leg].position, next.position)
+}
+
 // Places what was measured over `length`, once the van had driven `distance`. Returns none if all
 // of it lies past the point that ends its leg.
 pub fn Legs.place(self, distance: Int, length: Int, condition: Condition) -> Reading? {

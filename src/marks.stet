@@ -2,13 +2,40 @@
 import error
 import ./legs { Legs, Tie }
 import ./route { Route }
-import ./survey { Direction, Distance, Position, driven }
+import ./survey { Direction, Distance, Position, Trace, driven }
 
 pub const max_marks_on_lane = 50_000
 const base_drift = 2_000  // 20 m
 
-// The van was at `point` once it had driven `distance`.
-pub data Mark { point: Text, distance: Distance }
+// A row with a name in its `reference_point`, which hasn't yet been checked against a route.
+pub data MarkedRow { point: Text, distance: Distance, line: Int }
+
+// The van was at `point` once it had driven `distance`. With `next_reading`, a run can be checked
+// against a route without loading its recordings.
+pub data Mark { point: Text, distance: Distance, next_reading: Distance? }
+
+// A run's marks, in the order that they were driven. Copies of the run share them.
+pub data Marks { all: Frozen<List<Mark>> = Frozen.of([]) }
+
+// They're trimmed as they're read back, for the same reason as a `SavedPiece`.
+pub Marks is StandIn {
+  fn stand_in(self) -> List<Mark> { @all.value }
+
+  fn from_stand_in(take all: List<Mark>) -> Marks? {
+    all.shrink_to_fit()
+    Marks { all: Frozen.of(all) }
+  }
+}
+
+pub fn Marks.of(trace: Trace, rows: [MarkedRow]) -> Marks {
+  all = rows.map(row => Mark {
+    point: row.point,
+    distance: row.distance,
+    next_reading: trace.next_reading(row.distance),
+  })
+
+  Marks { all: Frozen.of(all) }
+}
 
 pub type Fault = unknown_point | not_further | drifts
 
@@ -29,8 +56,22 @@ fn fault_in_leg(direction: Direction, from: Tie, to: Tie) -> Fault? {
   if drift(direction, from, to).abs() > base_drift + length / 100 { :drifts } else { none }
 }
 
+// The first leg begins at the run's start, and another at each mark, where the route has its point.
+pub spec fn are_legs_of(route: Route, start: Str, marks: [Mark], legs: Legs) -> Bool {
+  legs.ties.size == marks.size + 1
+    and route.reference_points.get(start) == legs.ties[0].position
+    and every number, mark in marks {
+      route.reference_points.get(mark.point) == legs.ties[number + 1].position
+        and mark.distance == legs.ties[number + 1].distance
+    }
+}
+
 // Ties a run to a route that has its `start`. Fails with the first bad mark.
 pub fn legs_on(route: Route, direction: Direction, start: Str, marks: [Mark]) -> Legs {
+  claim if succeeds {
+    result.direction == direction and are_legs_of(route, start, marks, result)
+  }
+
   began_at = route.reference_points.get(start) else panic("the caller found this point")
   var legs = Legs(direction, began_at)
   for number, mark in marks {

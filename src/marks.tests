@@ -10,7 +10,7 @@ fn first_point(direction: Direction) -> Str {
 
 // Each mark is its point and the distance driven.
 fn tie(direction: Direction, start: Str, marks: [(Str, Distance)]) -> Legs {
-  given = marks.map(((point, distance)) => Mark { point, distance })
+  given = marks.map(((point, distance)) => Mark { point, distance, next_reading: none })
   legs_on(example_route(), direction, start, given)
 }
 

@@ -49,7 +49,7 @@ fn define(caller: SignedIn<Text>, route: Name, given: Definition) -> Response {
     key = access.district_for(state, tx.user_id).key(route)
     if state.runs_on_route(key).any(((name, run)) => not state.fits((key.0, name), run, defined)) {
       fail error.conflict(
-        "A run would lose its lane or its start, or be off the route.",
+        "A run would lose its lane or its start, have a bad mark, or be off the route.",
         code: "has_runs",
       )
     }

@@ -4,6 +4,7 @@ import time { Date }
 import server/attachments
 import ./legs { Legs }
 import ./line { Extent }
+import ./marks { BadMark, MarkedRow, Marks }
 import ./names { Name }
 import ./route { PointName, Route, invalid }
 import ./survey { Chainage, Direction, Position, Reach, Reading, Trace, reading_interval }
@@ -16,7 +17,7 @@ type Meters = Decimal(2)
 pub data Details { route: Name, lane: Name, direction: Direction, date: Date, start: PointName }
 
 // Enough about a run's readings to check it against a route without loading them. The two
-// positions are measured from the run's reference point. Older runs were saved without `reach`, so
+// positions are measured from the run's first row. Older runs were saved without `reach`, so
 // ask `State.reach` for that.
 pub data Footprint { readings: Int, lowest_end: Int, highest_start: Int, reach: Reach? = none }
 
@@ -33,13 +34,14 @@ pub fn Footprint.of(trace: Trace, date: Date) -> Footprint {
   }
 }
 
-// `origin` is the van's chainage at the reference point. A later upload has a larger `upload_id`.
+// `origin` is the van's chainage at its first row. A later upload has a larger `upload_id`.
 pub data Run {
   details: Details,
   origin: Chainage,
   footprint: Footprint,
   file: attachments.File,
   upload_id: Text,
+  marks: Marks = Marks {},
 }
 
 // Neither distance is less than the run's own, and both are exact unless it's an older run.
@@ -51,10 +53,17 @@ pub fn Run.most_reach(self) -> Reach {
   }
 }
 
-// How far the van could drive before it left the route. It's none if the route lacks its start.
+// The route has to have the run's start. Fails with the first bad mark.
+pub fn Run.legs_on(self, route: Route) -> Legs {
+  marks.legs_on(route, @details.direction, @details.start, @marks.all.value)
+}
+
+// How far the van could drive before it left the route, which only its last leg can do. It's none
+// if the route lacks the point where that begins.
 fn Run.room_on(self, route: Route) -> Int? {
-  began_at = try route.reference_points.get(@details.start)
-  match @details.direction {
+  last = @marks.all.last()
+  began_at = try route.reference_points.get(last?.point else @details.start)
+  (last?.distance else 0) + match @details.direction {
     :forward => route.extent.end - began_at
     :reverse => began_at - route.extent.start
   }
@@ -66,22 +75,28 @@ pub fn Run.beyond(self, reach: Reach, route: Route) -> Int {
   max(reach.far - room, 0)
 }
 
-pub type Misfit = unknown_lane | unknown_start | off_route | overruns(Int)
+pub type Misfit = unknown_lane | unknown_start | bad_mark(BadMark) | off_route | overruns(Int)
 
 // Vans rarely stop on the line. But a run that misses the route, or goes on far past its end,
 // suggests a wrong reference point or direction, which would misplace all of its readings.
 pub fn Run.misfit(self, reach: Reach, route: Route) -> Misfit? {
   if not route.lanes.has(@details.lane) { return :unknown_lane }
+  if not route.reference_points.has(@details.start) { return :unknown_start }
 
-  room = @room_on(route) else return :unknown_start
-  if reach.near >= room { return :off_route }
+  legs = @legs_on(route) catch bad { return :bad_mark(bad) }
+  room = @room_on(route) else panic("the route has each of the run's points")
+
+  // If any of a leg is on the route, the start of its first reading is.
+  first_readings = [reach.near] + @marks.all.filter_map(mark => mark.next_reading)
+  if first_readings.all(near => near >= room or legs.cuts_off(near)) { return :off_route }
   if reach.far - room > max_overrun { :overruns(reach.far - room) } else { none }
 }
 
-pub fn Misfit.refusal(self) -> error.Error {
+pub fn Misfit.refusal(self, marked: [MarkedRow]) -> error.Error {
   match self {
     :unknown_lane => invalid("lane", "isn't one of the route's lanes")
     :unknown_start => invalid("start", "isn't one of the route's reference points")
+    :bad_mark(bad) => invalid("file", "{bad.fault.reason()}, on line {marked[bad.number].line}")
     :off_route => invalid("file", "no reading is on the route")
     :overruns(cm) => invalid("file", "the run goes {Meters.units(cm)} m past the end of the route")
   }

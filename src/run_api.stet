@@ -8,6 +8,7 @@ import server/attachments
 import server/http { Request, Response, SignedIn }
 import server/verbs { Verbs }
 import ./access
+import ./marks { Marks }
 import ./merges
 import ./names { Name }
 import ./replies
@@ -37,12 +38,14 @@ data RunView is Json {
   date: Date,
   start: Text,
   readings: Int,
+  marks: Int,
   beyond_cm: Int,
 }
 
 fn RunView.of(name: Str, run: Run, beyond_cm: Int) -> RunView {
   Details { route, lane, direction, date, start } = run.details
-  RunView { name, route, lane, direction, date, start, readings: run.footprint.readings, beyond_cm }
+  (readings, marks) = (run.footprint.readings, run.marks.all.size)
+  RunView { name, route, lane, direction, date, start, readings, marks, beyond_cm }
 }
 
 data RunList is Json { runs: List<RunView> }
@@ -85,6 +88,7 @@ fn upload(caller: SignedIn<Text>, request: Request, name: Name, form: multipart.
   surveyed = request.compute(() => Frozen.of(survey_file.read_run(contents, details.direction)))
   trace = surveyed.trace
   footprint = request.compute(() => Footprint.of(trace, details.date))
+  marks = request.compute(() => Marks.of(trace, surveyed.marks))
 
   var at: Size = 0
   (uploaded, pending) = attachments.create(
@@ -96,13 +100,13 @@ fn upload(caller: SignedIn<Text>, request: Request, name: Name, form: multipart.
     database,
     (state, tx, file) => {
       district = access.district_for(state, tx.user_id)
-      run = Run { details, origin: trace.origin, footprint, file, upload_id: tx.new_id() }
+      run = Run { details, origin: trace.origin, footprint, file, upload_id: tx.new_id(), marks }
       route = error.check_field(
         "route",
         state.routes.get(district.key(details.route)),
         "isn't one of your district's routes",
       )
-      if run.misfit(trace.reach(), route) is some(misfit) { fail misfit.refusal() }
+      if run.misfit(trace.reach(), route) is some(misfit) { fail misfit.refusal(surveyed.marks) }
 
       replaced = state.runs.has(district.key(name))
       (

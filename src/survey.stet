@@ -115,6 +115,13 @@ pub fn Trace.reach(self) -> Reach {
   Reach.of(@direction, @origin, @recordings[0], @recordings[@recordings.size - 1])
 }
 
+// How far the van had driven when it began its first reading at or after `distance`.
+pub fn Trace.next_reading(self, distance: Int) -> Distance? {
+  earlier = @recordings.partition_point(each => driven(@direction, @origin, each.from) < distance)
+  next = try @recordings.get(earlier)
+  driven(@direction, @origin, next.from)
+}
+
 // One run's readings on a route, from the lowest position to the highest.
 pub type Survey { pub readonly date: Date, pub readonly readings: List<Reading> }
   claim every reading in @readings { reading.start < reading.end }

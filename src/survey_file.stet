@@ -1,8 +1,8 @@
 // Reads the CSV file that a van's run is uploaded as. README.md describes it.
 import csv
 import error
-import ./marks { max_marks_on_lane }
-import ./survey { BadInterval, Condition, Direction, Distance, Roughness, Rutting, Trace, driven }
+import ./marks { MarkedRow, max_marks_on_lane }
+import ./survey { BadInterval, Condition, Direction, Roughness, Rutting, Trace, driven }
 
 const max_columns = 1_000
 const mark_column = "reference_point"
@@ -16,9 +16,6 @@ data Row is csv.Csv {
   roughness_iri: Roughness?,
   rutting_mm: Rutting?,
 }
-
-// A row with a name in its `reference_point`, which hasn't yet been checked against a route.
-pub data MarkedRow { point: Text, distance: Distance, line: Int }
 
 pub data SurveyFile { trace: Trace, marks: List<MarkedRow> }
 

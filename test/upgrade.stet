@@ -11,7 +11,7 @@ const older_data = embed "older_data/"
 
 fn expect_to_show(api: web.Client, beyond_cm: Int, last_rows: Str) {
   runs = api.request("/routes/A1/runs", web.Request {}).text()
-  listed = `{"runs":[{"name":"typo","route":"A1","lane":"1","direction":"forward","date":"0026-06-01","start":"bridge","readings":2,"beyond_cm":BEYOND}]}`
+  listed = `{"runs":[{"name":"typo","route":"A1","lane":"1","direction":"forward","date":"0026-06-01","start":"bridge","readings":2,"marks":0,"beyond_cm":BEYOND}]}`
   if runs != listed.replace("BEYOND", "{beyond_cm}") { panic("the runs are {runs}") }
 
   sheet = api.request("/routes/A1/condition.csv", web.Request {}).text()
