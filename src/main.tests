@@ -673,7 +673,7 @@ fn set_up_district(name: Str) -> Customer {
   owner = engineer(name, district: name)
   spare_id = add_engineer(admin, "{name}-spare", name).text_at("id")
   expect owner.put("/routes/{name}-road", short_route.replace("bridge", name)).status() == 204
-  file = "from_m,to_m,roughness_iri,rutting_mm,driver\n0,10,1,1,{name}\n"
+  file = "from_m,to_m,roughness_iri,rutting_mm,driver,reference_point\n0,10,1,1,{name},\n50,60,,,{name},{name}\n"
   expect upload(owner, "{name}-run", Upload { route: "{name}-road", file }).status() == 200
   Customer {
     people: [owner],

@@ -45,6 +45,17 @@ fn listed_counts(client: TestClient) -> List<Int> {
   counts(client.get("/routes/A1/runs"), "runs.0")
 }
 
+// The marks of the run "june", such as "bridge 10000 300" for one at 10,000 with a drift of 300.
+fn marks(client: TestClient) -> Text {
+  reply = client.get("/runs/june/marks")
+  listed = List.filled_by(reply.int_at("marks.size"), at => {
+    numbers = ["position_cm", "drift_cm"].map(field => "{reply.int_at("marks.{at}.{field}")}")
+    "{reply.text_at("marks.{at}.point")} {numbers.join(" ")}"
+  })
+
+  listed.join(", ")
+}
+
 fn refusal(client: TestClient, run: Upload) -> Text {
   reply = upload(client, "june", run)
   expect reply.status() == 400
@@ -62,9 +73,12 @@ const long_line = "1 at 0-1000, 2 at 9300-10000, 3 at 10000-11000, 4 at 19300-20
 test "an odometer that reads long is set right at each mark, also after a restart" with scenarios {
   with_route(ann => {
     expect counts(upload(ann, "june", long_run())) == [4, 2, 0] and line(ann) == long_line
+    long_marks = `{"marks":[{"point":"bridge","position_cm":10000,"drift_cm":300},{"point":"east","position_cm":20000,"drift_cm":300}]}`
+    expect ann.get("/runs/june/marks").body == long_marks
 
     kill()
     start([])
+    expect ann.get("/runs/june/marks").body == long_marks
     expect listed_counts(ann) == [4, 2, 0] and line(ann) == long_line
     expect ann.post("/routes/A1/merge", "").status() == 204 and line(ann) == long_line
   })
@@ -75,7 +89,7 @@ test "an older survey shows where an odometer read short" with scenarios {
     older = Upload { ..forward("bridge", ["0,10,9,9,"]), date: "2025-06-01" }
     expect upload(ann, "older", older).status() == 200
     run = backward("east", ["500,490,1,1,", "413,403,2,2,", "403,393,3,3,bridge"])
-    expect counts(upload(ann, "june", run)) == [3, 1, 0]
+    expect counts(upload(ann, "june", run)) == [3, 1, 0] and marks(ann) == "bridge 10000 -300"
     expect line(ann) == "3 at 9000-10000, 9 at 10000-10300, 2 at 10300-11300, 1 at 19000-20000"
   })
 }
@@ -85,6 +99,7 @@ test "what's past a mark's point is left out, even where the next leg measured n
   with_route(ann => {
     rows = ["0,10,1,1,", "95,105,2,2,", "105,115,3,3,", "115,125,,,bridge", "125,135,4,4,"]
     expect counts(upload(ann, "june", forward("west", rows))) == [4, 1, 0]
+    expect marks(ann) == "bridge 10000 1500"
     expect line(ann) == "1 at 0-1000, 2 at 9500-10000, 4 at 11000-12000"
     expect refusal(ann, forward("west", ["0,10,,,", "105,115,3,3,", "115,125,,,bridge"]))
       == "file: no reading is on the route"
@@ -94,8 +109,9 @@ test "what's past a mark's point is left out, even where the next leg measured n
 test "a bad mark refuses the upload with its reason and line, and the earlier run stays"
     with scenarios {
   with_route(ann => {
-    for row in ["121,131,2,2,bridge", "79,89,2,2,bridge"] {
+    for (row, drift) in [("121,131,2,2,bridge", 2_100), ("79,89,2,2,bridge", -2_100)] {
       expect counts(upload(ann, "june", forward("west", ["0,10,1,1,", row]))) == [2, 1, 0]
+      expect marks(ann) == "bridge 10000 {drift}"
     }
 
     for (run, reason, line_number) in [
@@ -112,6 +128,7 @@ test "a bad mark refuses the upload with its reason and line, and the earlier ru
     }
 
     expect listed_counts(ann) == [2, 1, 0] and line(ann) == "1 at 0-1000, 2 at 10000-11000"
+    expect marks(ann) == "bridge 10000 -2100"
   })
 }
 
@@ -121,6 +138,7 @@ test "a run begins at a first mark that names its start, and its run-up isn't sh
     rows = ["0,10,1,1,", "10,20,2,2,", "20,30,3,3, bridge ", "122,132,4,4,east"]
     expect counts(upload(ann, "june", forward("bridge", rows))) == [4, 2, 1_000]
     expect listed_counts(ann) == [4, 2, 1_000] and line(ann) == "3 at 10000-11000"
+    expect marks(ann) == "bridge 10000 0, east 20000 200"
 
     expect refusal(ann, forward("bridge", ["0,10,1,1,", "10,20,,,bridge"]))
       == "file: no reading is on the route"
@@ -148,10 +166,12 @@ test "moving a point moves its leg and the cut before it, unless a mark would be
     moved = route.replace(`"end_cm":20000`, `"end_cm":25000`).replace("10000", "10200")
     moved_line = "1 at 0-1000, 2 at 9300-10200, 3 at 10200-11200, 4 at 19500-20000"
     expect ann.put("/routes/A1", moved).status() == 204 and line(ann) == moved_line
+    expect marks(ann) == "bridge 10200 100, east 20000 500"
 
     for refused in [moved.replace(`"bridge":10200,`, ""), moved.replace("10200", "13000")] {
       expect ann.put("/routes/A1", refused).status() == 409
       expect ann.get("/routes/A1").body == moved and line(ann) == moved_line
+      expect marks(ann) == "bridge 10200 100, east 20000 500"
     }
   })
 }
@@ -173,7 +193,19 @@ test "a correction without marks leaves none of the earlier ones" with scenarios
 
     file = file_of(["0,10,1,1", "93,103,2,2", "103,113,3,3", "196,206,4,4", "206,216,,"])
     expect counts(upload(ann, "june", Upload { file })) == [4, 0, 600]
+    expect ann.get("/runs/june/marks").body == `{"marks":[]}`
     expect line(ann) == "1 at 0-1000, 2 at 9300-10300, 3 at 10300-11300, 4 at 19600-20000"
     expect ann.put("/routes/A1", without_bridge).status() == 204
+  })
+}
+
+test "nobody finds the marks of an unknown run, or of another district's" with scenarios {
+  with_route(ann => {
+    bo = engineer("bo", "south")
+    expect bo.put("/routes/A1", route).status() == 204
+    expect upload(ann, "june", long_run()).status() == 200
+    expect bo.get("/runs/june/marks").status() == 404
+    expect ann.get("/runs/july/marks").status() == 404
+    expect ann.delete("/runs/june").status() == 204 and ann.get("/runs/june/marks").status() == 404
   })
 }

@@ -1,5 +1,6 @@
 // The reference points that a van marked as it passed them, and which of those marks are believed.
 import error
+import json { Json }
 import ./legs { Legs, Tie }
 import ./route { Route }
 import ./survey { Direction, Distance, Position, Trace, driven }
@@ -87,6 +88,17 @@ pub fn legs_on(route: Route, direction: Direction, start: Str, marks: [Mark]) ->
   }
 
   legs
+}
+
+pub data MarkView is Json { point: Text, position_cm: Int, drift_cm: Int }
+
+// `legs` is what `legs_on` made of these marks.
+pub fn views_of(start: Str, marks: [Mark], legs: Legs) -> List<MarkView> {
+  List.filled_by(marks.size, number => {
+    (mark, from, to) = (marks[number], legs.ties[number], legs.ties[number + 1])
+    drift_cm = if ends_run_up(number, mark, start) { 0 } else { drift(legs.direction, from, to) }
+    MarkView { point: mark.point, position_cm: to.position, drift_cm }
+  })
 }
 
 pub fn Fault.reason(self) -> error.Sentence {

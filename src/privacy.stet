@@ -1,5 +1,6 @@
 // Proves that what an engineer reads doesn't depend on another district. Nothing calls this code.
 import error
+import ./marks { MarkView }
 import ./merged { Merged }
 import ./replies { LaneView }
 import ./route { Route }
@@ -50,6 +51,15 @@ pub fn run_is_private(one: State, other: State, member_id: Str, name: Str) -> Pr
 
   first = outcome(() => replies.run(one, member_id, name))
   second = outcome(() => replies.run(other, member_id, name))
+  proof_only(if look_alike_to(member_id, one, other) { identical(first, second) })
+}
+
+pub fn marks_are_private(one: State, other: State, member_id: Str, name: Str) -> ProofOnly<Bool>
+    fails nothing {
+  claim result
+
+  first = outcome(() => replies.marks(one, member_id, name))
+  second = outcome(() => replies.marks(other, member_id, name))
   proof_only(if look_alike_to(member_id, one, other) { identical(first, second) })
 }
 

@@ -3,6 +3,7 @@
 import json { Json }
 import ./access
 import ./line { is_in_order }
+import ./marks { MarkView, views_of }
 import ./merged { Merged, joined }
 import ./merges { Progress }
 import ./route { Route }
@@ -74,6 +75,15 @@ pub fn run(state: State, member_id: Str, name: Str) -> Run {
   }
 
   access.district_for(state, member_id).run(state, name)
+}
+
+pub fn marks(state: State, member_id: Str, name: Str) -> List<MarkView> {
+  district = access.district_for(state, member_id)
+  marked = district.run(state, name)
+  described =
+    state.routes.get(district.key(marked.details.route)) else panic("every run fits its route")
+  legs = marked.legs_on(described) catch _ { panic("every run fits its route") }
+  views_of(marked.details.start, marked.marks.all.value, legs)
 }
 
 pub data LaneView is Json {

@@ -8,7 +8,7 @@ import server/attachments
 import server/http { Request, Response, SignedIn }
 import server/verbs { Verbs }
 import ./access
-import ./marks { Marks }
+import ./marks { MarkView, Marks }
 import ./merges
 import ./names { Name }
 import ./replies
@@ -23,6 +23,7 @@ const max_upload_bytes = 32 << 20
 
 pub fn add_routes(edit router: http.Router<Text>) {
   router.read("GET /routes/:route/runs", list)
+  router.read("GET /runs/:name/marks", list_marks)
   router.stream("GET /runs/:name/file", download)
   router.write("DELETE /runs/:name", withdraw)
   router.with(http.Options { max_body: max_upload_bytes, cpu: 5s, time_limit: 10m }, group => {
@@ -55,6 +56,12 @@ fn list(caller: SignedIn<Text>, request: Request, route: Name) -> RunList {
     runs = replies.runs(state, caller.id, route)
     RunList { runs: runs.map(((name, run, beyond)) => RunView.of(name, run, beyond)) }
   })
+}
+
+data MarkList is Json { marks: List<MarkView> }
+
+fn list_marks(caller: SignedIn<Text>, request: Request, name: Name) -> MarkList {
+  MarkList { marks: database.read(request, state => replies.marks(state, caller.id, name)) }
 }
 
 data Uploaded is Json { run: RunView, replaced: Bool }
