@@ -1,4 +1,6 @@
 // Runs that mark the reference points which they pass, through the running server.
+import json
+import tasks
 import server/scenarios { Reply, TestClient, kill, start }
 import ./main
 import ./scenes { Upload, engineer, file_of, upload }
@@ -207,5 +209,46 @@ test "nobody finds the marks of an unknown run, or of another district's" with s
     expect bo.get("/runs/june/marks").status() == 404
     expect ann.get("/runs/july/marks").status() == 404
     expect ann.delete("/runs/june").status() == 204 and ann.get("/runs/june/marks").status() == 404
+  })
+}
+
+// It has one reading, and marks a point every meter.
+fn run_with_marks(count: Size, lane: Str = "1") -> Upload {
+  rows = List.filled_by(count, at => "{at},{at + 1},{if at == 0 { "1,1" } else { "," }},{at}")
+  Upload { ..forward("0", rows.map(row => row[..])), lane }
+}
+
+test "a lane's runs may have 50,000 marks in all, not counting a run that's replaced"
+    with scenarios {
+  set_time_limit(2m)
+  with_route(ann => {
+    points = json.encode(Map.of_pairs(List.filled_by(5_000, at => ("{at}", at * 100))))
+    dense = `{"start_cm":0,"end_cm":500000,"lanes":["1","2"],"reference_points":POINTS}`
+    expect ann.put("/routes/A1", dense.replace("POINTS", points)).status() == 204
+    for number in 0..10 {
+      expect upload(ann, "{number}", run_with_marks(5_000)).status() == 200
+    }
+
+    refused = upload(ann, "june", run_with_marks(1))
+    expect refused.status() == 409 and refused.text_at("message").contains("50,000 marks")
+    expect ann.get("/runs/june/marks").status() == 404
+    expect upload(ann, "other-lane", run_with_marks(1, lane: "2")).status() == 200
+    expect upload(ann, "unmarked", Upload { start: "0" }).status() == 200
+
+    expect upload(ann, "0", run_with_marks(4_999)).status() == 200
+    expect upload(ann, "june", run_with_marks(1)).status() == 200
+  })
+}
+
+test "a point can't be removed just as a run that marks it is uploaded" with scenarios {
+  with_route(ann => {
+    cy = engineer("cy")
+    statuses = simulate(only: [], () => tasks.map_index(2, at => match at {
+      0 => upload(ann, "june", long_run()).status()
+      else => cy.put("/routes/A1", without_bridge).status()
+    }))
+
+    expect (statuses == [200, 409] and line(ann) == long_line)
+      or (statuses == [400, 204] and line(ann) == "")
   })
 }

@@ -1,6 +1,7 @@
 // The stored data, and the rules that every change to it has to follow.
 import server/saved_state { Tx }
 import server/store
+import ./marks { max_marks_on_lane }
 import ./merged { Heading, Merged, Piece, SavedPiece }
 import ./names { Name }
 import ./recordings { has_recorded, load_reach, load_trace, save_recordings }
@@ -89,6 +90,10 @@ pub fn State.runs_on_lane(self, lane: LaneKey) -> List<(Text, Run)> {
 
 pub fn State.readings_on(self, lane: LaneKey) -> Int {
   @runs_on_lane(lane).sum(((_, run)) => run.footprint.readings)
+}
+
+fn State.marks_on(self, lane: LaneKey) -> Int {
+  @runs_on_lane(lane).sum(((_, run)) => run.marks.all.size)
 }
 
 // The trace has the run's direction and origin, and the recordings that are stored for it.
@@ -406,16 +411,18 @@ pub State is saved_state.Stored {
       routes.all_changes(before.routes, ((owner, _), _, _) => routes.count_under(owner) <= 10_000)
     tx.guard_rule("routes are limited", few_routes, message: "A district can have 10,000 routes.")
 
-    // This bounds the time and the memory that one merge takes.
+    // This bounds the time and the memory that one merge takes, or one change to a route.
     small_lanes = runs.all_changes(before.runs, (key, _, saved) => {
       lane = lane_of(key, saved else return true)
-      runs.count_by(it => it.lane, lane) <= 1_000 and after.readings_on(lane) <= 2_000_000
+      runs.count_by(it => it.lane, lane) <= 1_000
+        and after.readings_on(lane) <= 2_000_000
+        and after.marks_on(lane) <= max_marks_on_lane
     })
 
     tx.guard_rule(
       "lanes are limited",
       small_lanes,
-      message: "A lane can have 1,000 runs and 2,000,000 readings. Withdraw an old run.",
+      message: "A lane can have 1,000 runs, 2,000,000 readings and 50,000 marks. Withdraw an old run.",
     )
 
     // These don't use the rules above, so a hole in one of those doesn't hide a route's mistake.
