@@ -3,7 +3,7 @@ import json
 import tasks
 import server/scenarios { Reply, TestClient, kill, start }
 import ./main
-import ./scenes { Upload, engineer, file_of, upload }
+import ./scenes { Upload, engineer, file_of, marked_file, upload }
 
 const route = `{"start_cm":0,"end_cm":20000,"lanes":["1"],"reference_points":{"west":0,"bridge":10000,"east":20000}}`
 
@@ -14,10 +14,6 @@ fn with_route(scene: fn(TestClient)) {
     expect ann.put("/routes/A1", route).status() == 204
     scene(ann)
   })
-}
-
-fn marked_file(rows: [Str]) -> Text {
-  file_of(rows).replace("rutting_mm", "rutting_mm,reference_point")
 }
 
 fn forward(from: Str, rows: [Str]) -> Upload { Upload { start: from, file: marked_file(rows) } }

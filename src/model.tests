@@ -2,33 +2,52 @@
 // one centimeter at a time. It shares no code with the server, and has to stay that way.
 import server/scenarios { TestClient, move_clock, power_loss, start }
 import ./main
-import ./scenes { Upload, engineer, file_of, upload }
+import ./scenes { Upload, engineer, file_of, marked_file, upload }
 
 // There are few of each, and both districts use the same names, so that actions often collide.
 type District = north | south
 type RouteName = a1 | a2
 type LaneName = left | right
 type RunName = red | green | blue
+type Point = low | middle | high
 type Short = Int where 0 <= it <= 5
 type Stray = Int where 5 <= it <= 20
 type Day = Int where 1 <= it <= 3
 
-// A route of about 30 cm, with one reference point near its middle.
-data Layout { start: Short = 0, past_25: Short = 5, past_12: Short = 3, drops_right: Bool = false }
+// A route of about 30 cm. Runs start at `middle`, which the other two points may reach or pass.
+data Layout {
+  start: Short = 0,
+  past_25: Short = 5,
+  past_12: Short = 3,
+  drops_right: Bool = false,
+  past_8: Short? = 1,
+  past_16: Short? = 5,
+}
 
 fn Layout.end(self) -> Int { 25 + @past_25 }
 
-fn Layout.point(self) -> Int { 12 + @past_12 }
+fn Layout.position(self, point: Point) -> Int? {
+  match point {
+    :low => 8 + try @past_8
+    :middle => 12 + @past_12
+    :high => 16 + try @past_16
+  }
+}
 
 fn Layout.lanes(self) -> List<LaneName> {
   if @drops_right { [:left] } else { [:left, :right] }
 }
 
-// The van drives `skipped` cm without measuring, and then measures for `extra` + 1 cm.
-data Step { skipped: Short, extra: Short }
+// `ahead` is the point that the van drives toward, and `behind` is the other one.
+type Marked = start | ahead | behind
 
-// The van drives three times `idle` cm before its first step. With `stray`, it takes a last reading
-// that ends that many cm more than 500 m from its start, so either just too far out or not quite.
+// The van drives `skipped` cm without measuring, and then measures for `extra` + 1 cm.
+data Step { skipped: Short, extra: Short, mark: Marked? = none }
+
+// The van drives three times `idle` cm before its first step. With `late_mark`, it then marks the
+// point ahead on a blank row, 20 m and twice that many cm after its last mark. With `stray`, it
+// takes a last reading that ends that many cm more than 500 m after its last mark. So each of those
+// is either just too far out or not quite. With no mark before them, they count from the first row.
 data DrawnRun {
   route: RouteName,
   lane: LaneName,
@@ -39,6 +58,7 @@ data DrawnRun {
   second: Step? = none,
   third: Step? = none,
   idle: Short = 0,
+  late_mark: Short? = none,
   stray: Stray? = none,
 }
 
@@ -50,42 +70,95 @@ type Action =
 
 type Actions = List<Action> where it.size <= 12
 
-// Each reading as the distances that the van had driven at its two ends. The first begins at the
-// reference point, or after a blank row.
-fn DrawnRun.intervals(self) -> List<(Int, Int)> {
-  var intervals = List<(Int, Int)>(), driven = 3 * @idle
+// `from` and `to` are the distances that the van had driven.
+data Row { from: Int, to: Int, is_measured: Bool, mark: Point? = none }
+
+fn DrawnRun.point(self, marked: Marked) -> Point {
+  if marked is :start { :middle } else if (marked is :ahead) == @is_reverse { :low } else { :high }
+}
+
+fn last_marked_at(rows: [Row]) -> Int { rows.last_where(row => row.mark is not none)?.from else 0 }
+
+fn DrawnRun.rows(self) -> List<Row> {
+  var rows = List<Row>(), driven = 3 * @idle
   for step in [some(@first), @second, @third].filter_map(step => step) {
-    intervals.push((driven + step.skipped, driven + step.skipped + step.extra + 1))
-    driven += step.skipped + step.extra + 1
+    from = driven + step.skipped
+    driven = from + step.extra + 1
+    rows.push(Row {
+      from,
+      to: driven,
+      is_measured: true,
+      mark: step.mark.map(each => @point(each)),
+    })
   }
 
-  if @stray is some(cm) { intervals.push((50_000 + cm - 2, 50_000 + cm)) }
-  intervals
+  if rows[0].from > 0 {
+    rows.insert(0, Row { from: 0, to: rows[0].from, is_measured: false })
+  }
+
+  if @late_mark is some(cm) {
+    from = last_marked_at(rows) + 2_000 + 2 * cm
+    rows.push(Row { from, to: from + 1, is_measured: false, mark: @point(:ahead) })
+  }
+
+  if @stray is some(cm) {
+    to = last_marked_at(rows) + 50_000 + cm
+    rows.push(Row { from: to - 2, to, is_measured: true })
+  }
+
+  rows
 }
 
-// The number of the reading that measured the centimeter which begins at `position`.
-fn DrawnRun.reading_at(self, layout: Layout, position: Int) -> Int? {
-  driven = if @is_reverse { layout.point() - position - 1 } else { position - layout.point() }
-  @intervals().find_where(((from, to)) => from <= driven < to)
-}
+// A centimeter that begins at `position`, and the number of the row that measured it.
+data Spot { position: Int, row: Int }
 
-// For each centimeter that it measured, how far that reaches outside the route, or 0.
-fn DrawnRun.distances_outside(self, layout: Layout) -> List<Int> {
-  var distances = List<Int>()
-  for (from, to) in @intervals() {
-    for driven in from..to {
-      position = if @is_reverse { layout.point() - driven - 1 } else { layout.point() + driven }
-      distances.push(max(0, max(layout.start - position, position + 1 - layout.end())))
+// What a run comes to on a route. Each mark is its point, its position and its drift.
+data Replay { spots: List<Spot> = [], marks: List<(Point, Int, Int)> = [], bad_row: Int? = none }
+
+// Follows the van row by row. At each mark it takes back whatever had gone past the point.
+fn DrawnRun.replay(self, layout: Layout) -> Replay {
+  sign = if @is_reverse { -1 } else { 1 }
+  var replay = Replay {}, leg_point = 12 + layout.past_12, leg_from = 0
+  for number, row in @rows() {
+    if row.mark is some(point) {
+      position = layout.position(point) else return Replay { bad_row: number }
+      if point is :middle and replay.marks.is_empty() {
+        replay = Replay { marks: [(point, position, 0)] }
+      } else {
+        between = sign * (position - leg_point)
+        drift = row.from - leg_from - between
+        if between <= 0 or 100 * drift.abs() > 200_000 + between {
+          return Replay { bad_row: number }
+        }
+
+        replay.spots.retain(spot => (spot.position < position) != @is_reverse)
+        replay.marks.push((point, position, drift))
+      }
+
+      (leg_point, leg_from) = (position, row.from)
+    }
+
+    if not row.is_measured { continue }
+    for since in row.from - leg_from..row.to - leg_from {
+      position = if @is_reverse { leg_point - since - 1 } else { leg_point + since }
+      replay.spots.push(Spot { position, row: number })
     }
   }
 
-  distances
+  replay
+}
+
+// For each centimeter that isn't left out, how far that reaches outside the route, or 0.
+fn DrawnRun.distances_outside(self, layout: Layout) -> List<Int> {
+  @replay(layout).spots
+    .map(spot => max(0, max(layout.start - spot.position, spot.position + 1 - layout.end())))
 }
 
 fn DrawnRun.beyond(self, layout: Layout) -> Int {
   @distances_outside(layout).max() else panic("every run has a reading")
 }
 
+// A run with a bad mark has no spots.
 fn DrawnRun.fits(self, layout: Layout) -> Bool {
   distances = @distances_outside(layout)
   layout.lanes().has(@lane) and distances.has(0) and distances.all(cm => cm <= 50_000)
@@ -96,23 +169,25 @@ fn DrawnRun.chainage_m(self, driven: Int) -> Text {
   "{if cm < 0 { "-" } else { "" }}{cm.abs() / 100}.{(cm.abs() % 100).zero_pad(2)}"
 }
 
-// A reading's roughness is its number, and its rutting is `serial`, which no other upload has.
+// A reading's roughness is its row's number, and its rutting is `serial`, which no other upload
+// has.
 fn DrawnRun.as_upload(self, serial: Int) -> Upload {
+  has_marks = @rows().any(row => row.mark is not none)
   var rows = List<Text>()
-  unmeasured = @intervals()[0].0
-  if unmeasured > 0 { rows.push("{@chainage_m(0)},{@chainage_m(unmeasured)},,") }
-
-  for number, (from, to) in @intervals() {
-    rows.push("{@chainage_m(from)},{@chainage_m(to)},{number},{serial}")
+  for number, row in @rows() {
+    values = if row.is_measured { "{number},{serial}" } else { "," }
+    mark = if has_marks { ",{row.mark?.name else ""}" } else { "" }
+    rows.push("{@chainage_m(row.from)},{@chainage_m(row.to)},{values}{mark}")
   }
 
+  cells = rows.map(row => row[..])
   Upload {
     route: @route.name,
     lane: @lane.name,
     direction: if @is_reverse { "reverse" } else { "forward" },
     date: "2026-06-0{@day}",
     start: "middle",
-    file: file_of(rows.map(row => row[..])),
+    file: if has_marks { marked_file(cells) } else { file_of(cells) },
   }
 }
 
@@ -131,7 +206,8 @@ fn Model.values_at(self, route: RouteName, lane: LaneName, position: Int) -> Tex
   var values: Text = gap, newest_day = 0
   for KeptRun { name, drawn, serial } in @runs {
     if drawn.route != route or drawn.lane != lane or drawn.day < newest_day { continue }
-    number = drawn.reading_at(@layouts[Int(route)], position) else continue
+    spots = drawn.replay(@layouts[Int(route)]).spots
+    number = spots.first_where(spot => spot.position == position)?.row else continue
     values = "measured,{number}.000,{serial}.000,2026-06-0{drawn.day},{name.name}"
     newest_day = drawn.day
   }
@@ -157,7 +233,8 @@ fn Model.stretches(self, route: RouteName, lane: LaneName) -> List<Stretch> {
 fn describe(client: TestClient, route: RouteName, layout: Layout) -> Int {
   lanes = layout.lanes().map(lane => "\"{lane.name}\"").join(",")
   extent = "\"start_cm\":{layout.start},\"end_cm\":{layout.end()}"
-  points = "\"reference_points\":\{\"middle\":{layout.point()}}"
+  named = Point.all.filter_map(point => layout.position(point).map(at => "\"{point.name}\":{at}"))
+  points = "\"reference_points\":\{{named.join(",")}}"
   client.put("/routes/{route.name}", "\{{extent},\"lanes\":[{lanes}],{points}}").status()
 }
 
@@ -202,13 +279,29 @@ fn expect_to_show(client: TestClient, model: Model, route: RouteName) {
     == rows.join("\n")
 
   runs = client.get("/routes/{route.name}/runs")
-  beyond = List.filled_by(
+  counts = List.filled_by(
     runs.int_at("runs.size"),
-    at => (runs.text_at("runs.{at}.name"), runs.int_at("runs.{at}.beyond_cm")),
+    at => (
+      runs.text_at("runs.{at}.name"),
+      runs.int_at("runs.{at}.marks"),
+      runs.int_at("runs.{at}.beyond_cm"),
+    ),
   )
 
   kept = model.runs.filter(run => run.drawn.route == route)
-  expect beyond.sorted() == kept.map(run => ("{run.name.name}", run.drawn.beyond(layout))).sorted()
+  expected = kept.map(
+    run => ("{run.name.name}", run.drawn.replay(layout).marks.size, run.drawn.beyond(layout))
+  )
+
+  expect counts.sorted() == expected.sorted()
+
+  for run in kept {
+    marks = run.drawn.replay(layout).marks.map(((point, position, drift)) => {
+      "\{\"point\":\"{point.name}\",\"position_cm\":{position},\"drift_cm\":{drift}}"
+    })
+
+    expect client.get("/runs/{run.name.name}/marks").json_at("marks") == "[{marks.join(",")}]"
+  }
 }
 
 fn compare_after_each(actions: [Action]) {
@@ -223,11 +316,16 @@ fn compare_after_each(actions: [Action]) {
       match action {
         :upload(district, name, drawn) => {
           edit model = models[Int(district)]
-          fits = drawn.fits(model.layouts[Int(drawn.route)])
+          layout = model.layouts[Int(drawn.route)]
+          fits = drawn.fits(layout)
           reply = upload(clients[Int(district)], name.name, drawn.as_upload(serial))
           expect reply.status() == if fits { 200 } else { 400 }
+          if layout.lanes().has(drawn.lane) and drawn.replay(layout).bad_row is some(row) {
+            expect reply.text_at("message").ends_with("on line {row + 2}")
+          }
+
           if fits {
-            expect reply.int_at("run.beyond_cm") == drawn.beyond(model.layouts[Int(drawn.route)])
+            expect reply.int_at("run.beyond_cm") == drawn.beyond(layout)
             model.runs.retain(run => run.name != name)
             model.runs.push(KeptRun { name, drawn, serial })
           }
@@ -315,5 +413,60 @@ test "they agree when vans drive past either end, and the route changes under th
     :describe(:north, :a1, Layout { start: 3, past_25: 2 }),
     :restart_an_hour_earlier,
     :describe(:north, :a1, Layout { past_12: if late.is_reverse { 5 } else { 0 } }),
+  ])
+}
+
+// Most runs that are drawn freely have a bad mark, so this one's marks are in a good order.
+test "they agree on a marked run over an older one, as its points move" (
+  drawn: DrawnRun,
+  has_run_up: Bool,
+  later: Step,
+  moved: Layout,
+  moved_again: Layout,
+) with scenarios {
+  set_time_limit(2m)
+  var marked = DrawnRun { ..drawn, route: :a1, lane: :left, day: 2, late_mark: none }
+  marked.first.mark = none
+  marked.second = Step { ..(drawn.second else later), mark: if has_run_up { :start } else { none } }
+  marked.third = Step { ..later, mark: :ahead }
+  step = Step { skipped: 0, extra: 5 }
+  older = DrawnRun {
+    ..marked,
+    day: 1,
+    first: step,
+    second: step,
+    third: step,
+    idle: 0,
+    stray: none,
+  }
+
+  compare_after_each([
+    :upload(:north, :green, older),
+    :upload(:north, :red, marked),
+    :describe(:north, :a1, moved),
+    :restart_an_hour_earlier,
+    :describe(:north, :a1, moved_again),
+  ])
+}
+
+test "they agree when a mark drifts as far as it may, and its points move" with scenarios {
+  late = DrawnRun {
+    route: :a1,
+    lane: :left,
+    is_reverse: each(false, true),
+    day: 2,
+    first_chainage: 7,
+    first: Step { skipped: 2, extra: 5, mark: each(none, some(Marked.start)) },
+    late_mark: 3,
+    stray: 9,
+  }
+
+  compare_after_each([
+    :upload(:north, :red, late),
+    :upload(:north, :red, DrawnRun { ..late, late_mark: 4 }),
+    :upload(:north, :red, DrawnRun { ..late, stray: 10 }),
+    :describe(:north, :a1, Layout { past_8: 2, past_16: 4 }),
+    :describe(:north, :a1, Layout { past_8: none, past_16: none }),
+    :describe(:north, :a1, Layout { past_12: if late.is_reverse { 4 } else { 2 } }),
   ])
 }

@@ -30,6 +30,11 @@ pub const short_route = `{"start_cm":0,"end_cm":10000,"lanes":["1","2"],"referen
 // A survey file whose rows are from_m, to_m, roughness and rutting.
 pub fn file_of(rows: [Str]) -> Text { "from_m,to_m,roughness_iri,rutting_mm\n{rows.join("\n")}\n" }
 
+// The same, with a last column for marks.
+pub fn marked_file(rows: [Str]) -> Text {
+  file_of(rows).replace("rutting_mm", "rutting_mm,reference_point")
+}
+
 pub data Upload {
   route: Text = "A1",
   lane: Text = "1",
