@@ -125,6 +125,40 @@ def latest_stop():
     check("late", LONGEST_CM, 200_000)
 
 
+MARKED_HEADER = "from_m,to_m,roughness_iri,rutting_mm,reference_point\n"
+
+
+def most_marks(route, names):
+    """Each of 32 lanes has all the marks that it may, from runs that read 1 cm long at every point."""
+    lanes = [str(number) for number in range(1, 33)]
+    define(route, lanes, {name: at * 99 for at, name in enumerate(names)})
+    contents = MARKED_HEADER + "".join(f"{at},{at + 1},1,1,{name}\n" for at, name in enumerate(names))
+    for lane in lanes:
+        for run in range(50_000 // len(names)):
+            must(upload_file(f"{route}-{lane}-{run}", route, lane, names[0], contents), 200, 202)
+    must(upload_file("one-too-many", route, "1", names[0], f"{MARKED_HEADER}0,1,1,1,{names[0]}"), 409)
+    check(route, 99 * len(names) + 1, 32 * (len(names) + 1))
+
+    moved = {"start_cm": 0, "end_cm": LONGEST_CM, "lanes": lanes}
+    moved["reference_points"] = {name: at * 98 for at, name in enumerate(names)}
+    timed(f"{route}, change", lambda: must(call("PUT", f"/routes/{route}", moved), 202))
+    timed(f"{route}, runs", lambda: must(call("GET", f"/routes/{route}/runs"), 200))
+    marks = json.loads(timed(f"{route}, marks", lambda: must(call("GET", f"/runs/{route}-1-0/marks"), 200)))
+    assert [mark["drift_cm"] for mark in marks["marks"]] == [0] + [2] * (len(names) - 1)
+    assert all(lane["measured_cm"] == 98 * len(names) + 2 for lane in merged_lanes(route))
+
+
+def most_marks_on_a_route():
+    join("di", "west")
+    most_marks("many-points", [str(at) for at in range(12_500)])
+    most_marks("long-names", [str(at).zfill(64) for at in range(3_125)])
+
+    contents = MARKED_HEADER + "".join(f"{at},{at + 1},1,1,0\n" for at in range(1_620_000))
+    refusal = timed("a mark on every row", lambda: must(upload_file("all", "many-points", "1", "0", contents), 400))
+    assert b"on line 3" in refusal, refusal
+    log_in("ann")
+
+
 def join(name, district):
     log_in("admin")
     must(call("POST", "/engineers", {"name": name, "password": "a long secret", "district": district}), 201)
@@ -176,7 +210,10 @@ with tempfile.TemporaryDirectory() as folder:
     server = start(folder)
     try:
         join("ann", "north")
-        for case in most_file_bytes, most_rows_in_a_file, latest_stop, most_lanes, most_spans, most_spans_on_a_route:
+        for case in (
+            most_file_bytes, most_rows_in_a_file, latest_stop, most_marks_on_a_route, most_lanes, most_spans,
+            most_spans_on_a_route,
+        ):
             case()
 
         server.kill()

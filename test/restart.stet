@@ -7,7 +7,7 @@ import ./built
 
 // What's added over and over: a route with this many reference points, and a run on it. A list
 // that grows as it's read wastes the most if its size is just over a power of two.
-data Filling { folder: Setting, points: Size, readings: Size }
+data Filling { folder: Setting, points: Size, readings: Size, marks: Size = 0 }
 
 fn Filling.start(self) -> exec.Child {
   built.start([
@@ -18,13 +18,16 @@ fn Filling.start(self) -> exec.Child {
 
 // Adds routes and runs until there's no more room, and returns how many runs were accepted.
 fn Filling.fill(self, api: web.Client) -> Int {
-  points = json.encode(Map.of_pairs(List.filled_by(@points, at => ("km {at}", at))))
+  points = json.encode(Map.of_pairs(List.filled_by(@points, at => ("km {at}", at * 1_000))))
   route = `{"start_cm":0,"end_cm":200000000,"lanes":["1"],"reference_points":POINTS}`.replace(
     "POINTS",
     points,
   )
-  var file = "from_m,to_m,roughness_iri,rutting_mm\n"
-  for row in 0..@readings { file.add("{row * 10},{row * 10 + 10},1,1\n") }
+  var file = "from_m,to_m,roughness_iri,rutting_mm,reference_point\n"
+  for row in 0..max(@readings, @marks) {
+    values = if row < @readings { "1,1" } else { "," }
+    file.add("{row * 10},{row * 10 + 10},{values},{if row < @marks { "km {row}" } else { "" }}\n")
+  }
 
   var count = 0
   loop {
@@ -66,6 +69,7 @@ fn Filling.restart_when_full(self) {
 
 fn main() {
   Filling { folder: "points", points: 1_025, readings: 1 }.restart_when_full()
+  Filling { folder: "marks", points: 1_025, readings: 1, marks: 1_025 }.restart_when_full()
   Filling { folder: "short-lines", points: 1, readings: 1_025 }.restart_when_full()
   Filling { folder: "lines", points: 1, readings: 2_100 }.restart_when_full()
   Filling { folder: "long-lines", points: 1, readings: 9_100 }.restart_when_full()

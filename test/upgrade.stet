@@ -1,13 +1,29 @@
-// Starts the built server on data from the version before runs had a `beyond_cm`.
-//
-// That version wrote older_data/. Its route A1 is 100 m long, and has one run, which is dated
-// 0026-06-01, and goes forward from `bridge` with the rows 0,10,1,2 and 45,55,3,4.
+// Starts the built server on data that earlier versions wrote.
 import exec
 import io
 import web
 import ./built
 
+// This is from before runs had a `beyond_cm`. Its route A1 is 100 m long, and has one run, which is
+// dated 0026-06-01, and goes forward from `bridge` with the rows 0,10,1,2 and 45,55,3,4.
 const older_data = embed "older_data/"
+
+// This is from before marks were read. Its route A1 is 200 m long, with `west`, `bridge` and `east`
+// 100 m apart. Its one run goes forward from `west`, and its file marks the other two at 103 m and
+// 206 m.
+const data_before_marks = embed "data_before_marks/"
+
+// Returns the server, once it's running on a new folder with these files.
+fn start_on(name: Setting, files: [(Str, [u8])]) -> exec.Child {
+  folder: Path = "{name}"
+  io.make_folders("{folder}/blobs")
+  io.make_folders("{folder}/store")
+  for (file, bytes) in files {
+    io.save(folder.inside(file) else panic("{file} isn't a file's name"), bytes)
+  }
+
+  built.start([exec.EnvVar { name: "DATA", value: name }])
+}
 
 fn expect_to_show(api: web.Client, beyond_cm: Int, last_rows: Str) {
   runs = api.request("/routes/A1/runs", web.Request {}).text()
@@ -31,15 +47,8 @@ fn change_route(api: web.Client, bridge: Int, end_cm: Int, expected_status: Int)
   if status != expected_status { panic("{route} got {status}") }
 }
 
-fn main() {
-  io.make_folders("data/blobs")
-  io.make_folders("data/store")
-  folder: Path = "data"
-  for (name, bytes) in older_data {
-    io.save(folder.inside(name) else panic("{name} isn't a file's name"), bytes)
-  }
-
-  server = built.start([exec.EnvVar { name: "DATA", value: "data" }])
+fn open_older_data() {
+  server = start_on("older", older_data)
   api = built.log_in("ann")
   expect_to_show(api, 500, "A1,1,9500,10000,measured,3.000,4.000,0026-06-01,typo")
 
@@ -53,4 +62,50 @@ fn main() {
   )
 
   built.stop(server)
+}
+
+// `sections` has each one's start and end.
+fn expect_june(api: web.Client, counts: Str, marks: Str, sections: Str) {
+  runs = api.request("/routes/A1/runs", web.Request {}).text()
+  if not runs.contains(counts) { panic("the runs are {runs}") }
+
+  listed = api.request("/runs/june/marks", web.Request {}).text()
+  if listed != "\{\"marks\":[{marks}]}" { panic("the marks are {listed}") }
+
+  sheet = api.request("/routes/A1/condition.csv?status=measured", web.Request {}).text()
+  var rows = List<Text>()
+  for extent in sections.words() {
+    value = rows.size + 1
+    rows.push("A1,1,{extent},measured,{value}.000,{value}.000,2026-06-01,june")
+  }
+
+  if sheet.lines()[1..].join("\n") != rows.join("\n") { panic("the download is {sheet}") }
+}
+
+fn open_data_before_marks() {
+  server = start_on("before-marks", data_before_marks)
+  api = built.log_in("ann")
+  unmarked = `"readings":4,"marks":0,"beyond_cm":600}`
+  drifted = "0,1000 9300,10300 10300,11300 19600,20000"
+  expect_june(api, unmarked, "", drifted)
+  _ = api.request("/routes/A1/merge", web.Request { method: "POST" })
+  expect_june(api, unmarked, "", drifted)
+
+  file = api.request("/runs/june/file", web.Request {}).text()
+  status = built.upload(api, "june", built.Upload { route: "A1", date: "2026-06-01", file })
+  if status != 200 { panic("the same file got {status}") }
+
+  expect_june(
+    api,
+    `"readings":4,"marks":2,"beyond_cm":0}`,
+    `{"point":"bridge","position_cm":10000,"drift_cm":300},{"point":"east","position_cm":20000,"drift_cm":300}`,
+    "0,1000 9300,10000 10000,11000 19300,20000",
+  )
+
+  built.stop(server)
+}
+
+fn main() {
+  open_older_data()
+  open_data_before_marks()
 }

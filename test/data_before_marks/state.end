@@ -1,0 +1,2 @@
+
+406959330 12177 20 2 8888
