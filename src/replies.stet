@@ -3,7 +3,7 @@
 import json { Json }
 import ./access
 import ./line { is_in_order }
-import ./marks { MarkView, views_of }
+import ./marks { MarkView, are_views_of, views_on }
 import ./merged { Merged, joined }
 import ./merges { Progress }
 import ./route { Route }
@@ -78,12 +78,20 @@ pub fn run(state: State, member_id: Str, name: Str) -> Run {
 }
 
 pub fn marks(state: State, member_id: Str, name: Str) -> List<MarkView> {
+  claim if state.engineers.row(member_id) is some(engineer)
+      and state.runs.row((engineer.district, name)) is some(own) {
+    succeeds
+      and state.routes.row((engineer.district, own.details.route)) is some(shown)
+      and are_views_of(shown, own.details.direction, own.details.start, own.marks.all.value, result)
+  } else {
+    fails
+  }
+
   district = access.district_for(state, member_id)
   marked = district.run(state, name)
   described =
     state.routes.get(district.key(marked.details.route)) else panic("every run fits its route")
-  legs = marked.legs_on(described) catch _ { panic("every run fits its route") }
-  views_of(marked.details.start, marked.marks.all.value, legs)
+  views_on(described, marked.details.direction, marked.details.start, marked.marks.all.value)
 }
 
 pub data LaneView is Json {

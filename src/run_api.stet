@@ -75,7 +75,8 @@ fn upload(caller: SignedIn<Text>, request: Request, name: Name, form: multipart.
     }
   }
 
-  // The run is saved with the details that were read from the form, and with its own file's trace.
+  // The run is saved with the details that were read from the form, and with its own file's trace
+  // and marks.
   claim before State.put_run(_, _, key, saved, recordings) {
     key.1 == name
       and (any read_details returned given { saved.details == given })
@@ -83,8 +84,11 @@ fn upload(caller: SignedIn<Text>, request: Request, name: Name, form: multipart.
         direction == saved.details.direction
           and saved.origin == parsed.trace.origin
           and recordings == parsed.trace.recordings
-          and any Footprint.of(measured, _) returned made {
+          and (any Footprint.of(measured, _) returned made {
             measured == parsed.trace and saved.footprint == made
+          })
+          and any Marks.of(measured, rows) returned made {
+            measured == parsed.trace and rows == parsed.marks and saved.marks == made
           }
       }
   }

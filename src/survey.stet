@@ -115,8 +115,33 @@ pub fn Trace.reach(self) -> Reach {
   Reach.of(@direction, @origin, @recordings[0], @recordings[@recordings.size - 1])
 }
 
+pub spec fn Trace.distance_to(self, recording: Recording) -> Int {
+  (recording.from - @origin).abs()
+}
+
+// No recording begins before `distance` and ends after it.
+pub spec fn Trace.has_break_at(self, distance: Int) -> Bool {
+  every each in @recordings {
+    distance <= @distance_to(each) or (each.to - @origin).abs() <= distance
+  }
+}
+
+// `next` is where the first recording at or after `distance` begins, or none if none does.
+pub spec fn is_next_reading(trace: Trace, distance: Int, next: Distance?) -> Bool {
+  (every each in trace.recordings {
+    if distance <= trace.distance_to(each) {
+      next is some(first) and first <= trace.distance_to(each)
+    }
+  })
+    and if next is some(first) {
+      distance <= first and any each in trace.recordings { trace.distance_to(each) == first }
+    }
+}
+
 // How far the van had driven when it began its first reading at or after `distance`.
 pub fn Trace.next_reading(self, distance: Int) -> Distance? {
+  claim is_next_reading(self, distance, result)
+
   earlier = @recordings.partition_point(each => driven(@direction, @origin, each.from) < distance)
   next = try @recordings.get(earlier)
   driven(@direction, @origin, next.from)
@@ -129,21 +154,15 @@ pub type Survey { pub readonly date: Date, pub readonly readings: List<Reading> 
     every earlier in 0..later { @readings[earlier].end <= @readings[later].start }
   }
 
-// Whether the van had already driven as far as the point that ends its leg, by its own count.
-spec fn is_left_out(trace: Trace, legs: Legs, recording: Recording) -> Bool {
-  distance = (recording.from - trace.origin).abs()
-  any leg in 0..legs.ties.size - 1 {
-    (tie, next) = (legs.ties[leg], legs.ties[leg + 1])
-    legs.is_on_leg(leg, distance)
-      and distance - tie.distance >= (next.position - tie.position).abs()
-  }
+pub spec fn is_left_out(trace: Trace, legs: Legs, recording: Recording) -> Bool {
+  legs.is_cut_off(trace.distance_to(recording))
 }
 
 // Whether `reading` has the recorded values, and is entered as far from the point that begins its
 // leg as the van had driven since, on the side that it drove toward. It's as long as the recorded
 // interval, unless that would take it past the point that ends its leg, where it's cut.
-spec fn is_mapped(trace: Trace, legs: Legs, recording: Recording, reading: Reading) -> Bool {
-  distance = (recording.from - trace.origin).abs()
+pub spec fn is_mapped(trace: Trace, legs: Legs, recording: Recording, reading: Reading) -> Bool {
+  distance = trace.distance_to(recording)
   length = (recording.to - recording.from).abs()
   reading.condition == recording.condition and any leg, tie in legs.ties {
     since = distance - tie.distance
@@ -166,43 +185,174 @@ pub spec fn is_placed(trace: Trace, legs: Legs, survey: Survey) -> Bool {
   }
 }
 
+fn Trace.reading_of(self, legs: Legs, recording: Recording) -> Reading? {
+  proved require legs.direction == @direction and driven(@direction, @origin, recording.from) >= 0
+  proved require driven(@direction, recording.from, recording.to) > 0
+  claim (result is none) == is_left_out(self, legs, recording)
+  claim if result is some(reading) { is_mapped(self, legs, recording, reading) }
+
+  legs.place(
+    driven(@direction, @origin, recording.from),
+    driven(@direction, recording.from, recording.to),
+    recording.condition,
+  )
+}
+
+// A leg ends where the next begins, so readings stay in the order that they were driven.
+proof fn mapping_keeps_order(
+  trace: Trace,
+  legs: Legs,
+  first: Recording,
+  second: Recording,
+  one: Reading,
+  other: Reading,
+) {
+  require legs.direction == trace.direction
+  require is_mapped(trace, legs, first, one), is_mapped(trace, legs, second, other)
+  require trace.distance_to(first) + (first.to - first.from).abs() <= trace.distance_to(second)
+  claim if trace.direction is :forward { one.end <= other.start } else { other.end <= one.start }
+}
+
 pub fn Trace.place(self, legs: Legs, date: Date) -> Survey {
   require legs.direction == @direction
   claim result.date == date and is_placed(self, legs, result)
 
-  readings = @recordings.filter_map(
-    each => legs.place(
-      driven(@direction, @origin, each.from),
-      driven(@direction, each.from, each.to),
-      each.condition,
-    )
-  )
+  readings = @recordings.filter_map(each => @reading_of(legs, each))
+  spec kept = @recordings.filter(each => not is_left_out(self, legs, each))
+  prove readings.size == kept.size
+    and every at, each in kept { is_mapped(self, legs, each, readings[at]) }
+  prove every later in 0..kept.size {
+    every earlier in 0..later {
+      @distance_to(kept[earlier]) + (kept[earlier].to - kept[earlier].from).abs()
+        <= @distance_to(kept[later])
+    }
+  }
+
+  prove every later in 0..kept.size {
+    every earlier in 0..later {
+      if @direction is :forward {
+        readings[earlier].end <= readings[later].start
+      } else {
+        readings[later].end <= readings[earlier].start
+      }
+    }
+  } by {
+    mapping_keeps_order(self, legs, kept[earlier], kept[later], readings[earlier], readings[later])
+  }
 
   Survey { date, readings: if @direction is :forward { readings } else { readings.reversed() } }
 }
 
+pub proof fn placed_are_the_kept(trace: Trace, legs: Legs, survey: Survey) {
+  require is_placed(trace, legs, survey)
+  claim every reading in survey.readings {
+    any each in trace.recordings {
+      not is_left_out(trace, legs, each) and is_mapped(trace, legs, each, reading)
+    }
+  }
+
+  claim every each in trace.recordings {
+    is_left_out(trace, legs, each)
+      or any reading in survey.readings { is_mapped(trace, legs, each, reading) }
+  }
+
+  spec kept = trace.recordings.filter(each => not is_left_out(trace, legs, each))
+  prove every each in kept {
+    trace.recordings.has(each) and not is_left_out(trace, legs, each)
+  }
+
+  prove every at, reading in survey.readings {
+    is_mapped(
+      trace,
+      legs,
+      kept[if trace.direction is :forward { at } else { kept.size - 1 - at }],
+      reading,
+    )
+  }
+}
+
+// Without marks nothing is cut or left out, and each reading is placed from the run's start.
+pub proof fn one_leg_is_placed_whole(trace: Trace, legs: Legs, survey: Survey) {
+  require legs.ties.size == 1, is_placed(trace, legs, survey)
+  claim survey.readings.size == trace.recordings.size
+  claim every at, recording in trace.recordings {
+    reading =
+      survey.readings[if trace.direction is :forward { at } else { trace.recordings.size - 1 - at }]
+    reading.condition == recording.condition
+      and reading.end - reading.start == (recording.to - recording.from).abs()
+      and match trace.direction {
+        :forward => reading.start == legs.ties[0].position + trace.distance_to(recording)
+        :reverse => reading.end == legs.ties[0].position - trace.distance_to(recording)
+      }
+  }
+}
+
 // Recordings that are added to a run don't move or change its earlier readings. If they all begin
-// at least `room` from the reference point, they add none that comes nearer to it than that.
+// at least `room` after its last mark, they add none that comes nearer to that point than `room`.
 pub proof fn driving_on_changes_nothing_behind(
   short: Trace,
   long: Trace,
-  began_at: Position,
+  legs: Legs,
   date: Date,
   room: Int,
 ) {
   require long.direction == short.direction, long.origin == short.origin
+  require legs.direction == long.direction, room >= 0
   require short.recordings.size <= long.recordings.size,
     long.recordings[..short.recordings.size] == short.recordings
   require every added in long.recordings[short.recordings.size..] {
-    (added.from - long.origin).abs() >= room
+    long.distance_to(added) >= legs.last_tie().distance + room
   }
 
-  spec before = short.place(Legs(short.direction, began_at), date).readings
-  spec after = long.place(Legs(long.direction, began_at), date).readings
+  spec began_at = legs.last_tie().position
+  spec before = short.place(legs, date).readings
+  spec after = long.place(legs, date).readings
   claim match long.direction {
     :forward => after[..before.size] == before
       and every added in after[before.size..] { added.start >= began_at + room }
     :reverse => after[after.size - before.size..] == before
       and every added in after[..after.size - before.size] { added.end <= began_at - room }
+  }
+
+  spec more = long.recordings[short.recordings.size..]
+  spec kept = short.recordings.filter(each => not is_left_out(short, legs, each))
+  filter_same(
+    short.recordings,
+    each => not is_left_out(short, legs, each),
+    each => not is_left_out(long, legs, each),
+  )
+  filter_all(more, each => not is_left_out(long, legs, each))
+  filter_join(short.recordings, more, each => not is_left_out(long, legs, each))
+  prove long.recordings == short.recordings + more
+  prove long.recordings.filter(each => not is_left_out(long, legs, each)) == kept + more
+  spec before_in_order = if long.direction is :forward { before } else { before.reversed() }
+  spec after_in_order = if long.direction is :forward { after } else { after.reversed() }
+  prove before.size == kept.size and after.size == kept.size + more.size
+  prove every at, each in kept { is_mapped(long, legs, each, before_in_order[at]) }
+  prove every at, each in kept + more { is_mapped(long, legs, each, after_in_order[at]) }
+  prove every at in 0..kept.size { after_in_order[at] == before_in_order[at] } by {
+    prove is_mapped(long, legs, (kept + more)[at], after_in_order[at])
+  }
+
+  prove every at in kept.size..after.size {
+    if long.direction is :forward {
+      after_in_order[at].start >= began_at + room
+    } else {
+      after_in_order[at].end <= began_at - room
+    }
+  } by {
+    prove is_mapped(long, legs, more[at - kept.size], after_in_order[at])
+  }
+
+  prove if long.direction is :reverse {
+    (every at in 0..before.size { after[more.size + at] == before[at] })
+  } by {
+    prove every at in 0..before.size {
+      after_in_order[before.size - 1 - at] == before_in_order[before.size - 1 - at]
+    }
+  }
+
+  prove if long.direction is :reverse {
+    every at in 0..more.size { after[at] == after_in_order[after.size - 1 - at] }
   }
 }

@@ -21,6 +21,11 @@ pub data SurveyFile { trace: Trace, marks: List<MarkedRow> }
 
 // Fails with a 400 that gives the line, unless the whole file is valid and measured something.
 pub fn read_run(contents: [u8], direction: Direction) -> SurveyFile fails error.Error {
+  // A mark is never inside a reading.
+  claim if succeeds {
+    every mark in result.marks { result.trace.has_break_at(mark.distance) }
+  }
+
   text = contents.utf8() else fail error.bad_request("the file isn't UTF-8 text")
   file = read_rows(text, direction) catch failure {
     match failure {
@@ -43,6 +48,10 @@ fn read_rows(text: Str, direction: Direction) -> SurveyFile {
 
   var trace = Trace(direction, origin: current_row(rows).from_m.units), marks = List<MarkedRow>()
   loop {
+    invariant trace.direction == direction and every mark in marks {
+      trace.has_break_at(mark.distance) and mark.distance <= (trace.reached - trace.origin).abs()
+    }
+
     row = current_row(rows)
     trace.add(
       row.from_m.units,
