@@ -80,16 +80,6 @@ pub spec fn are_legs_of(route: Route, start: Str, marks: [Mark], legs: Legs) -> 
     }
 }
 
-pub proof fn legs_are_unique(route: Route, start: Str, marks: [Mark], one: Legs, other: Legs) {
-  require are_legs_of(route, start, marks, one), are_legs_of(route, start, marks, other)
-  claim one.ties == other.ties
-
-  prove every number in 0..marks.size { one.ties[number + 1] == other.ties[number + 1] }
-  prove every leg in 1..one.ties.size { one.ties[leg] == other.ties[leg] } by {
-    prove marks[leg - 1].distance == one.ties[leg].distance
-  }
-}
-
 // The leg that the mark with this number ends: how far it was driven, and how far its second point
 // is beyond its first, in the direction of travel. It's none if the route lacks either point.
 spec data Ended { driven: Int, between: Int }

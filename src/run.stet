@@ -4,7 +4,7 @@ import time { Date }
 import server/attachments
 import ./legs { Legs }
 import ./line { Extent }
-import ./marks { BadMark, MarkedRow, Marks, are_good, are_legs_of, are_marks_of, legs_are_unique }
+import ./marks { BadMark, MarkedRow, Marks, are_good, are_legs_of, are_marks_of }
 import ./names { Name }
 import ./route { PointName, Route, invalid }
 import ./survey {
@@ -108,8 +108,6 @@ pub fn Run.misfit(self, reach: Reach, route: Route) -> Misfit? {
     or @marks.all.any(
       mark => mark.next_reading is some(near) and near < room and not legs.cuts_off(near)
     )
-  prove room == room_for(legs, route.extent)
-  prove is_on_route == @shows_a_first_reading(reach.near, legs, route.extent)
 
   if not is_on_route { return :off_route }
   if reach.far - room > max_overrun { :overruns(reach.far - room) } else { none }
@@ -166,8 +164,6 @@ pub proof fn fits_if_on_route_and_near_it(run: Run, route: Route, trace: Trace, 
         and are_legs_of(route, run.details.start, run.marks.all.value, other) {
       other == legs
     }
-  } by {
-    legs_are_unique(route, run.details.start, run.marks.all.value, other, legs)
   }
 }
 
@@ -209,12 +205,6 @@ proof fn furthest_outside(run: Run, route: Route, trace: Trace, legs: Legs, surv
     or any reading in survey.readings { distance_outside(route.extent, reading) == beyond }
 
   placed_are_the_kept(trace, legs, survey)
-  prove every each in trace.recordings {
-    (each.to - trace.origin).abs() <= (last.to - trace.origin).abs()
-  }
-
-  prove if beyond > 0 { legs.is_on_leg(legs.ties.size - 1, trace.distance_to(last)) }
-  prove if beyond > 0 { not is_left_out(trace, legs, last) }
 }
 
 spec fn shows_at(legs: Legs, extent: Extent, distance: Int) -> Bool {
@@ -241,8 +231,6 @@ proof fn first_readings_decide(run: Run, route: Route, trace: Trace, legs: Legs,
     }
   }
 
-  prove (any reading in survey.readings { is_on(extent, reading) })
-    == any each in trace.recordings { shows_at(legs, extent, trace.distance_to(each)) }
   prove every each in trace.recordings, leg in 0..legs.ties.size {
     if shows_at(legs, extent, trace.distance_to(each))
         and legs.is_on_leg(leg, trace.distance_to(each)) {

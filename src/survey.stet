@@ -221,6 +221,8 @@ pub fn Trace.place(self, legs: Legs, date: Date) -> Survey {
   spec kept = @recordings.filter(each => not is_left_out(self, legs, each))
   prove readings.size == kept.size
     and every at, each in kept { is_mapped(self, legs, each, readings[at]) }
+
+  // The kept recordings don't overlap,
   prove every later in 0..kept.size {
     every earlier in 0..later {
       @distance_to(kept[earlier]) + (kept[earlier].to - kept[earlier].from).abs()
@@ -228,6 +230,7 @@ pub fn Trace.place(self, legs: Legs, date: Date) -> Survey {
     }
   }
 
+  // so neither do their readings, even across a mark.
   prove every later in 0..kept.size {
     every earlier in 0..later {
       if @direction is :forward {
@@ -257,9 +260,6 @@ pub proof fn placed_are_the_kept(trace: Trace, legs: Legs, survey: Survey) {
   }
 
   spec kept = trace.recordings.filter(each => not is_left_out(trace, legs, each))
-  prove every each in kept {
-    trace.recordings.has(each) and not is_left_out(trace, legs, each)
-  }
 
   prove every at, reading in survey.readings {
     is_mapped(
@@ -316,23 +316,13 @@ pub proof fn driving_on_changes_nothing_behind(
 
   spec more = long.recordings[short.recordings.size..]
   spec kept = short.recordings.filter(each => not is_left_out(short, legs, each))
-  filter_same(
-    short.recordings,
-    each => not is_left_out(short, legs, each),
-    each => not is_left_out(long, legs, each),
-  )
   filter_all(more, each => not is_left_out(long, legs, each))
-  filter_join(short.recordings, more, each => not is_left_out(long, legs, each))
-  prove long.recordings == short.recordings + more
-  prove long.recordings.filter(each => not is_left_out(long, legs, each)) == kept + more
   spec before_in_order = if long.direction is :forward { before } else { before.reversed() }
   spec after_in_order = if long.direction is :forward { after } else { after.reversed() }
   prove before.size == kept.size and after.size == kept.size + more.size
   prove every at, each in kept { is_mapped(long, legs, each, before_in_order[at]) }
   prove every at, each in kept + more { is_mapped(long, legs, each, after_in_order[at]) }
-  prove every at in 0..kept.size { after_in_order[at] == before_in_order[at] } by {
-    prove is_mapped(long, legs, (kept + more)[at], after_in_order[at])
-  }
+  prove every at in 0..kept.size { after_in_order[at] == before_in_order[at] }
 
   prove every at in kept.size..after.size {
     if long.direction is :forward {
@@ -340,19 +330,5 @@ pub proof fn driving_on_changes_nothing_behind(
     } else {
       after_in_order[at].end <= began_at - room
     }
-  } by {
-    prove is_mapped(long, legs, more[at - kept.size], after_in_order[at])
-  }
-
-  prove if long.direction is :reverse {
-    (every at in 0..before.size { after[more.size + at] == before[at] })
-  } by {
-    prove every at in 0..before.size {
-      after_in_order[before.size - 1 - at] == before_in_order[before.size - 1 - at]
-    }
-  }
-
-  prove if long.direction is :reverse {
-    every at in 0..more.size { after[at] == after_in_order[after.size - 1 - at] }
   }
 }
