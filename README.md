@@ -7,9 +7,9 @@ An HTTP service that maps survey vans' runs, in either direction, onto a route's
     stet build
     ADMIN_NAME=admin ADMIN_PASSWORD='a long secret' tmp/main
 
-It listens on `HOST` (127.0.0.1) and `PORT` (8080), and keeps its data in the folder `DATA` (data). Merged lines stay in memory, at about 5 MB for each 1,000 km of surveyed lane, so give it twice what they'll take. A district has no share of its own, so one district can fill the server for all: its limits allow 3 GB or more of lines, and 17 GB of reference points. A real network is far below those sizes.
+It listens on `HOST` (127.0.0.1) and `PORT` (8080), and keeps its data in the folder `DATA` (data). Merged lines stay in memory, at about 5 MB for each 1,000 km of surveyed lane, so give it twice what they'll take. A district has no share of its own, so one district can fill the server for all: its limits allow 3 GB or more of lines, about 5 GB of marks, and 17 GB of reference points. A real network is far below those sizes.
 
-Data from earlier versions opens as it is. They refuse it once this version has saved a run, so going back needs a backup.
+Data from earlier versions opens as it is, and its runs have no marks until they're uploaded again. Those versions refuse it once this version has saved a run, so going back needs a backup.
 
 The admin adds each engineer to a district, and an engineer describes a route and uploads a run:
 
@@ -43,11 +43,16 @@ It's UTF-8 CSV with a header, and a row for each interval in the order that it w
 
 | Column | Holds |
 |-|-|
-| `from_m`, `to_m` | The van's chainage in meters, with up to two decimals. It counts up in a `forward` run and down in a `reverse` one. **The first row's `from_m` is at the `start` reference point.** An interval is 10 m at most |
+| `from_m`, `to_m` | The van's chainage in meters, with up to two decimals. It counts up in a `forward` run and down in a `reverse` one. **The first row's `from_m` is at the `start` reference point,** unless a mark says otherwise. An interval is 10 m at most |
 | `roughness_iri` | 0 to 100 m/km, with up to three decimals |
 | `rutting_mm` | 0 to 1,000 mm, with up to three decimals |
+| `reference_point` | Optional. A name is a mark: the van was at that point of the route at the row's `from_m`. A row with blank values can have one |
 
 Where the van measured nothing, leave both values blank, or leave out the row unless it's the first. Below the header, a row whose cells are all empty or only spaces is skipped, and isn't the first row.
+
+Marks keep an odometer's error from growing. Each reading is placed from the last mark before it, or from `start`, and is never stretched or shrunk. If the odometer read long, what lies past the next mark's point is left out. If it read short, an older survey or a gap shows before that point. If the first mark names `start`, the run begins there, and the rows above it are a run-up that isn't shown.
+
+A mark's drift is the distance driven since the last point, less the distance between the two. An upload gets 400 if a mark names no point of the route, isn't further along than the last, or drifts by more than 20 m plus 1% of that distance between them. A change to the route that would make a mark bad gets 409.
 
 A van may drive on for up to 500 m past the end of the route, so long as part of one reading is on it. The rest stays with the run, but is left out of the merged line. A run's `beyond_cm`, in the upload's reply and the list of runs, is how far its readings reach outside the route, or 0.
 
@@ -58,6 +63,7 @@ A van may drive on for up to 500 m past the end of the route, so long as part of
 | `GET /routes`, `GET /routes/:route`, `DELETE /routes/:route` | Lists, shows and deletes the district's routes |
 | `PUT /runs/:name` | Uploads a run, or replaces the one with that name. The reply's `replaced` says which. Its date can't be before 1970, or in the future |
 | `GET /routes/:route/runs`, `GET /runs/:name/file`, `DELETE /runs/:name` | Lists runs, downloads a file as it was sent, and withdraws a run |
+| `GET /runs/:name/marks` | A run's marks in the order driven, each with its `point`, `position_cm` and `drift_cm` on the route as it's now described. The upload's reply and the list of runs give their number, as `marks` |
 | `GET /routes/:route/lanes` | Each lane's `status` (`merged` or `merging`), and its measured and unmeasured length |
 | `GET /routes/:route/lanes/:lane` | A page of sections and gaps. `?limit=` is up to 10,000, and `?from_cm=` takes the last page's `next_cm`. If `revision` differs between pages, start again |
 | `GET /routes/:route/condition.csv` | Every lane's sections and gaps. Here and above, `?status=gap` or `?status=measured` keeps just those |
@@ -73,31 +79,35 @@ These hold for every input, of calls that return. Those about stored rows take i
 
 | What's proved | Where, in src/ | Where the proof stops |
 |-|-|-|
-| An interval of up to 10 m that follows the last is accepted, and kept as it was given. Each recorded reading is mapped once, to the place that the van had driven to, with its values and the length of its interval, in both directions | survey.stet | |
-| A run with a known lane and start fits its route just if part of a reading is on it, and no part of any is more than 500 m outside it. So one whose readings are all partly on it still fits. The `beyond_cm` in the list of runs is the furthest that a reading goes outside | run.stet, route.stet, state.stet, replies.stet | A run from an earlier version has its ends read back from its recordings, which is only tested. So are the upload's reply and the refusals' messages |
-| Driving on past the end neither moves nor changes a run's earlier readings, and adds none on the route | survey.stet | It's about mapping. That the merged line is then the same is only tested |
-| A run that an upload saves has its name, and the details and recordings that were read from it | run_api.stet | Reading the file and the form, and that it's saved at all, are only tested |
+| An interval of up to 10 m that follows the last is accepted, and kept as it was given. Each recorded reading is mapped once, with its values, as far from the point that begins its leg as the van had driven since, in both directions. It has the length of its interval, except that what's past the point that ends its leg is cut off. Without marks, nothing is | survey.stet | |
+| Drift never carries past a mark. No reading shows outside its leg's points, and where it lands doesn't depend on what the odometer counted in earlier legs | legs.stet | |
+| A run's marks are accepted just if each names a point of the route, is further along than the last, and drifts by no more than 20 m plus 1%. A first mark that names `start` is always accepted. Otherwise the first bad mark is found, with what's wrong with it, and the run doesn't fit | marks.stet, run.stet | Turning that into a message with a line number is only tested |
+| An engineer is given the marks of the run that they name, if their district has it, in their order, each with its point's position and its drift on the stored route | marks.stet, replies.stet | Writing JSON, and the count in `marks`, are only tested |
+| A run with a known lane and start, and no bad mark, fits its route just if part of a reading is on it, and no part of any is more than 500 m outside it. So one without marks whose readings are all partly on it still fits. The `beyond_cm` in the list of runs is the furthest that a reading goes outside. What's left out at a mark, or as run-up, counts toward none of these | run.stet, route.stet, state.stet, replies.stet, survey_file.stet | A run from before `beyond_cm` has its ends read back from its recordings, which is only tested. So are the upload's reply and the refusals' messages |
+| Driving on past the end, with no further mark, neither moves nor changes a run's earlier readings, and adds none on the route | survey.stet | It's about mapping. That the merged line is then the same is only tested |
+| A run that an upload saves has its name, and the details, recordings and marks that were read from it | run_api.stet, marks.stet | Reading the file and the form, and that it's saved at all, are only tested |
 | The recordings that are read back for a run are the ones that were saved last, with nothing of a run that it replaced | recordings.stet, state.stet | |
-| A merge is given every run on its lane and no other, in the order of their upload ids. Each has its own name and date, and is mapped from its own reference point | inputs.stet | That a later upload gets a larger id is only tested |
+| A merge is given every run on its lane and no other, in the order of their upload ids. Each has its own name and date, and is mapped from its own start and marks, where the route now has those points | inputs.stet | That a later upload gets a larger id is only tested |
 | A merge's sections and gaps are sorted, never overlap, leave out no position of the route, and have none outside it. A section has the values of a reading that covers all of it, and no survey with a later date measured any part of it. No survey measured any part of a gap | line.stet | |
 | The line that's saved for a lane is the one that its merge made, span for span, and it's read back the same. It's saved just if the lane is still waiting for that revision | merged.stet, merges.stet, state.stet | That each change gives the lane a new revision is checked at run time |
 | A page has the first of the stored line's spans that were asked for, with their values, run and date, and following `next_cm` skips and repeats none. A lane's two lengths are those of its whole line, and add up to the route's. A download's batches have a row for each span that was asked for, in order, for every lane | views.stet, replies.stet | Reading the query, writing JSON and CSV, and the loop that sends the batches are only tested |
 | An engineer is given the route or the run that they name, if their district has it. A route's list of lanes has every lane, and its download is refused only while one is being merged | replies.stet | |
 | No request leaves a lane's line in place after changing its route, its runs or their recordings. Each lane of a route always has a line or a pending merge | state.stet | That a pending merge is carried out is only tested |
 | Only an admin changes who is in a district. Only a district's engineers change its routes, runs, recordings and lines, except that a worker may give a pending lane its line. A file counts against its uploader's district | state.stet, run_api.stet | Who is signed in, and the counting of a quota, come from Stet's libraries |
-| What's read for a route, its lanes, a page, a download or a run's file doesn't depend on another district's data, and nor does a refusal of those. The lists of routes and of runs have just the district's own | privacy.stet, replies.stet | It trusts each handler to pass the real caller, and says nothing of timing. The lists' order and refusals, and the replies to writes, are only tested |
+| What's read for a route, its lanes, a page, a download, or a run's file or marks doesn't depend on another district's data, and nor does a refusal of those. The lists of routes and of runs have just the district's own | privacy.stet, replies.stet | It trusts each handler to pass the real caller, and says nothing of timing. The lists' order and refusals, and the replies to writes, are only tested |
 
 ### Checked at run time
 `State.rules` in src/state.stet refuses any change to the data that breaks one of these:
 - A change to a route, a run or a run's recordings removes the lines that it outdates, and gives their lanes new revisions, so that a merge which was under way isn't saved.
 - Each lane is either merged or pending, and not both.
 - A line is saved or removed whole, and each of its spans begins where the last one ended, from one end of the route to the other.
-- Every run fits its route, and a district's routes and a lane's runs and readings are within their limits.
+- Every run fits its route and has no bad mark, and a district's routes and a lane's runs, readings and marks are within their limits.
 
 ### Only tested
-- src/model.tests compares every page, length, CSV row and `beyond_cm` from the running server with a plain model, through generated uploads, corrections, withdrawals, changes to routes and power failures.
+- src/model.tests compares every page, length, CSV row, mark and `beyond_cm` from the running server with a plain model, through generated uploads, corrections, withdrawals, changes to routes and power failures.
 - src/main.tests covers finishing a merge after a crash or a disk fault, engineers who act at once, which merges go to the background, districts taking turns, dates in the future or before 1970, quotas and accounts. It also runs the server with and without one district's change, and compares every reply that an outsider gets.
-- src/survey_file.tests covers reading a file, and skipping its empty rows.
-- test/upgrade.stet starts the built server on data that the last version wrote.
+- src/marked_runs.tests covers marks through the running server, with their refusals, the lane's limit, and a point that's removed during an upload.
+- src/survey_file.tests covers reading a file and its marks, and skipping its empty rows.
+- test/upgrade.stet starts the built server on data that the last two versions wrote.
 - test/restart.stet fills the built server's memory, and starts it again with the same limit.
-- test/run.stet takes the longest route and a file of nearly 32 MiB through the built server. `slow/limits.py tmp/main 8081` tries the other limits, in about two minutes, with 4 GB of memory and 8 GB of disk.
+- test/run.stet takes the longest route and a file of nearly 32 MiB through the built server. `slow/limits.py tmp/main 8081` tries the other limits, in two or three minutes, with 4 GB of memory and 8 GB of disk.
