@@ -333,3 +333,20 @@ test "how far a run goes past the end is exact, older or not" {
     expect state.beyond(key, run, route_with(room, direction)) == beyond
   }
 }
+
+test "a route has to keep each point that a run marks, near where it was marked" {
+  var before = example_state()
+  mark = marks.Mark { point: "bridge", distance: 1_000, next_reading: none }
+  _ = before.runs.update(("north", "first"), run => run.marks.all = Frozen.of([mark]))
+  (point, position, fits) =
+    each(("bridge", 3_030, true), ("bridge", 3_031, false), ("river", 1_000, false))
+  var changed = example_route()
+  changed.reference_points[point] = position
+  broken = broken_rule_in(
+    before,
+    "ann",
+    (state, tx) => _ = state.put_route(edit tx, ("north", "A1"), changed),
+  )
+
+  expect broken == if fits { none } else { some("every run fits its route") }
+}
