@@ -1,7 +1,7 @@
 # Notes
 
 ## Open questions about the spec
-None.
+- Should a preferred run also beat a run with a later date? For now it doesn't. The ticket says that a preferred run shows over one that isn't, and gives no exception. But SPEC.md and rule 3 say that the later date always wins, and the ticket doesn't name that rule: its reason and all its cases are about passes on one day. So rule 3 stands, and preference decides only between runs with the same date. If the answer is yes, those two have to change, and a preferred run would hide each newer survey that isn't preferred, until it's corrected or withdrawn.
 
 ## Rules that must always hold
 1. A lane's merged sections never overlap, and are sorted by position.
@@ -15,10 +15,14 @@ None.
 9. Driving on past the end never moves or changes what a run shows on the route.
 10. A file without marks that an earlier version accepted, with a date from 1970 on, is still accepted and gives the same line. A run that such a version stored has no marks, whatever its file holds, until it's uploaded again.
 11. Drift never carries past a mark: each reading is placed from the point that begins its leg, and never shows outside that leg's points.
+12. Preferring a run never changes which positions are measured and which are gaps.
+13. A lane with no preferred run has the line that it had before runs could be preferred.
 
 ## Other rules
 - Both directions merge into the lane that's named. To keep the two sides of a road apart, give their lanes different names, such as `L1` and `R1`.
-- On equal dates the last upload wins. A correction counts as a new upload.
+- On equal dates a preferred run wins over one that isn't, wherever both measured. Between two that are both preferred, or two that aren't, the last upload wins. A correction counts as a new upload.
+- A run is preferred just if the form of its latest upload had `preferred` as `true`, so a correction doesn't inherit it. A lane may have any number of preferred runs. Runs that were stored before the field was added aren't preferred.
+- `preferred` is exactly `true` or `false`, and is `false` if it's left out. Anything else gets 400, which names the field, and changes nothing. That includes an empty value, a file, and sending the field twice.
 - An upload under a name that the district has used is a correction, even if it's a late retry of an earlier one. So a correction can also mend a wrong route, lane or date.
 - A van's file is the CSV that README.md defines. If its first mark names the run's `start`, the run begins at that row, and any rows above are run-up, however far they go. Otherwise it begins at its first row.
 - A mark's name is case sensitive. Spaces and tabs around it are ignored, as in the other cells, so a point whose own name begins or ends with one can't be marked.
@@ -33,7 +37,7 @@ None.
 - A district has no share of memory of its own. Once memory is full, every district's uploads get 507, and lanes that are waiting stay `merging` until someone makes room.
 - A section or a gap includes its start, and stops just short of its end.
 - Each section comes from one reading. Neighbors with equal values aren't joined, and an older reading is cut where a newer one covers part of it.
-- An older survey shows wherever a newer one measured nothing.
+- An older survey shows wherever a newer one measured nothing, and so does one that isn't preferred wherever a preferred one measured nothing.
 - A run fits its route if some part of one of its readings is on the route, and no part of any is more than 500 m outside it, in either direction. A row with blank values isn't a reading, and a reading that only touches an end isn't on the route.
 - Any other run gets 400. The message says that no reading is on the route, if that's so, and otherwise how far past the end the run goes, in meters with two decimals.
 - What lies outside the route is left out of the merged line, so a reading that straddles an end is cut there. It stays with the run, shows if the route is lengthened, and counts in the run's `readings` and the lane's limits.
