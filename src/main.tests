@@ -129,7 +129,7 @@ test "a run is listed as it was uploaded" with scenarios {
     file = file_of(["30,20,1,1", "20,10,,", "10,0,2,2"])
     expect upload(ann, "june", Upload { direction: "reverse", start: "east", file }).status() == 200
     expect ann.get("/routes/A1/runs").json_at("runs")
-      == `[{"name":"june","route":"A1","lane":"1","direction":"reverse","date":"2026-06-01","start":"east","readings":2,"marks":0,"beyond_cm":0}]`
+      == `[{"name":"june","route":"A1","lane":"1","direction":"reverse","date":"2026-06-01","start":"east","readings":2,"marks":0,"beyond_cm":0,"preferred":false}]`
   })
 }
 
@@ -145,7 +145,7 @@ test "a run's file is kept as it was sent, until it's corrected or withdrawn" wi
     start([])
     expect ann.get("/runs/june/file").body == corrected.file
     expect ann.get("/routes/A1/runs").json_at("runs")
-      == `[{"name":"june","route":"A1","lane":"2","direction":"forward","date":"2026-06-01","start":"west","readings":1,"marks":0,"beyond_cm":0}]`
+      == `[{"name":"june","route":"A1","lane":"2","direction":"forward","date":"2026-06-01","start":"west","readings":1,"marks":0,"beyond_cm":0,"preferred":false}]`
 
     expect ann.delete("/runs/june").status() == 204
     expect ann.get("/runs/june/file").status() == 404

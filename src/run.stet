@@ -17,7 +17,14 @@ const max_overrun = 50_000  // 500 m
 type Meters = Decimal(2)
 
 // What the engineer says about a run. `start` is the reference point where it began.
-pub data Details { route: Name, lane: Name, direction: Direction, date: Date, start: PointName }
+pub data Details {
+  route: Name,
+  lane: Name,
+  direction: Direction,
+  date: Date,
+  start: PointName,
+  is_preferred: Bool = false,
+}
 
 // Enough about a run's readings to check it against a route without loading them. The two
 // positions are measured from the run's first row. Older runs were saved without `reach`, so

@@ -41,12 +41,24 @@ data RunView is Json {
   readings: Int,
   marks: Int,
   beyond_cm: Int,
+  preferred: Bool,
 }
 
 fn RunView.of(name: Str, run: Run, beyond_cm: Int) -> RunView {
-  Details { route, lane, direction, date, start } = run.details
+  Details { route, lane, direction, date, start, is_preferred } = run.details
   (readings, marks) = (run.footprint.readings, run.marks.all.size)
-  RunView { name, route, lane, direction, date, start, readings, marks, beyond_cm }
+  RunView {
+    name,
+    route,
+    lane,
+    direction,
+    date,
+    start,
+    readings,
+    marks,
+    beyond_cm,
+    preferred: is_preferred,
+  }
 }
 
 data RunList is Json { runs: List<RunView> }
@@ -94,7 +106,7 @@ fn upload(caller: SignedIn<Text>, request: Request, name: Name, form: multipart.
   }
 
   owner = access.district_for(database.state(), caller.id).name
-  details = read_details(form.fields, Clock.now())
+  details = read_details(form, Clock.now())
   contents = error.check_field("file", form.file("file"), "is needed").content
   surveyed = request.compute(() => Frozen.of(survey_file.read_run(contents, details.direction)))
   trace = surveyed.trace
@@ -130,7 +142,8 @@ fn upload(caller: SignedIn<Text>, request: Request, name: Name, form: multipart.
   http.json_of(if merges.start(pending) is :merged { 200 } else { 202 }, uploaded)
 }
 
-fn read_details(fields: multipart.Fields, now: Moment) -> Details {
+fn read_details(form: multipart.Form, now: Moment) -> Details {
+  fields = form.fields
   date = error.check_field("date", Date.parse(needed(fields, "date")), "must be like 2027-03-01")
   if run.is_in_future(date, now) {
     fail error.with_field(error.bad_request("can't be in the future"), "date")
@@ -147,6 +160,18 @@ fn read_details(fields: multipart.Fields, now: Moment) -> Details {
     direction: error.check_field("direction", direction, "must be forward or reverse"),
     date,
     start: error.check_field("start", PointName.of(needed(fields, "start")), "isn't a name"),
+    is_preferred: error.check_field("preferred", preference_in(form), "must be true or false"),
+  }
+}
+
+// Returns none unless the form leaves `preferred` out, or has it once, as `true` or `false`.
+fn preference_in(form: multipart.Form) -> Bool? {
+  if form.files.any(file => file.header.field_name == "preferred") { return none }
+
+  match form.fields.get_all("preferred") {
+    [] | ["false"] => false
+    ["true"] => true
+    else => none
   }
 }
 

@@ -41,19 +41,24 @@ pub data Upload {
   direction: Text = "forward",
   date: Text = "2026-06-01",
   start: Text = "west",
+  preferred: Text? = none,
   file: Text = file_of(["0,10,1,1", "10,20,2,2"]),
 }
 
-pub fn upload(by: TestClient, name: Str, run: Upload) -> Reply {
-  form = multipart.encode([
+// `extra` is added to the end of the form.
+pub fn upload(by: TestClient, name: Str, run: Upload, extra: [multipart.Part] = []) -> Reply {
+  var parts: List<multipart.Part> = [
     :field("route", run.route),
     :field("lane", run.lane),
     :field("direction", run.direction),
     :field("date", run.date),
     :field("start", run.start),
     :file("file", "run.csv", "text/csv", run.file),
-  ])
+  ]
 
+  if run.preferred is some(value) { parts.push(:field("preferred", value)) }
+  parts.extend(extra)
+  form = multipart.encode(parts)
   by.with_header("content-type", form.content_type)
     .call_with_bytes("PUT", "/runs/{name}", form.body)
 }

@@ -27,7 +27,7 @@ fn start_on(name: Setting, files: [(Str, [u8])]) -> exec.Child {
 
 fn expect_to_show(api: web.Client, beyond_cm: Int, last_rows: Str) {
   runs = api.request("/routes/A1/runs", web.Request {}).text()
-  listed = `{"runs":[{"name":"typo","route":"A1","lane":"1","direction":"forward","date":"0026-06-01","start":"bridge","readings":2,"marks":0,"beyond_cm":BEYOND}]}`
+  listed = `{"runs":[{"name":"typo","route":"A1","lane":"1","direction":"forward","date":"0026-06-01","start":"bridge","readings":2,"marks":0,"beyond_cm":BEYOND,"preferred":false}]}`
   if runs != listed.replace("BEYOND", "{beyond_cm}") { panic("the runs are {runs}") }
 
   sheet = api.request("/routes/A1/condition.csv", web.Request {}).text()
@@ -85,7 +85,7 @@ fn expect_june(api: web.Client, counts: Str, marks: Str, sections: Str) {
 fn open_data_before_marks() {
   server = start_on("before-marks", data_before_marks)
   api = built.log_in("ann")
-  unmarked = `"readings":4,"marks":0,"beyond_cm":600}`
+  unmarked = `"readings":4,"marks":0,"beyond_cm":600,"preferred":false}`
   drifted = "0,1000 9300,10300 10300,11300 19600,20000"
   expect_june(api, unmarked, "", drifted)
   _ = api.request("/routes/A1/merge", web.Request { method: "POST" })
@@ -97,7 +97,7 @@ fn open_data_before_marks() {
 
   expect_june(
     api,
-    `"readings":4,"marks":2,"beyond_cm":0}`,
+    `"readings":4,"marks":2,"beyond_cm":0,"preferred":false}`,
     `{"point":"bridge","position_cm":10000,"drift_cm":300},{"point":"east","position_cm":20000,"drift_cm":300}`,
     "0,1000 9300,10000 10000,11000 19300,20000",
   )
