@@ -31,11 +31,19 @@ fn survey_of(state: State, district: Str, route: Route, name: Str) -> Survey {
   state.trace((district, name)).place(legs, run.details.date)
 }
 
-spec fn upload_id_of(state: State, district: Str, source: Source) -> Text {
-  state.runs.row((district, source.run))?.upload_id else ""
+// A run that's preferred comes after one that isn't. Any other two are in the order of their
+// uploads.
+spec fn may_precede(state: State, district: Str, earlier: Source, later: Source) -> Bool {
+  state.runs.row((district, earlier.run)) is some(first)
+    and state.runs.row((district, later.run)) is some(second)
+    and if first.details.is_preferred == second.details.is_preferred {
+      first.upload_id <= second.upload_id
+    } else {
+      second.details.is_preferred
+    }
 }
 
-// The sources are all of the lane's runs and no others, in the order of their uploads.
+// The sources are all of the lane's runs and no others, in that order.
 spec fn lists_runs(state: State, lane: LaneKey, sources: [Source]) -> Bool {
   (every source in sources {
     state.is_on_lane(lane, source.run)
@@ -47,17 +55,17 @@ spec fn lists_runs(state: State, lane: LaneKey, sources: [Source]) -> Bool {
       }
     })
     and every later in 0..sources.size {
-      every earlier in 0..later {
-        upload_id_of(state, lane.0, sources[earlier]) <= upload_id_of(state, lane.0, sources[later])
-      }
+      every earlier in 0..later { may_precede(state, lane.0, sources[earlier], sources[later]) }
     }
 }
 
-// The order of the uploads settles a tie between their dates.
+// Of two runs with the same date, a merge shows the one that's listed later. So this order settles
+// ties, and never lets a preferred run hide a later survey.
 fn sources_of(state: State, lane: LaneKey) -> List<Source> {
   claim lists_runs(state, lane, result)
 
-  runs = state.runs_on_lane(lane).sorted_by(((_, run)) => run.upload_id[..])
+  runs =
+    state.runs_on_lane(lane).sorted_by(((_, run)) => (run.details.is_preferred, run.upload_id[..]))
   runs.map(((name, run)) => Source { run: name, date: run.details.date })
 }
 

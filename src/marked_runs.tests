@@ -3,7 +3,7 @@ import json
 import tasks
 import server/scenarios { Reply, TestClient, kill, start }
 import ./main
-import ./scenes { Upload, engineer, file_of, marked_file, upload }
+import ./scenes { Upload, engineer, file_of, line, marked_file, upload }
 
 const route = `{"start_cm":0,"end_cm":20000,"lanes":["1"],"reference_points":{"west":0,"bridge":10000,"east":20000}}`
 
@@ -20,18 +20,6 @@ fn forward(from: Str, rows: [Str]) -> Upload { Upload { start: from, file: marke
 
 fn backward(from: Str, rows: [Str]) -> Upload {
   Upload { ..forward(from, rows), direction: "reverse" }
-}
-
-// The sections, such as "2 at 9300-10000" for one whose two values are 2.
-fn line(client: TestClient) -> Text {
-  rows = client.get("/routes/A1/condition.csv?status=measured").body
-  sections = rows.lines()[1..].map(row => {
-    cells = row.split(',').list()
-    expect cells[5] == cells[6]
-    "{cells[5].trim_suffix(".000")} at {cells[2]}-{cells[3]}"
-  })
-
-  sections.join(", ")
 }
 
 // The `readings`, `marks` and `beyond_cm` of the run at `path` in the reply.

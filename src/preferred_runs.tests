@@ -1,7 +1,8 @@
 // Runs that an engineer prefers, through the running server.
+import tasks
 import server/scenarios { Reply, TestClient, kill, start }
 import ./main
-import ./scenes { Upload, engineer, file_of, upload }
+import ./scenes { Upload, engineer, file_of, line, outline, upload }
 
 const route = `{"start_cm":0,"end_cm":4000,"lanes":["1"],"reference_points":{"west":0,"east":4000}}`
 
@@ -56,6 +57,78 @@ test "a run is listed as preferred just if its latest upload said so" with scena
   })
 }
 
+const out_on_top =
+  "1 at 0-1000, 8 at 1000-1500, 7 at 1500-2000, 3 at 2000-3000, 6 at 3000-3500, 5 at 3500-4000"
+
+const back_alone = "8 at 500-1500, 7 at 1500-2500, 6 at 2500-3500, 5 at 3500-4000"
+const back_on_top = "1 at 0-500, 8 at 500-1500, 7 at 1500-2500, 6 at 2500-3500, 5 at 3500-4000"
+
+test "a preferred run shows over a later upload, except where it measured nothing" with scenarios {
+  with_out_preferred(ann => {
+    expect line(ann) == out_on_top
+    kill()
+    start([])
+    expect line(ann) == out_on_top
+    expect ann.post("/routes/A1/merge", "").status() == 204 and line(ann) == out_on_top
+  })
+}
+
+test "correcting the other run doesn't hide the preferred one" with scenarios {
+  with_out_preferred(ann => {
+    corrected = Upload { ..back("false"), file: back().file.replace("8,8", "9,9") }
+    expect accepted(ann, "back", corrected) == "false"
+    expect line(ann) == out_on_top.replace("8 at", "9 at")
+  })
+}
+
+test "between two preferred runs, the last upload wins" with scenarios {
+  with_out_preferred(ann => {
+    expect accepted(ann, "back", back("true")) == "true" and line(ann) == back_on_top
+    expect accepted(ann, "out", out("true")) == "true" and line(ann) == out_on_top
+  })
+}
+
+test "a correction that doesn't say it's preferred is an ordinary upload" with scenarios {
+  with_out_preferred(ann => {
+    expect accepted(ann, "out", out()) == "false" and line(ann) == out_on_top
+    expect accepted(ann, "back", back()) == "false" and line(ann) == back_on_top
+  })
+}
+
+test "nothing is left of a preferred run once it's withdrawn" with scenarios {
+  with_out_preferred(ann => {
+    expect ann.delete("/runs/out").status() == 204 and line(ann) == back_alone
+    expect outline(ann, "/routes/A1/lanes/1?status=gap") == "0-500 gap"
+  })
+}
+
+// This is rule 3 in NOTES.md, which has an open question about it.
+test "a later date wins, whichever run is preferred" with scenarios {
+  with_out_preferred(ann => {
+    for preferred in ["false", "true"] {
+      expect accepted(ann, "back", Upload { ..back(preferred), date: "2026-06-02" }) == preferred
+      expect accepted(ann, "out", out("true")) == "true" and line(ann) == back_on_top
+    }
+
+    expect accepted(ann, "out", out()) == "false"
+    expect accepted(ann, "back", Upload { ..back("true"), date: "2026-05-31" }) == "true"
+    expect line(ann) == out_on_top
+  })
+}
+
+test "when engineers correct both runs at once, the one that's now preferred shows" with scenarios {
+  with_out_preferred(ann => {
+    cy = engineer("cy")
+    statuses = simulate(only: [], () => tasks.map_index(2, at => match at {
+      0 => upload(ann, "back", back("true")).status()
+      else => upload(cy, "out", out()).status()
+    }))
+
+    expect statuses.all(status => status is 200 | 202)
+    expect listed(ann) == "back true, out false" and line(ann) == back_on_top
+  })
+}
+
 // A page has its line's revision, so this also shows a merge that made the same line.
 fn all_shown(client: TestClient) -> List<Text> {
   ["/routes/A1/runs", "/routes/A1/lanes/1"].map(path => client.get(path).body)
@@ -74,6 +147,6 @@ test "`preferred` is exactly true or false, and anything else changes nothing" w
 
     expect_refusal(upload(ann, "back", back("true"), [:field("preferred", "true")]))
     expect_refusal(upload(ann, "back", back(), [:file("preferred", "a", "text/plain", "true")]))
-    expect all_shown(ann) == before
+    expect all_shown(ann) == before and line(ann) == out_on_top
   })
 }

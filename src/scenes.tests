@@ -81,6 +81,18 @@ pub fn outline(client: TestClient, path: Str = "/routes/A1/lanes/1") -> Text {
   spans.join(", ")
 }
 
+// The sections of A1, such as "2 at 9300-10000" for one whose two values are 2.
+pub fn line(client: TestClient) -> Text {
+  rows = client.get("/routes/A1/condition.csv?status=measured").body
+  sections = rows.lines()[1..].map(row => {
+    cells = row.split(',').list()
+    expect cells[5] == cells[6]
+    "{cells[5].trim_suffix(".000")} at {cells[2]}-{cells[3]}"
+  })
+
+  sections.join(", ")
+}
+
 // It's 200 km long.
 pub const long_route =
   `{"start_cm":0,"end_cm":20000000,"lanes":["1"],"reference_points":{"west":0}}`
