@@ -60,6 +60,7 @@ data DrawnRun {
   idle: Short = 0,
   late_mark: Short? = none,
   stray: Stray? = none,
+  preferred: Bool? = none,
 }
 
 type Action =
@@ -76,6 +77,8 @@ data Row { from: Int, to: Int, is_measured: Bool, mark: Point? = none }
 fn DrawnRun.point(self, marked: Marked) -> Point {
   if marked is :start { :middle } else if (marked is :ahead) == @is_reverse { :low } else { :high }
 }
+
+fn DrawnRun.is_preferred(self) -> Bool { @preferred else false }
 
 fn last_marked_at(rows: [Row]) -> Int { rows.last_where(row => row.mark is not none)?.from else 0 }
 
@@ -187,6 +190,7 @@ fn DrawnRun.as_upload(self, serial: Int) -> Upload {
     direction: if @is_reverse { "reverse" } else { "forward" },
     date: "2026-06-0{@day}",
     start: "middle",
+    preferred: @preferred.map(value => "{value}"),
     file: if has_marks { marked_file(cells) } else { file_of(cells) },
   }
 }
@@ -203,13 +207,16 @@ data Stretch { start: Int, end: Int, values: Text }
 const gap = "gap,,,,"
 
 fn Model.values_at(self, route: RouteName, lane: LaneName, position: Int) -> Text {
-  var values: Text = gap, newest_day = 0
+  var values: Text = gap, newest_day = 0, shows_preferred = false
   for KeptRun { name, drawn, serial } in @runs {
     if drawn.route != route or drawn.lane != lane or drawn.day < newest_day { continue }
+    if drawn.day == newest_day and shows_preferred and not drawn.is_preferred() { continue }
+
     spots = drawn.replay(@layouts[Int(route)]).spots
     number = spots.first_where(spot => spot.position == position)?.row else continue
     values = "measured,{number}.000,{serial}.000,2026-06-0{drawn.day},{name.name}"
     newest_day = drawn.day
+    shows_preferred = drawn.is_preferred()
   }
 
   values
@@ -285,12 +292,18 @@ fn expect_to_show(client: TestClient, model: Model, route: RouteName) {
       runs.text_at("runs.{at}.name"),
       runs.int_at("runs.{at}.marks"),
       runs.int_at("runs.{at}.beyond_cm"),
+      runs.json_at("runs.{at}.preferred") == "true",
     ),
   )
 
   kept = model.runs.filter(run => run.drawn.route == route)
   expected = kept.map(
-    run => ("{run.name.name}", run.drawn.replay(layout).marks.size, run.drawn.beyond(layout))
+    run => (
+      "{run.name.name}",
+      run.drawn.replay(layout).marks.size,
+      run.drawn.beyond(layout),
+      run.drawn.is_preferred(),
+    )
   )
 
   expect counts.sorted() == expected.sorted()
@@ -326,6 +339,7 @@ fn compare_after_each(actions: [Action]) {
 
           if fits {
             expect reply.int_at("run.beyond_cm") == drawn.beyond(layout)
+            expect reply.json_at("run.preferred") == "{drawn.is_preferred()}"
             model.runs.retain(run => run.name != name)
             model.runs.push(KeptRun { name, drawn, serial })
           }
@@ -468,5 +482,32 @@ test "they agree when a mark drifts as far as it may, and its points move" with 
     :describe(:north, :a1, Layout { past_8: 2, past_16: 4 }),
     :describe(:north, :a1, Layout { past_8: none, past_16: none }),
     :describe(:north, :a1, Layout { past_12: if late.is_reverse { 4 } else { 2 } }),
+  ])
+}
+
+// Runs that are drawn freely seldom share a lane and a date, and only then does preference count.
+// So these three overlap, and are tried with each choice of which are preferred.
+test "they agree on overlapping passes, whichever are preferred" with scenarios {
+  set_time_limit(2m)
+  first = DrawnRun {
+    route: :a1,
+    lane: :left,
+    is_reverse: false,
+    day: 2,
+    first_chainage: 0,
+    first: Step { skipped: 0, extra: 3 },
+    second: Step { skipped: 3, extra: 3 },
+    preferred: each(none, some(true)),
+  }
+
+  second = DrawnRun { ..first, first: Step { skipped: 2, extra: 3 }, preferred: each(false, true) }
+  third = DrawnRun { ..first, idle: 1, day: each(1, 2, 3), preferred: each(false, true) }
+  compare_after_each([
+    :upload(:north, :red, first),
+    :upload(:north, :green, second),
+    :upload(:north, :blue, third),
+    :upload(:north, :red, DrawnRun { ..first, preferred: none }),
+    :describe(:north, :a1, Layout { past_12: 0 }),
+    :withdraw(:north, :green),
   ])
 }
