@@ -45,14 +45,14 @@ def define(route, lanes, points):
     must(call("PUT", f"/routes/{route}", definition), 204)
 
 
-def upload(name, route, lane, start, intervals):
+def upload(name, route, lane, start, intervals, **more_fields):
     rows = "".join(f"{begin / 100:.2f},{end / 100:.2f},99.999,999.999\n" for begin, end in intervals)
-    return upload_file(name, route, lane, start, f"from_m,to_m,roughness_iri,rutting_mm\n{rows}")
+    return upload_file(name, route, lane, start, f"from_m,to_m,roughness_iri,rutting_mm\n{rows}", **more_fields)
 
 
-def upload_file(name, route, lane, start, contents):
+def upload_file(name, route, lane, start, contents, **more_fields):
     fields = {"route": route, "lane": lane, "direction": "forward", "date": "2026-06-01", "start": start}
-    parts = [f'name="{field}"\r\n\r\n{value}' for field, value in fields.items()]
+    parts = [f'name="{field}"\r\n\r\n{value}' for field, value in (fields | more_fields).items()]
     parts.append(f'name="file"; filename="run.csv"\r\n\r\n{contents}')
     body = "".join(f"--part\r\nContent-Disposition: form-data; {part}\r\n" for part in parts) + "--part--\r\n"
     return call("PUT", f"/runs/{name}", body.encode(), "multipart/form-data; boundary=part")
@@ -102,6 +102,14 @@ def most_spans():
         must(upload(f"part-{run}", "fragmented", "1", str(run), intervals), 202)
     must(upload("one-too-many", "fragmented", "1", "0", intervals[:1]), 409)
     check("fragmented", LONGEST_CM, 200_000 + 2 * 999 * 1_801)
+
+    # Once the short runs are preferred, a correction of the long one hides none of them.
+    for run in range(1, 1_000):
+        must(upload(f"part-{run}", "fragmented", "1", str(run), intervals, preferred="true"), 202)
+    must(upload("base", "fragmented", "1", "0", ((at, at + 1_000) for at in range(0, LONGEST_CM, 1_000))), 202)
+    check("fragmented", LONGEST_CM, 200_000 + 2 * 999 * 1_801)
+    runs = json.loads(timed("fragmented, runs", lambda: must(call("GET", "/routes/fragmented/runs"), 200)))["runs"]
+    assert [run["name"] for run in runs if not run["preferred"]] == ["base"] and len(runs) == 1_000
 
 
 def most_rows_in_a_file():

@@ -60,20 +60,23 @@ pub data Upload {
   direction: Str = "forward",
   date: Str = "2020-06-01",
   start: Str = "west",
+  preferred: Str? = none,
   file: Str,
 }
 
 // Returns the reply's status.
 pub fn upload(api: web.Client, name: Str, run: Upload) -> Int {
-  form = multipart.encode([
+  var parts: List<multipart.Part> = [
     :field("route", run.route),
     :field("lane", "1"),
     :field("direction", run.direction),
     :field("date", run.date),
     :field("start", run.start),
     :file("file", "run.csv", "text/csv", run.file),
-  ])
+  ]
 
+  if run.preferred is some(value) { parts.push(:field("preferred", value)) }
+  form = multipart.encode(parts)
   put(api, "/runs/{name}", :bytes(form.content_type, form.body))
 }
 

@@ -13,6 +13,11 @@ const older_data = embed "older_data/"
 // 206 m.
 const data_before_marks = embed "data_before_marks/"
 
+// This is from before runs could be preferred. Its route A1 is 40 m long. The run `out` goes
+// forward from `west`, and `back`, which has the same date and was uploaded later, goes in reverse
+// from `east`.
+const data_before_preferred = embed "data_before_preferred/"
+
 // Returns the server, once it's running on a new folder with these files.
 fn start_on(name: Setting, files: [(Str, [u8])]) -> exec.Child {
   folder: Path = "{name}"
@@ -105,7 +110,45 @@ fn open_data_before_marks() {
   built.stop(server)
 }
 
+// Each of `sections` is a start, an end and the section's value.
+fn expect_out_and_back(api: web.Client, is_out_preferred: Bool, sections: Str) {
+  runs = api.request("/routes/A1/runs", web.Request {}).text()
+  listed = `{"runs":[{"name":"back","route":"A1","lane":"1","direction":"reverse","date":"2026-06-01","start":"east","readings":4,"marks":0,"beyond_cm":0,"preferred":false},{"name":"out","route":"A1","lane":"1","direction":"forward","date":"2026-06-01","start":"west","readings":2,"marks":0,"beyond_cm":0,"preferred":PREFERRED}]}`
+  if runs != listed.replace("PREFERRED", "{is_out_preferred}") { panic("the runs are {runs}") }
+
+  sheet = api.request("/routes/A1/condition.csv", web.Request {}).text()
+  rows = sheet.lines()[1..].map(row => row.split(',').list())
+  shown = rows.map(cells => "{cells[2]},{cells[3]},{cells[5].trim_suffix(".000")}")
+  if shown.join(" ") != sections { panic("the download is {sheet}") }
+}
+
+fn upload_again(api: web.Client, name: Str, direction: Str, start: Str, preferred: Str?) {
+  file = api.request("/runs/{name}/file", web.Request {}).text()
+  run = built.Upload { route: "A1", direction, date: "2026-06-01", start, preferred, file }
+  status = built.upload(api, name, run)
+  if status != 200 { panic("{name} got {status}") }
+}
+
+fn open_data_before_preferred() {
+  server = start_on("before-preferred", data_before_preferred)
+  api = built.log_in("ann")
+  back_on_top = "0,500,1 500,1500,8 1500,2500,7 2500,3500,6 3500,4000,5"
+  expect_out_and_back(api, false, back_on_top)
+  _ = api.request("/routes/A1/merge", web.Request { method: "POST" })
+  expect_out_and_back(api, false, back_on_top)
+
+  upload_again(api, "out", "forward", "west", "true")
+  upload_again(api, "back", "reverse", "east", none)
+  expect_out_and_back(
+    api,
+    true,
+    "0,1000,1 1000,1500,8 1500,2000,7 2000,3000,3 3000,3500,6 3500,4000,5",
+  )
+  built.stop(server)
+}
+
 fn main() {
   open_older_data()
   open_data_before_marks()
+  open_data_before_preferred()
 }
