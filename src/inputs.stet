@@ -1,5 +1,5 @@
 // What a merge reads from the stored data, and the line that it makes of that.
-import ./line { Extent }
+import ./line { Extent, overlaps }
 import ./marks { are_legs_of }
 import ./merged { Heading, Merged, Source, joined }
 import ./route { Route }
@@ -101,4 +101,28 @@ pub fn Inputs.merge(self) -> Merged {
   claim result.covers(@extent)
 
   Merged(@heading, line.merge(@extent, @surveys))
+}
+
+// No run that measured any part of a section has a better right to it than the run that's shown: a
+// later date, or else being preferred, or else a later upload.
+pub proof fn the_best_run_shows(state: State, merge: PendingMerge, inputs: Inputs) {
+  require are_inputs_of(state, merge, inputs)
+
+  spec sources = inputs.heading.sources
+  claim every span in line.merge(inputs.extent, inputs.surveys).spans {
+    every number, survey in inputs.surveys {
+      if overlaps(survey, span) {
+        span.measured is some(measured)
+          and state.runs.row((merge.lane.0, sources[measured.survey].run)) is some(shown)
+          and state.runs.row((merge.lane.0, sources[number].run)) is some(other)
+          and if other.details.date != shown.details.date {
+            other.details.date < shown.details.date
+          } else if other.details.is_preferred != shown.details.is_preferred {
+            shown.details.is_preferred
+          } else {
+            other.upload_id <= shown.upload_id
+          }
+      }
+    }
+  }
 }

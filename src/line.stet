@@ -51,7 +51,7 @@ pub proof fn no_position_is_left_out(line: Line, position: Int) {
   claim any span in line.spans { span.start <= position < span.end }
 }
 
-spec fn overlaps(survey: Survey, span: Span) -> Bool {
+pub spec fn overlaps(survey: Survey, span: Span) -> Bool {
   any reading in survey.readings { reading.start < span.end and span.start < reading.end }
 }
 
@@ -112,6 +112,25 @@ pub fn merge(extent: Extent, surveys: [Survey]) -> Line {
   }
 
   merge_in_order(extent, surveys, oldest_first(surveys))
+}
+
+spec fn has_section_at(spans: [Span], position: Int) -> Bool {
+  any span in spans {
+    span.start <= position < span.end and span.measured is not none
+  }
+}
+
+spec fn measures(survey: Survey, position: Int) -> Bool {
+  any reading in survey.readings { reading.start <= position < reading.end }
+}
+
+// So the surveys' order and dates have no say in which positions are gaps.
+pub proof fn measured_just_where_surveyed(extent: Extent, surveys: [Survey], position: Int) {
+  require extent.start <= position < extent.end
+  claim has_section_at(merge(extent, surveys).spans, position)
+    == any survey in surveys { measures(survey, position) }
+
+  no_position_is_left_out(merge(extent, surveys), position)
 }
 
 // Returns the surveys' numbers.
