@@ -129,8 +129,6 @@ pub proof fn measured_just_where_surveyed(extent: Extent, surveys: [Survey], pos
   require extent.start <= position < extent.end
   claim has_section_at(merge(extent, surveys).spans, position)
     == any survey in surveys { measures(survey, position) }
-
-  no_position_is_left_out(merge(extent, surveys), position)
 }
 
 // Returns the surveys' numbers.
