@@ -1,6 +1,6 @@
 # Pavement Survey Merger
 
-An HTTP service that maps survey vans' runs, in either direction, onto a route's linear reference, and merges each lane's runs into one condition line. Where runs overlap the newest wins, and whatever nobody measured is flagged as a gap. NOTES.md has the rules.
+An HTTP service that maps survey vans' runs, in either direction, onto a route's linear reference, and merges each lane's runs into one condition line. Where runs overlap the newest wins, or on the same date a preferred one, and whatever nobody measured is flagged as a gap. NOTES.md has the rules.
 
 ## Running it
 
@@ -9,7 +9,7 @@ An HTTP service that maps survey vans' runs, in either direction, onto a route's
 
 It listens on `HOST` (127.0.0.1) and `PORT` (8080), and keeps its data in the folder `DATA` (data). Merged lines stay in memory, at about 5 MB for each 1,000 km of surveyed lane, so give it twice what they'll take. A district has no share of its own, so one district can fill the server for all: its limits allow 3 GB or more of lines, about 5 GB of marks, and 17 GB of reference points. A real network is far below those sizes.
 
-Data from earlier versions opens as it is, and its runs have no marks until they're uploaded again. Those versions refuse it once this version has saved a run, so going back needs a backup.
+Data from earlier versions opens as it is, and none of its runs is preferred. Runs from before marks were read have none until they're uploaded again. Those versions refuse it once this version has saved a run, so going back needs a backup.
 
 The admin adds each engineer to a district, and an engineer describes a route and uploads a run:
 
@@ -37,6 +37,11 @@ A1,1,3000,4000,measured,3.500,12.500,2026-06-01,june
 A1,1,4000,5000,measured,1.250,4.000,2026-06-01,june
 A1,1,5000,10000,gap,,,,
 ```
+
+## Preferring a run
+When a van drives a lane twice in a day, upload the better pass with `-F preferred=true`. It then shows over that date's runs that aren't preferred, whichever was uploaded last, and they still show where it measured nothing. **A run with a later date still wins,** preferred or not.
+
+The field is exactly `true` or `false`, and is `false` if it's left out. So a correction has to say `true` again to stay preferred. Each run has `preferred` in the upload's reply and the list of runs.
 
 ## A run's file
 It's UTF-8 CSV with a header, and a row for each interval in the order that it was driven. Other columns are ignored.
@@ -87,8 +92,10 @@ These hold for every input, of calls that return. Those about stored rows take i
 | Driving on past the end, with no further mark, neither moves nor changes a run's earlier readings, and adds none on the route | survey.stet | It's about mapping. That the merged line is then the same is only tested |
 | A run that an upload saves has its name, and the details, recordings and marks that were read from it | run_api.stet, marks.stet | Reading the file and the form, and that it's saved at all, are only tested |
 | The recordings that are read back for a run are the ones that were saved last, with nothing of a run that it replaced | recordings.stet, state.stet | |
-| A merge is given every run on its lane and no other, in the order of their upload ids. Each has its own name and date, and is mapped from its own start and marks, where the route now has those points | inputs.stet | That a later upload gets a larger id is only tested |
+| A merge is given every run on its lane and no other, in the order of their upload ids, except that preferred runs come last. So on a lane with none, the order is just that of the ids. Each has its own name and date, and is mapped from its own start and marks, where the route now has those points | inputs.stet | That a later upload gets a larger id is only tested |
 | A merge's sections and gaps are sorted, never overlap, leave out no position of the route, and have none outside it. A section has the values of a reading that covers all of it, and no survey with a later date measured any part of it. No survey measured any part of a gap | line.stet | |
+| Of the runs that measured any part of a section, the one that's shown has the latest date. Among those with that date, it's preferred if any is, and among those that still tie, it has the largest upload id | inputs.stet | Reading `preferred` from the form, and writing it in replies, are only tested. So is that older data has no preferred run, and keeps its lines |
+| A position on the route is in a section just if one of the merged surveys measured it. So their order, which is all that preferring a run changes, moves no gap | line.stet | |
 | The line that's saved for a lane is the one that its merge made, span for span, and it's read back the same. It's saved just if the lane is still waiting for that revision | merged.stet, merges.stet, state.stet | That each change gives the lane a new revision is checked at run time |
 | A page has the first of the stored line's spans that were asked for, with their values, run and date, and following `next_cm` skips and repeats none. A lane's two lengths are those of its whole line, and add up to the route's. A download's batches have a row for each span that was asked for, in order, for every lane | views.stet, replies.stet | Reading the query, writing JSON and CSV, and the loop that sends the batches are only tested |
 | An engineer is given the route or the run that they name, if their district has it. A route's list of lanes has every lane, and its download is refused only while one is being merged | replies.stet | |
@@ -104,10 +111,11 @@ These hold for every input, of calls that return. Those about stored rows take i
 - Every run fits its route and has no bad mark, and a district's routes and a lane's runs, readings and marks are within their limits.
 
 ### Only tested
-- src/model.tests compares every page, length, CSV row, mark and `beyond_cm` from the running server with a plain model, through generated uploads, corrections, withdrawals, changes to routes and power failures.
+- src/model.tests compares every page, length, CSV row, mark, `beyond_cm` and `preferred` from the running server with a plain model, through generated uploads, corrections, withdrawals, changes to routes and power failures.
 - src/main.tests covers finishing a merge after a crash or a disk fault, engineers who act at once, which merges go to the background, districts taking turns, dates in the future or before 1970, quotas and accounts. It also runs the server with and without one district's change, and compares every reply that an outsider gets.
 - src/marked_runs.tests covers marks through the running server, with their refusals, the lane's limit, and a point that's removed during an upload.
+- src/preferred_runs.tests covers preferred runs through the running server, with their corrections, refusals and dates.
 - src/survey_file.tests covers reading a file and its marks, and skipping its empty rows.
-- test/upgrade.stet starts the built server on data that the last two versions wrote.
+- test/upgrade.stet starts the built server on data that the last three versions wrote.
 - test/restart.stet fills the built server's memory, and starts it again with the same limit.
 - test/run.stet takes the longest route and a file of nearly 32 MiB through the built server. `slow/limits.py tmp/main 8081` tries the other limits, in two or three minutes, with 4 GB of memory and 8 GB of disk.
