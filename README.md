@@ -80,28 +80,51 @@ A change to lanes with over 10,000 readings in all gets 202, and is merged in th
 
 ## What's proved, and what's tested
 ### Proved
-These hold for every input, of calls that return. Those about stored rows take it on trust that Stet's store works as it says.
+Each rule below holds for every input. The files that are named are in src/. No proof covers these:
+- **Reading a request and writing its reply.** That's only tested. It includes a run's file, the form and its `preferred`, a route's description, a query, the JSON and CSV that are sent, and the messages of refusals.
+- **That the work gets done.** It's only tested that a good upload, withdrawal or change to a route is saved, and that a waiting lane gets merged. No proof rules out a panic, or running out of time or memory.
+- **Stet's libraries,** which are trusted to store the data, say who is signed in, and count a quota.
 
-| What's proved | Where, in src/ | Where the proof stops |
-|-|-|-|
-| An interval of up to 10 m that follows the last is accepted, and kept as it was given. Each recorded reading is mapped once, with its values, as far from the point that begins its leg as the van had driven since, in both directions. It has the length of its interval, except that what's past the point that ends its leg is cut off. Without marks, nothing is | survey.stet | |
-| Drift never carries past a mark. No reading shows outside its leg's points, and where it lands doesn't depend on what the odometer counted in earlier legs | legs.stet | |
-| A run's marks are accepted just if each names a point of the route, is further along than the last, and drifts by no more than 20 m plus 1%. A first mark that names `start` is always accepted. Otherwise the first bad mark is found, with what's wrong with it, and the run doesn't fit | marks.stet, run.stet | Turning that into a message with a line number is only tested |
-| An engineer is given the marks of the run that they name, if their district has it, in their order, each with its point's position and its drift on the stored route | marks.stet, replies.stet | Writing JSON, and the count in `marks`, are only tested |
-| A run with a known lane and start, and no bad mark, fits its route just if part of a reading is on it, and no part of any is more than 500 m outside it. So one without marks whose readings are all partly on it still fits. The `beyond_cm` in the list of runs is the furthest that a reading goes outside. What's left out at a mark, or as run-up, counts toward none of these | run.stet, route.stet, state.stet, replies.stet, survey_file.stet | A run from before `beyond_cm` has its ends read back from its recordings, which is only tested. So are the upload's reply and the refusals' messages |
-| Driving on past the end, with no further mark, neither moves nor changes a run's earlier readings, and adds none on the route | survey.stet | It's about mapping. That the merged line is then the same is only tested |
-| A run that an upload saves has its name, and the details, recordings and marks that were read from it | run_api.stet, marks.stet | Reading the file and the form, and that it's saved at all, are only tested |
-| The recordings that are read back for a run are the ones that were saved last, with nothing of a run that it replaced | recordings.stet, state.stet | |
-| A merge is given every run on its lane and no other, in the order of their upload ids, except that preferred runs come last. So on a lane with none, the order is just that of the ids. Each has its own name and date, and is mapped from its own start and marks, where the route now has those points | inputs.stet | That a later upload gets a larger id is only tested |
-| A merge's sections and gaps are sorted, never overlap, leave out no position of the route, and have none outside it. A section has the values of a reading that covers all of it, and no survey with a later date measured any part of it. No survey measured any part of a gap | line.stet | |
-| Of the runs that measured any part of a section, the one that's shown has the latest date. Among those with that date, it's preferred if any is, and among those that still tie, it has the largest upload id | inputs.stet | Reading `preferred` from the form, and writing it in replies, are only tested. So is that older data has no preferred run, and keeps its lines |
-| A position on the route is in a section just if one of the merged surveys measured it. So their order, which is all that preferring a run changes, moves no gap | line.stet | |
-| The line that's saved for a lane is the one that its merge made, span for span, and it's read back the same. It's saved just if the lane is still waiting for that revision | merged.stet, merges.stet, state.stet | That each change gives the lane a new revision is checked at run time |
-| A page has the first of the stored line's spans that were asked for, with their values, run and date, and following `next_cm` skips and repeats none. A lane's two lengths are those of its whole line, and add up to the route's. A download's batches have a row for each span that was asked for, in order, for every lane | views.stet, replies.stet | Reading the query, writing JSON and CSV, and the loop that sends the batches are only tested |
-| An engineer is given the route or the run that they name, if their district has it. A route's list of lanes has every lane, and its download is refused only while one is being merged | replies.stet | |
-| No request leaves a lane's line in place after changing its route, its runs or their recordings. Each lane of a route always has a line or a pending merge | state.stet | That a pending merge is carried out is only tested |
-| Only an admin changes who is in a district. Only a district's engineers change its routes, runs, recordings and lines, except that a worker may give a pending lane its line. A file counts against its uploader's district | state.stet, run_api.stet | Who is signed in, and the counting of a quota, come from Stet's libraries |
-| What's read for a route, its lanes, a page, a download, or a run's file or marks doesn't depend on another district's data, and nor does a refusal of those. The lists of routes and of runs have just the district's own | privacy.stet, replies.stet | It trusts each handler to pass the real caller, and says nothing of timing. The lists' order and refusals, and the replies to writes, are only tested |
+**Placing readings** (survey.stet, legs.stet). A leg is the part of a run from its start or a mark, to the next mark or the end of the file.
+- An interval of up to 10 m that follows the one before is accepted, and kept as it was given.
+- In both directions, each reading is placed once, with its values. It's as far from the point that begins its leg as the van had driven since, so drift never carries past a mark.
+- A placed reading keeps its length, except that whatever lies past the next mark's point is left out. It never lies outside its leg's points.
+- Driving on past the end of the route, with no further mark, changes none of the run's earlier readings, and adds none on the route. That the merged line then stays the same is only tested.
+
+**Checking a run** (marks.stet, run.stet, route.stet, survey_file.stet, state.stet). These are about the check's answer. That only runs which pass it are stored is checked at run time.
+- A mark is good just if it names a point of the route, is further along than the last, and drifts by no more than 20 m plus 1%. A first mark that names `start` is always good.
+- A run with a bad mark doesn't fit its route, and the check finds the first such mark and what's wrong with it.
+- Any other run with a known lane and start fits just if part of a reading is on the route, and none goes more than 500 m outside it. What's left out at a mark, or as run-up, doesn't count.
+- The `beyond_cm` in the list of runs is the furthest that a reading goes outside the route.
+- For a run that was stored before `beyond_cm` was added, its fit and its `beyond_cm` are only tested.
+
+**Merging** (line.stet, inputs.stet)
+- A merge uses every run on its lane and no other, each placed from where the route now has its start and marks.
+- The sections and gaps are sorted, never overlap, and cover the whole route and nothing outside it.
+- A position is in a section just if one of those runs measured it, and is otherwise in a gap. So preferring a run moves no gap.
+- A section has the values of one reading that covers all of it, and that reading's run and date.
+- Where several runs measured, the latest date wins. On the same date a preferred run wins, and after that the one with the larger upload id. That a later upload gets a larger id is only tested.
+
+**Saving** (run_api.stet, marks.stet, recordings.stet, merged.stet, merges.stet, state.stet)
+- A run is saved under its name, with the details, readings and marks that were read from its upload.
+- Its readings are read back as they were last saved, with nothing of a run that it replaced.
+- A lane's line is saved and read back just as its merge made it.
+- No request leaves a lane's old line in place after changing its route or its runs. Every lane has a line, or is waiting to be merged.
+- A merge is saved only if the lane's `revision` hasn't changed since it began. That each change gives the lane a new one is checked at run time.
+
+**Showing** (views.stet, replies.stet, marks.stet)
+- An engineer gets the route or the run that they name, if their district has it. That a run's file downloads as it was sent is only tested.
+- A run's marks are listed in order, each with its position and drift on the route as it's now described.
+- A page has the first of the sections and gaps that were asked for, with their values, run and date. While `revision` stays the same, following `next_cm` skips and repeats none.
+- The list of lanes has every lane. A merged lane's measured and unmeasured lengths are those of its whole line, and add up to the route's.
+- The download's rows are the sections and gaps that were asked for, in order, for every lane. It's refused only while a lane is being merged. Sending all of those rows is only tested.
+
+**Keeping districts apart** (state.stet, run_api.stet, privacy.stet, replies.stet)
+- Only an admin changes who is in a district.
+- Only a district's engineers change its routes, runs and lines, except that the server gives a waiting lane its line.
+- A file counts against its uploader's district.
+- Another district's data has no effect on what an engineer gets, or is refused, when they ask for a route, its lanes, a page, a download, or a run's file or marks. The lists of routes and of runs have just their district's own.
+- The rule above trusts each handler to pass on the real caller, and says nothing of timing. That other districts have no effect on the lists' order and refusals, or on the replies to changes, is only tested.
 
 ### Checked at run time
 `State.rules` in src/state.stet refuses any change to the data that breaks one of these:
@@ -116,6 +139,6 @@ These hold for every input, of calls that return. Those about stored rows take i
 - src/marked_runs.tests covers marks through the running server, with their refusals, the lane's limit, and a point that's removed during an upload.
 - src/preferred_runs.tests covers preferred runs through the running server, with their corrections, refusals and dates.
 - src/survey_file.tests covers reading a file and its marks, and skipping its empty rows.
-- test/upgrade.stet starts the built server on data that the last three versions wrote.
+- test/upgrade.stet starts the built server on data that the last three versions wrote. That such data keeps its lines, and has no preferred run, is only tested.
 - test/restart.stet fills the built server's memory, and starts it again with the same limit.
 - test/run.stet takes the longest route and a file of nearly 32 MiB through the built server. `slow/limits.py tmp/main 8081` tries the other limits, in two or three minutes, with 4 GB of memory and 8 GB of disk.
