@@ -1,0 +1,95 @@
+// What happens when a district uses a run's name again, through the running server.
+import tasks
+import server/scenarios { TestClient }
+import ./main
+import ./scenes { Upload, engineer, file_of, line, outline, upload }
+
+const route = `{"start_cm":0,"end_cm":2000,"lanes":["1","2"],"reference_points":{"west":0}}`
+
+// A run with one reading, whose two values are `value`.
+fn run_on(route_name: Str, value: Int) -> Upload {
+  Upload { route: route_name, file: file_of(["0,10,{value},{value}"]) }
+}
+
+fn describe_routes(client: TestClient) {
+  for name in ["A1", "B2"] { expect client.put("/routes/{name}", route).status() == 204 }
+}
+
+// The scene is given Ann and Bob, whose district has the routes A1 and B2, and no runs.
+fn with_colleagues(scene: fn(TestClient, TestClient)) {
+  scenarios.run(main.main, settings: scenes.server_settings, () => {
+    (ann, bob) = (engineer("ann"), engineer("bob"))
+    describe_routes(ann)
+    scene(ann, bob)
+  })
+}
+
+fn run_count(client: TestClient, route_name: Str) -> Int {
+  client.get("/routes/{route_name}/runs").int_at("runs.size")
+}
+
+// A1 shows the run `june`, and its file downloads.
+fn expect_june_with(client: TestClient, value: Int) {
+  expect line(client) == "{value} at 0-1000"
+  expect client.get("/runs/june/file").body == run_on("A1", value).file
+}
+
+test "a name that's in use on another route is refused, and nothing changes" with scenarios {
+  with_colleagues((ann, bob) => {
+    expect upload(ann, "june", run_on("A1", 1)).status() == 200
+    refused = upload(bob, "june", run_on("B2", 2))
+    expect refused.status() == 409 and refused.text_at("error") == "name_in_use"
+    expect refused.text_at("message").contains("A1")
+    expect_june_with(ann, 1)
+    expect run_count(ann, "B2") == 0 and outline(ann, "/routes/B2/lanes/1") == "0-2000 gap"
+
+    outsider = engineer("cy", "south")
+    describe_routes(outsider)
+    expect upload(outsider, "june", run_on("B2", 2)).status() == 200
+  })
+}
+
+test "a bad upload gets 400, even if its name is in use on another route" with scenarios {
+  with_colleagues((ann, bob) => {
+    expect upload(ann, "june", run_on("A1", 1)).status() == 200
+    for run in [
+      Upload { ..run_on("B2", 2), date: "1969-12-31" },
+      Upload { ..run_on("B2", 2), lane: "3" },
+      Upload { ..run_on("B2", 2), start: "east" },
+      Upload { route: "B2", file: "" },
+      Upload { route: "B2", file: file_of(["0,10,1,1", "900,910,1,1"]) },
+      run_on("C3", 2),
+    ] {
+      expect upload(bob, "june", run).status() == 400
+    }
+  })
+}
+
+test "a run moves to another lane by a correction, and to another route once it's withdrawn"
+    with scenarios {
+  with_colleagues((ann, bob) => {
+    expect upload(ann, "june", run_on("A1", 1)).status() == 200
+    corrected = upload(bob, "june", Upload { ..run_on("A1", 2), lane: "2" })
+    expect corrected.status() == 200 and corrected.json_at("replaced") == "true"
+    expect outline(ann) == "0-2000 gap" and line(ann) == "2 at 0-1000"
+    expect outline(ann, "/routes/A1/lanes/2") == "0-1000 june, 1000-2000 gap"
+
+    expect bob.delete("/runs/june").status() == 204
+    moved = upload(bob, "june", run_on("B2", 2))
+    expect moved.status() == 200 and moved.json_at("replaced") == "false"
+  })
+}
+
+test "of two uploads of one name to different routes at once, just one is kept" with scenarios {
+  with_colleagues((ann, bob) => {
+    (clients, routes) = ([ann, bob], ["A1", "B2"])
+    statuses = simulate(only: [], () => {
+      tasks.map_index(2, at => upload(clients[at], "july", run_on(routes[at], 1)).status())
+    })
+
+    expect statuses.sorted() == [200, 409]
+    for at, status in statuses {
+      expect run_count(ann, routes[at]) == if status == 200 { 1 } else { 0 }
+    }
+  })
+}
