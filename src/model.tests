@@ -331,13 +331,20 @@ fn compare_after_each(actions: [Action]) {
           edit model = models[Int(district)]
           layout = model.layouts[Int(drawn.route)]
           fits = drawn.fits(layout)
+          elsewhere = model.runs.first_where(
+            run => run.name == name and run.drawn.route != drawn.route
+          )?.drawn.route
           reply = upload(clients[Int(district)], name.name, drawn.as_upload(serial))
-          expect reply.status() == if fits { 200 } else { 400 }
+          expect reply.status()
+            == if not fits { 400 } else if elsewhere is none { 200 } else { 409 }
           if layout.lanes().has(drawn.lane) and drawn.replay(layout).bad_row is some(row) {
             expect reply.text_at("message").ends_with("on line {row + 2}")
           }
 
-          if fits {
+          if fits and elsewhere is some(route) {
+            expect reply.text_at("error") == "name_in_use"
+            expect reply.text_at("message").contains(route.name)
+          } else if fits {
             expect reply.int_at("run.beyond_cm") == drawn.beyond(layout)
             expect reply.json_at("run.preferred") == "{drawn.is_preferred()}"
             model.runs.retain(run => run.name != name)
@@ -389,6 +396,7 @@ test "they agree when runs overlap, tie and are corrected, and the clock goes ba
   }
 
   shorter = DrawnRun { ..run, first: Step { skipped: 3, extra: 4 }, second: none }
+  moved = DrawnRun { ..shorter, route: :a2, lane: :right, is_reverse: true }
   compare_after_each([
     :upload(:north, :red, run),
     :upload(:south, :red, DrawnRun { ..run, is_reverse: true, day: 3 }),
@@ -396,7 +404,10 @@ test "they agree when runs overlap, tie and are corrected, and the clock goes ba
     :upload(:north, :green, shorter),
     :upload(:north, :blue, DrawnRun { ..run, day: 1, first: second, second: first }),
     :describe(:north, :a1, Layout { past_25: 0, past_12: 5 }),
-    :upload(:north, :red, DrawnRun { ..shorter, route: :a2, lane: :right, is_reverse: true }),
+    :upload(:north, :red, moved),
+    :upload(:north, :red, DrawnRun { ..moved, route: :a1 }),
+    :withdraw(:north, :red),
+    :upload(:north, :red, moved),
     :describe(:north, :a2, Layout { drops_right: true }),
     :withdraw(:north, :green),
   ])

@@ -87,6 +87,9 @@ fn upload(caller: SignedIn<Text>, request: Request, name: Name, form: multipart.
     }
   }
 
+  // An upload withdraws nothing.
+  claim State.remove_run never called
+
   // The run is saved with the details that were read from the form, and with its own file's trace
   // and marks.
   claim before State.put_run(_, _, key, saved, recordings) {

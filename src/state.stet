@@ -190,6 +190,12 @@ pub fn State.put_run(
   // Nothing is left of a run that it replaces.
   claim identical(@runs.row(key), some(run)) and has_recorded(@recordings, key, recordings)
 
+  // Every other run is left as it was.
+  claim @runs.differs_only_at(old @runs, key)
+  claim every batch: (Text, Text, Int) {
+    (batch.0, batch.1) == key or @recordings.row(batch) == (old self).recordings.row(batch)
+  }
+
   var lanes: List<LaneKey> = [lane_of(key, run)]
   if @runs.get(key) is some(earlier) { lanes.push_unique(lane_of(key, earlier)) }
   @runs.put(key, run)
@@ -335,6 +341,14 @@ pub State is saved_state.Stored {
       and recordings.all_changes(before.recordings, ((owner, _, _), _, _) => district == owner)
     kept_own_rows = tx.keeps_rule("an engineer changes only their own district's surveys", own_rows)
     proved require kept_own_rows
+
+    // Otherwise a change to one route could take a survey from another.
+    stay_put = runs.all_changes(before.runs, (_, earlier, saved) => {
+      earlier is none or saved is none or earlier?.details.route == saved?.details.route
+    })
+
+    kept_routes = tx.keeps_rule("a run stays on its route", stay_put)
+    proved require kept_routes
 
     new_runs_fit = runs.all_changes(before.runs, (key, _, saved) => {
       saved is not some(run) or after.has_place_for(key, run)

@@ -116,6 +116,20 @@ test "a worker can give a pending lane its line, and another district's engineer
   expect broken == if user_id == "" { none } else { some(own_lines_only) }
 }
 
+test "a run can be replaced only by one on the same route" {
+  var before = example_state(), run = example_run()
+  before.routes.put(("north", "A2"), example_route())
+  before.pending.put(("north", "A2", "1"), "old")
+  run.details.route = each("A1", "A2")
+  broken = broken_rule_in(
+    before,
+    "ann",
+    (state, tx) => _ = state.put_run(edit tx, ("north", "first"), run, example_recordings()),
+  )
+
+  expect broken == if run.details.route == "A1" { none } else { some("a run stays on its route") }
+}
+
 test "every run fits its route" {
   expect broken_rule("bo", (state, _) => state.runs.put(("south", "first"), example_run()))
     == "every run fits its route"
@@ -151,12 +165,12 @@ test "no line is out of date" {
 
 test "a run that moves to another lane has to outdate the one that it left" {
   var before = example_state()
-  before.routes.put(("north", "A2"), example_route())
-  before.pending.put(("north", "A2", "1"), "old")
+  before.routes.put(("north", "A1"), Route { ..example_route(), lanes: ["1", "2"] })
+  before.pending.put(("north", "A1", "2"), "old")
   outdates_both = each(true, false)
   broken = broken_rule_in(before, "ann", (state, tx) => {
-    _ = state.runs.update(("north", "first"), run => run.details.route = "A2")
-    _ = state.outdate(edit tx, ("north", "A2", "1"))
+    _ = state.runs.update(("north", "first"), run => run.details.lane = "2")
+    _ = state.outdate(edit tx, ("north", "A1", "2"))
     if outdates_both { _ = state.outdate(edit tx, lane) }
   })
 
