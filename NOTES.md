@@ -17,13 +17,15 @@
 11. Drift never carries past a mark: each reading is placed from the point that begins its leg, and never shows outside that leg's points.
 12. Preferring a run never changes which positions are measured and which are gaps.
 13. A lane with no preferred run has the line that it had before runs could be preferred.
+14. An upload never removes or changes a run on another route.
 
 ## Other rules
 - Both directions merge into the lane that's named. To keep the two sides of a road apart, give their lanes different names, such as `L1` and `R1`.
 - On equal dates a preferred run wins over one that isn't, wherever both measured. Between two that are both preferred, or two that aren't, the last upload wins. A correction counts as a new upload.
 - A run is preferred just if the form of its latest upload had `preferred` as `true`, so a correction doesn't inherit it. A lane may have any number of preferred runs. Runs that were stored before the field was added aren't preferred.
 - `preferred` is exactly `true` or `false`, and is `false` if it's left out. Anything else gets 400, which names the field, and changes nothing. That includes an empty value, a file, and sending the field twice.
-- An upload under a name that the district has used is a correction, even if it's a late retry of an earlier one. So a correction can also mend a wrong route, lane or date.
+- An upload under the name of a run on the same route is a correction, even if it's a late retry of an earlier one.
+- An upload that's bad in itself gets 400, even if its name is in use on another route.
 - A van's file is the CSV that README.md defines. If its first mark names the run's `start`, the run begins at that row, and any rows above are run-up, however far they go. Otherwise it begins at its first row.
 - A mark's name is case sensitive. Spaces and tabs around it are ignored, as in the other cells, so a point whose own name begins or ends with one can't be marked.
 - A file with two `reference_point` columns is refused, unless both are blank all the way down.

@@ -38,6 +38,9 @@ A1,1,4000,5000,measured,1.250,4.000,2026-06-01,june
 A1,1,5000,10000,gap,,,,
 ```
 
+## Correcting or moving a run
+A run's name is its own throughout the district. On the same route, an upload under that name is a correction, whatever its lane or date, and replaces the run. On any other route it gets 409 `name_in_use`, with a message that names the run's route, and nothing changes. To move a run to another route, withdraw it first.
+
 ## Preferring a run
 When a van drives a lane twice in a day, upload the better pass with `-F preferred=true`. It then shows over that date's runs that aren't preferred, whichever was uploaded last, and they still show where it measured nothing. **A run with a later date still wins,** preferred or not.
 
@@ -66,7 +69,7 @@ A van may drive on for up to 500 m past the end of the route, so long as part of
 |-|-|
 | `PUT /routes/:route` | Describes a route, or changes it and merges it again |
 | `GET /routes`, `GET /routes/:route`, `DELETE /routes/:route` | Lists, shows and deletes the district's routes |
-| `PUT /runs/:name` | Uploads a run, or replaces the one with that name. The reply's `replaced` says which. Its date can't be before 1970, or in the future |
+| `PUT /runs/:name` | Uploads a run, or replaces the one with that name on the same route. The reply's `replaced` says which. Its date can't be before 1970, or in the future |
 | `GET /routes/:route/runs`, `GET /runs/:name/file`, `DELETE /runs/:name` | Lists runs, downloads a file as it was sent, and withdraws a run |
 | `GET /runs/:name/marks` | A run's marks in the order driven, each with its `point`, `position_cm` and `drift_cm` on the route as it's now described. The upload's reply and the list of runs give their number, as `marks` |
 | `GET /routes/:route/lanes` | Each lane's `status` (`merged` or `merging`), and its measured and unmeasured length |
@@ -107,7 +110,8 @@ Each rule below holds for every input. The files that are named are in src/. No 
 
 **Saving** (run_api.stet, marks.stet, recordings.stet, merged.stet, merges.stet, state.stet)
 - A run is saved under its name, with the details, readings and marks that were read from its upload.
-- Its readings are read back as they were last saved, with nothing of a run that it replaced.
+- An upload never removes or changes a run on another route. Saving a run leaves every other run and its readings as they were, and no request replaces a run with one on another route.
+- A run's readings are read back as they were last saved, with nothing of a run that it replaced.
 - A lane's line is saved and read back just as its merge made it.
 - No request leaves a lane's old line in place after changing its route or its runs. Every lane has a line, or is waiting to be merged.
 - A merge is saved only if the lane's `revision` hasn't changed since it began. That each change gives the lane a new one is checked at run time.
@@ -138,6 +142,7 @@ Each rule below holds for every input. The files that are named are in src/. No 
 - src/main.tests covers finishing a merge after a crash or a disk fault, engineers who act at once, which merges go to the background, districts taking turns, dates in the future or before 1970, quotas and accounts. It also runs the server with and without one district's change, and compares every reply that an outsider gets.
 - src/marked_runs.tests covers marks through the running server, with their refusals, the lane's limit, and a point that's removed during an upload.
 - src/preferred_runs.tests covers preferred runs through the running server, with their corrections, refusals and dates.
+- src/reused_names.tests covers the refusal of a name that's in use on another route, even when two uploads race for it.
 - src/survey_file.tests covers reading a file and its marks, and skipping its empty rows.
 - test/upgrade.stet starts the built server on data that the last three versions wrote. That such data keeps its lines, and has no preferred run, is only tested.
 - test/restart.stet fills the built server's memory, and starts it again with the same limit.

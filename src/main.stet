@@ -16,6 +16,7 @@ import ./accounts
 import ./line_api
 import ./merges { Merges }
 import ./privacy
+import ./refusals
 import ./route_api
 import ./run_api
 import ./state { admin_role, database }
@@ -67,7 +68,7 @@ fn serve(file_quota: Size) {
         port,
         http_config,
         sign_in,
-        http.coded_errors,
+        refusals.respond,
         add_routes,
         store: database.upkeep(),
       )

@@ -379,10 +379,9 @@ test "nothing is left of a run once it's corrected, moved or withdrawn" with sce
     expect upload(ann, "new", Upload { file: file_of(["0,5,1,1"]) }).status() == 200
     expect outline(ann) == "0-500 new, 500-1000 old, 1000-2000 old, 2000-10000 gap"
 
-    expect ann.put("/routes/A2", short_route).status() == 204
-    expect upload(ann, "new", Upload { route: "A2", lane: "2" }).status() == 200
+    expect upload(ann, "new", Upload { lane: "2" }).status() == 200
     expect outline(ann) == "0-1000 old, 1000-2000 old, 2000-10000 gap"
-    expect outline(ann, "/routes/A2/lanes/2") == "0-1000 new, 1000-2000 new, 2000-10000 gap"
+    expect outline(ann, "/routes/A1/lanes/2") == "0-1000 new, 1000-2000 new, 2000-10000 gap"
 
     expect ann.delete("/runs/old").status() == 204
     expect outline(ann) == "0-10000 gap"

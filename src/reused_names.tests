@@ -39,7 +39,8 @@ test "a name that's in use on another route is refused, and nothing changes" wit
     expect upload(ann, "june", run_on("A1", 1)).status() == 200
     refused = upload(bob, "june", run_on("B2", 2))
     expect refused.status() == 409 and refused.text_at("error") == "name_in_use"
-    expect refused.text_at("message").contains("A1")
+    expect refused.text_at("message")
+      == "A run on the route A1 has this name. Choose another, or withdraw that run first."
     expect_june_with(ann, 1)
     expect run_count(ann, "B2") == 0 and outline(ann, "/routes/B2/lanes/1") == "0-2000 gap"
 

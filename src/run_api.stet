@@ -134,7 +134,10 @@ fn upload(caller: SignedIn<Text>, request: Request, name: Name, form: multipart.
       )
       if run.misfit(trace.reach(), route) is some(misfit) { fail misfit.refusal(surveyed.marks) }
 
-      replaced = state.runs.has(district.key(name))
+      earlier_route = state.runs.get(district.key(name))?.details.route
+      if earlier_route is some(other) and other != details.route { fail name_in_use(other) }
+
+      replaced = earlier_route is not none
       (
         Uploaded { run: RunView.of(name, run, run.beyond(trace.reach(), route)), replaced },
         state.put_run(edit tx, district.key(name), run, trace.recordings),
@@ -143,6 +146,14 @@ fn upload(caller: SignedIn<Text>, request: Request, name: Name, form: multipart.
   )
 
   http.json_of(if merges.start(pending) is :merged { 200 } else { 202 }, uploaded)
+}
+
+fn name_in_use(route: Str) -> error.Error {
+  error.with_sentence(
+    error.conflict(code: "name_in_use"),
+    `A run on the route {route} has this name. Choose another, or withdraw that run first.`,
+    [("route", route)],
+  )
 }
 
 fn read_details(form: multipart.Form, now: Moment) -> Details {
