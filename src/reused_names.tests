@@ -1,6 +1,6 @@
 // What happens when a district uses a run's name again, through the running server.
 import tasks
-import server/scenarios { TestClient }
+import server/scenarios { TestClient, kill, start }
 import ./main
 import ./scenes { Upload, engineer, file_of, line, outline, upload }
 
@@ -92,5 +92,29 @@ test "of two uploads of one name to different routes at once, just one is kept" 
     for at, status in statuses {
       expect run_count(ann, routes[at]) == if status == 200 { 1 } else { 0 }
     }
+  })
+}
+
+fn withdraw_june(client: TestClient, key: Str) -> Int {
+  client.with_header("Idempotency-Key", key).delete("/runs/june").status()
+}
+
+test "a repeated withdrawal leaves a newer run of that name alone" with scenarios {
+  (restarts, last_key) = (each(false, true), each(some("k2"), none))
+  with_colleagues((ann, bob) => {
+    expect upload(ann, "june", run_on("A1", 1)).status() == 200
+    expect withdraw_june(ann, "k1") == 204 and outline(ann) == "0-2000 gap"
+    expect upload(bob, "june", run_on("A1", 3)).status() == 200
+    if restarts {
+      kill()
+      start([])
+    }
+
+    expect withdraw_june(ann, "k1") == 204
+    expect_june_with(ann, 3)
+
+    sender = if last_key is some(key) { ann.with_header("Idempotency-Key", key) } else { ann }
+    expect sender.delete("/runs/june").status() == 204
+    expect outline(ann) == "0-2000 gap" and ann.get("/runs/june/file").status() == 404
   })
 }
