@@ -19,7 +19,10 @@ import ./privacy
 import ./refusals
 import ./route_api
 import ./run_api
-import ./state { admin_role, database }
+import ./state { State, admin_role, database }
+
+// A run is removed only in a `write`, which isn't run again for a repeated Idempotency-Key.
+claim before State.remove_run(_, _, _) inside saved_state.Database.write { true }
 
 // A line is saved in one change, and the most fragmented has 4,000,000 spans.
 const max_change_bytes = 256 << 20

@@ -9,6 +9,7 @@ type District = north | south
 type RouteName = a1 | a2
 type LaneName = left | right
 type RunName = red | green | blue
+type Key = k1 | k2
 type Point = low | middle | high
 type Short = Int where 0 <= it <= 5
 type Stray = Int where 5 <= it <= 20
@@ -65,9 +66,10 @@ data DrawnRun {
 
 type Action =
   | upload(District, RunName, DrawnRun)
-  | withdraw(District, RunName)
+  | withdraw(District, RunName, Key?)
   | describe(District, RouteName, Layout)
   | restart_an_hour_earlier
+  | let_two_days_pass
 
 type Actions = List<Action> where it.size <= 12
 
@@ -198,8 +200,24 @@ fn DrawnRun.as_upload(self, serial: Int) -> Upload {
 data KeptRun { name: RunName, drawn: DrawnRun, serial: Int }
 
 // One district's routes in the order of `RouteName.all`, and its runs in the order of their
-// uploads.
-data Model { layouts: List<Layout> = [Layout {}, Layout {}], runs: List<KeptRun> = [] }
+// uploads. `withdrawn` has the name that each key has withdrawn.
+data Model {
+  layouts: List<Layout> = [Layout {}, Layout {}],
+  runs: List<KeptRun> = [],
+  withdrawn: Map<Key, RunName> = Map(),
+}
+
+// Returns the reply's status. A key withdraws one run at most.
+fn Model.withdraw(edit self, name: RunName, key: Key?) -> Int {
+  if key is some(sent) and @withdrawn.get(sent) is some(earlier) {
+    return if earlier == name { 204 } else { 409 }
+  }
+
+  if not @runs.any(run => run.name == name) { return 404 }
+  @runs.retain(run => run.name != name)
+  if key is some(sent) { @withdrawn[sent] = name }
+  204
+}
 
 // `values` is the download's last five columns.
 data Stretch { start: Int, end: Int, values: Text }
@@ -351,12 +369,11 @@ fn compare_after_each(actions: [Action]) {
             model.runs.push(KeptRun { name, drawn, serial })
           }
         }
-        :withdraw(district, name) => {
-          edit model = models[Int(district)]
-          exists = model.runs.any(run => run.name == name)
-          reply = clients[Int(district)].delete("/runs/{name.name}")
-          expect reply.status() == if exists { 204 } else { 404 }
-          model.runs.retain(run => run.name != name)
+        :withdraw(district, name, key) => {
+          var client = clients[Int(district)]
+          if key is some(sent) { client = client.with_header("Idempotency-Key", sent.name) }
+          expect client.delete("/runs/{name.name}").status()
+            == models[Int(district)].withdraw(name, key)
         }
         :describe(district, route, layout) => {
           edit model = models[Int(district)]
@@ -369,6 +386,7 @@ fn compare_after_each(actions: [Action]) {
           move_clock(-1h)
           start([])
         }
+        :let_two_days_pass => move_clock(48h)
       }
 
       for at, client in clients {
@@ -406,10 +424,10 @@ test "they agree when runs overlap, tie and are corrected, and the clock goes ba
     :describe(:north, :a1, Layout { past_25: 0, past_12: 5 }),
     :upload(:north, :red, moved),
     :upload(:north, :red, DrawnRun { ..moved, route: :a1 }),
-    :withdraw(:north, :red),
+    :withdraw(:north, :red, none),
     :upload(:north, :red, moved),
     :describe(:north, :a2, Layout { drops_right: true }),
-    :withdraw(:north, :green),
+    :withdraw(:north, :green, none),
   ])
 }
 
@@ -519,6 +537,40 @@ test "they agree on overlapping passes, whichever are preferred" with scenarios 
     :upload(:north, :blue, third),
     :upload(:north, :red, DrawnRun { ..first, preferred: none }),
     :describe(:north, :a1, Layout { past_12: 0 }),
-    :withdraw(:north, :green),
+    :withdraw(:north, :green, none),
   ])
+}
+
+type Between = upload(RouteName) | withdraw(District, RunName, Key?) | restart | two_days
+type Betweens = List<Between> where it.size <= 5
+
+// Actions that are drawn freely seldom repeat a withdrawal once its name is in use again.
+test "they agree on a repeated withdrawal, whatever came between" (
+  between: Betweens,
+  route: RouteName,
+) with scenarios {
+  set_time_limit(2m)
+  run = DrawnRun {
+    route: :a1,
+    lane: :left,
+    is_reverse: false,
+    day: 2,
+    first_chainage: 0,
+    first: Step { skipped: 0, extra: 3 },
+  }
+
+  withdrawal = Action.withdraw(:north, :red, :k1)
+  var actions: List<Action> = [:upload(:north, :red, run), :upload(:south, :red, run), withdrawal]
+  for step in between {
+    actions.push(match step {
+      :upload(onto) => :upload(:north, :red, DrawnRun { ..run, route: onto })
+      :withdraw(district, name, key) => :withdraw(district, name, key)
+      :restart => :restart_an_hour_earlier
+      :two_days => :let_two_days_pass
+    })
+  }
+
+  actions.push(:upload(:north, :red, DrawnRun { ..run, route }))
+  actions.push(withdrawal)
+  compare_after_each(actions)
 }
