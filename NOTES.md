@@ -1,6 +1,7 @@
 # Notes
 
 ## Open questions about the spec
+- May a key be forgotten after some time? For now it never is. The ticket asks that a withdrawal treat its key as deleting a route does, and that kept a key for a day. But then a repeat on the next day removes a newer run, against rule 15. So every request that honors a key now keeps it for good, and an account's 100,000 keys are for its whole life, and not for a day. If the answer is yes, set `idempotency_key_ttl` in src/main.stet, and add that time to rule 15.
 - Should a preferred run also beat a run with a later date? For now it doesn't. The ticket says that a preferred run shows over one that isn't, and gives no exception. But SPEC.md and rule 3 say that the later date always wins, and the ticket doesn't name that rule: its reason and all its cases are about passes on one day. So rule 3 stands, and preference decides only between runs with the same date. If the answer is yes, those two have to change, and a preferred run would hide each newer survey that isn't preferred, until it's corrected or withdrawn.
 
 ## Rules that must always hold
@@ -18,6 +19,7 @@
 12. Preferring a run never changes which positions are measured and which are gaps.
 13. A lane with no preferred run has the line that it had before runs could be preferred.
 14. An upload never removes or changes a run on another route.
+15. Sending a withdrawal again with the same key never removes a second run.
 
 ## Other rules
 - Both directions merge into the lane that's named. To keep the two sides of a road apart, give their lanes different names, such as `L1` and `R1`.
@@ -25,6 +27,7 @@
 - A run is preferred just if the form of its latest upload had `preferred` as `true`, so a correction doesn't inherit it. A lane may have any number of preferred runs. Runs that were stored before the field was added aren't preferred.
 - `preferred` is exactly `true` or `false`, and is `false` if it's left out. Anything else gets 400, which names the field, and changes nothing. That includes an empty value, a file, and sending the field twice.
 - An upload under the name of a run on the same route is a correction, even if it's a late retry of an earlier one.
+- A request that was refused doesn't use up its key. So a withdrawal that got 404 removes a run if it's sent again once there is one.
 - An upload that's bad in itself gets 400, even if its name is in use on another route.
 - A van's file is the CSV that README.md defines. If its first mark names the run's `start`, the run begins at that row, and any rows above are run-up, however far they go. Otherwise it begins at its first row.
 - A mark's name is case sensitive. Spaces and tabs around it are ignored, as in the other cells, so a point whose own name begins or ends with one can't be marked.

@@ -81,6 +81,19 @@ A van may drive on for up to 500 m past the end of the route, so long as part of
 
 A change to lanes with over 10,000 readings in all gets 202, and is merged in the background, where districts take turns. Until it is, the lane's line and the route's CSV get 409 `merging`.
 
+### Sending a request again
+These requests honor an `Idempotency-Key` header, so a repeat with the same key changes nothing:
+
+| Request | What its repeat gets |
+|-|-|
+| `DELETE /runs/:name` | 204, or 202 while the lane is being merged. A newer run of that name stays |
+| `DELETE /routes/:route`, `DELETE /engineers/:id` | 204 |
+| `POST /engineers` | 409 `already_done` |
+
+A key belongs to the account that sent it, and is never forgotten, so use a new one for each request. Another of these requests under a used key gets 409 `key_reused`. An account can use 100,000 keys, and then a new one gets 429.
+
+Every other request ignores the key, and is done again. So a late retry of an upload is a correction, and one of `PUT /routes/:route` describes the route again.
+
 ## What's proved, and what's tested
 ### Proved
 Each rule below holds for every input. The files that are named are in src/. No proof covers these:
@@ -108,10 +121,11 @@ Each rule below holds for every input. The files that are named are in src/. No 
 - A section has the values of one reading that covers all of it, and that reading's run and date.
 - Where several runs measured, the latest date wins. On the same date a preferred run wins, and after that the one with the larger upload id. That a later upload gets a larger id is only tested.
 
-**Saving** (run_api.stet, marks.stet, recordings.stet, merged.stet, merges.stet, state.stet)
+**Saving** (main.stet, run_api.stet, marks.stet, recordings.stet, merged.stet, merges.stet, state.stet)
 - A run is saved under its name, with the details, readings and marks that were read from its upload.
 - An upload never removes or changes a run on another route. Saving a run leaves every other run and its readings as they were, and no request replaces a run with one on another route.
 - A run's readings are read back as they were last saved, with nothing of a run that it replaced.
+- A run is removed only by a request that honors `Idempotency-Key`. That its repeat then removes nothing, however much later it comes, is only tested.
 - A lane's line is saved and read back just as its merge made it.
 - No request leaves a lane's old line in place after changing its route or its runs. Every lane has a line, or is waiting to be merged.
 - A merge is saved only if the lane's `revision` hasn't changed since it began. That each change gives the lane a new one is checked at run time.
@@ -138,11 +152,11 @@ Each rule below holds for every input. The files that are named are in src/. No 
 - Every run fits its route and has no bad mark, and a district's routes and a lane's runs, readings and marks are within their limits.
 
 ### Only tested
-- src/model.tests compares every page, length, CSV row, mark, `beyond_cm` and `preferred` from the running server with a plain model, through generated uploads, corrections, withdrawals, changes to routes and power failures.
+- src/model.tests compares every page, length, CSV row, mark, `beyond_cm` and `preferred` from the running server with a plain model, through generated uploads, corrections, withdrawals and their repeats, changes to routes and power failures.
 - src/main.tests covers finishing a merge after a crash or a disk fault, engineers who act at once, which merges go to the background, districts taking turns, dates in the future or before 1970, quotas and accounts. It also runs the server with and without one district's change, and compares every reply that an outsider gets.
 - src/marked_runs.tests covers marks through the running server, with their refusals, the lane's limit, and a point that's removed during an upload.
 - src/preferred_runs.tests covers preferred runs through the running server, with their corrections, refusals and dates.
-- src/reused_names.tests covers the refusal of a name that's in use on another route, even when two uploads race for it.
+- src/reused_names.tests covers the refusal of a name that's in use on another route, even when two uploads race for it, and withdrawals that are repeated at once, after faults or years later.
 - src/survey_file.tests covers reading a file and its marks, and skipping its empty rows.
 - test/upgrade.stet starts the built server on data that the last three versions wrote. That such data keeps its lines, and has no preferred run, is only tested.
 - test/restart.stet fills the built server's memory, and starts it again with the same limit.

@@ -58,7 +58,9 @@ fn serve(file_quota: Size) {
   }
 
   files = attachments.Options { max_bytes_per_owner: file_quota }
-  store_options = saved_state.Options { max_change_bytes, files }
+
+  // If a withdrawal's key were forgotten, its repeat would remove a newer run of that name.
+  store_options = saved_state.Options { max_change_bytes, files, idempotency_key_ttl: forever }
 
   // Check the settings first, since opening the data may upgrade it, and that can't be undone.
   http_config.validate(host)

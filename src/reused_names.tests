@@ -1,8 +1,10 @@
 // What happens when a district uses a run's name again, through the running server.
 import tasks
-import server/scenarios { TestClient, kill, start }
+import server/scenarios { TestClient, kill, move_clock, set_disk_fault, start, wait }
 import ./main
-import ./scenes { Upload, engineer, file_of, line, outline, upload }
+import ./scenes {
+  Upload, engineer, file_of, is_merged_soon, large_file, line, log_in, long_route, outline, upload,
+}
 
 const route = `{"start_cm":0,"end_cm":2000,"lanes":["1","2"],"reference_points":{"west":0}}`
 
@@ -116,5 +118,93 @@ test "a repeated withdrawal leaves a newer run of that name alone" with scenario
     sender = if last_key is some(key) { ann.with_header("Idempotency-Key", key) } else { ann }
     expect sender.delete("/runs/june").status() == 204
     expect outline(ann) == "0-2000 gap" and ann.get("/runs/june/file").status() == 404
+  })
+}
+
+test "a withdrawal's key is still honored ten years later" with scenarios {
+  with_colleagues((ann, bob) => {
+    expect upload(ann, "june", run_on("A1", 1)).status() == 200 and withdraw_june(ann, "k1") == 204
+    expect upload(bob, "june", run_on("A1", 3)).status() == 200
+    move_clock(24h * 3_653)
+    wait(48h)  // so that the store's upkeep has run
+
+    again = log_in("ann")
+    expect withdraw_june(again, "k1") == 204
+    expect_june_with(again, 3)
+  })
+}
+
+test "whatever fails, a withdrawal that's retried removes one run, and its lane is merged"
+    with scenarios {
+  with_colleagues((ann, bob) => {
+    expect upload(ann, "june", run_on("A1", 1)).status() == 200
+    _ = simulate(() => ann.with_header("Idempotency-Key", "k1").delete("/runs/june"))
+
+    wait(2m)
+    expect withdraw_june(ann, "k1") == 204 and outline(ann) == "0-2000 gap"
+    expect upload(bob, "june", run_on("A1", 3)).status() == 200
+    expect withdraw_june(ann, "k1") == 204
+    expect_june_with(ann, 3)
+  })
+}
+
+test "two copies of a withdrawal that race an upload remove one run" with scenarios {
+  with_colleagues((ann, bob) => {
+    expect upload(ann, "june", run_on("A1", 1)).status() == 200
+    replies = simulate(only: [], () => tasks.map_index(3, at => if at == 1 {
+      upload(bob, "june", run_on("A1", 3))
+    } else {
+      ann.with_header("Idempotency-Key", "k1").delete("/runs/june")
+    }))
+
+    expect replies.all(reply => reply.status() is 200 | 202 | 204)
+    if replies[1].json_at("replaced") == "true" {
+      expect outline(ann) == "0-2000 gap"
+    } else {
+      expect_june_with(ann, 3)
+    }
+  })
+}
+
+test "a withdrawal from a large lane gets 202, as does its repeat until the lane is merged"
+    with scenarios {
+  with_colleagues((ann, _) => {
+    expect ann.put("/routes/A1", long_route).status() == 204
+    expect upload(ann, "june", run_on("A1", 1)).status() == 200
+    expect upload(ann, "may", Upload { date: "2026-05-01", file: large_file() }).status() == 202
+    expect is_merged_soon(ann)
+
+    set_disk_fault(:slow(1s))
+    expect tasks.map_index(2, _ => withdraw_june(ann, "k1")) == [202, 202]
+    wait(5s)  // which is well before the first retry
+    expect outline(ann, "/routes/A1/lanes/1?limit=1") == "0-1000 may"
+    expect withdraw_june(ann, "k1") == 204
+  })
+}
+
+test "deleting a route, and adding or removing an engineer, honor the key too" with scenarios {
+  with_colleagues((ann, _) => {
+    (keyed, admin) = (ann.with_header("Idempotency-Key", "k1"), log_in("admin"))
+    expect keyed.delete("/routes/A1").status() == 204
+    describe_routes(ann)
+    expect keyed.delete("/routes/A1").status() == 204 and ann.get("/routes/A1").status() == 200
+    expect keyed.delete("/runs/june").text_at("error") == "key_reused"
+
+    adder = admin.with_header("Idempotency-Key", "k1")
+    path = "/engineers/{scenes.add_engineer(adder, "cy", "north").text_at("id")}"
+    expect scenes.add_engineer(adder, "cy", "north").text_at("error") == "already_done"
+    for _ in 0..2 {
+      expect admin.with_header("Idempotency-Key", "k2").delete(path).status() == 204
+    }
+  })
+}
+
+test "a late retry of an upload is a correction, even with a key" with scenarios {
+  with_colleagues((ann, bob) => {
+    keyed = ann.with_header("Idempotency-Key", "k1")
+    expect upload(keyed, "june", run_on("A1", 1)).status() == 200
+    expect upload(bob, "june", run_on("A1", 3)).status() == 200
+    expect upload(keyed, "june", run_on("A1", 1)).json_at("replaced") == "true"
+    expect_june_with(ann, 1)
   })
 }

@@ -14,7 +14,7 @@ import ./names { Name }
 import ./replies
 import ./route { PointName }
 import ./run { Details, Footprint, Run }
-import ./state { database, State }
+import ./state { database, PendingMerge, State }
 import ./survey { Direction }
 import ./survey_file
 
@@ -198,12 +198,16 @@ fn download(caller: SignedIn<Text>, edit out: http.Stream, request: Request, nam
   attachments.send(request, database.upload_folder(), run.file, "text/csv", "{name}.csv", edit out)
 }
 
-fn withdraw(caller: SignedIn<Text>, name: Name) -> Response {
-  pending = database.change(caller, (state, tx) => {
+// A `write` can return only a response, so that carries the merges out of it. It's stored for a
+// repeat, which gets the same merges, and finds that they're done or still waiting.
+fn withdraw(caller: SignedIn<Text>, request: Request, name: Name) -> Response {
+  saved = database.write(request, caller, (state, tx) => {
     district = access.district_for(state, tx.user_id)
     _ = district.run(state, name)
-    state.remove_run(edit tx, district.key(name))
+    http.json_of(200, state.remove_run(edit tx, district.key(name)))
   })
 
+  body = saved.bytes() else panic("the response has no secret")
+  pending = json.decode<List<PendingMerge>>(body) catch _ { panic("it was written as that type") }
   merges.start(pending).response()
 }

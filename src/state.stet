@@ -1,4 +1,5 @@
 // The stored data, and the rules that every change to it has to follow.
+import json { Json }
 import server/saved_state { Tx }
 import server/store
 import ./marks { max_marks_on_lane }
@@ -29,6 +30,9 @@ fn lane_of(key: Key, run: Run) -> LaneKey { (key.0, run.details.route, run.detai
 
 // A lane gets a new revision whenever its runs or its route change.
 pub data PendingMerge { lane: LaneKey, revision: Text }
+
+// The store keeps this JSON with a withdrawal's key, so later versions have to read it too.
+pub PendingMerge is Json
 
 pub type State {
   pub engineers: store.Table<Text, Engineer> = store.Table(),  // by member id

@@ -57,7 +57,10 @@ fn Filling.restart_when_full(self) {
 
   // Once there's room, the last upload is merged too. The restart saves waiting for a retry.
   for number in 0..count / 4 {
-    _ = api.request("/runs/run{number}", web.Request { method: "DELETE" })
+    // Every other withdrawal has a key, which has to be stored though memory is full.
+    key = "k{number}"
+    headers: List<(Str, Str)> = if number % 2 == 0 { [("idempotency-key", key)] } else { [] }
+    _ = api.request("/runs/run{number}", web.Request { method: "DELETE", headers })
     _ = api.request("/routes/A{number}", web.Request { method: "DELETE" })
   }
 
