@@ -64,3 +64,86 @@ test "a route, a lane or a run has one ' just if it looks like a date or a numbe
     }
   })
 }
+
+const months: List<Text> = [
+  "january", "february", "march", "april", "may", "june", "july", "august", "september", "october",
+  "november", "december", "jan", "feb", "mar", "apr", "jun", "jul", "aug", "sep", "sept", "oct",
+  "nov", "dec",
+]
+
+// Some are nearly months, and the first three can make a number or a Bool.
+const other_words: List<Text> = [
+  "", "e", "true", "ma", "mars", "janu", "juni", "septe", "amay", "mayjune",
+]
+
+// What comes before or after a name's word.
+table Filler | text: Str {
+  nothing    | ""
+  digit      | "7"
+  year       | "2026"
+  zeros      | "00"
+  dash       | "-"
+  dot        | "."
+  underscore | "_"
+  letter     | "x"
+  month      | "may"
+}
+
+type Fillers = List<Filler> where it.size <= 2
+
+// Each bit of `capitals` is for one letter of the word.
+data DrawnName { before: Fillers, is_month: Bool, word: u8, capitals: u16, after: Fillers }
+
+fn DrawnName.spelled(self) -> Text {
+  words = if @is_month { months } else { other_words }
+  var name = @before.map(filler => filler.text).join("")
+  for at, letter in words[Int(@word) % words.size].bytes {
+    name.push_char(Char(if (@capitals >> at) & 1 == 1 { letter.upper_ascii() } else { letter }))
+  }
+
+  name.add(@after.map(filler => filler.text).join(""))
+  if name.is_empty() or "-._".has(name[0]) { "1{name}" } else { name }
+}
+
+// The ticket's rule, and otherwise what the csv library does with words.
+fn expected_cell(name: Str) -> Text {
+  stretches = name.bytes.chunks_by(byte => byte.is_letter()).filter(part => part[0].is_letter())
+  if name.bytes.any(byte => byte.is_digit())
+      and stretches.size == 1
+      and months.any(month => stretches[0].equals_no_case_ascii(month)) {
+    return "'{name}"
+  }
+
+  var sheet = csv.Writer.for_people(',', [:words])
+  sheet.write_row([name])
+  csv.rows(sheet.take_text(), ',')[0][0]
+}
+
+// A scene gets few runs, so each tries as many names as a route has lanes.
+test "any month with a number has its ', and no other name gains or loses one" (
+  drawn: [DrawnName; 32],
+) with scenarios {
+  with_engineer(ann => {
+    names = Set.of(drawn.map(each => each.spelled())).keys()
+    route = scenes.long_route.replace(`["1"]`, json.encode(names))
+    expect ann.put("/routes/A1", route).status() == 204
+    rows = csv.rows(ann.get("/routes/A1/condition.csv").body, ',')
+    expect rows[1..].map(row => row[1]) == names.map(name => expected_cell(name))
+  })
+}
+
+test "every spelling of a month is known, and each run in a lane is marked by its own name"
+    with scenarios {
+  with_engineer(ann => {
+    expect ann.put("/routes/A1", scenes.long_route).status() == 204
+    names = (months + other_words).map(word => "{word}26")
+    for at, name in names {
+      rows = ["0,1,,", "{at + 1},{at + 2},1,1"]
+      expect upload(ann, name, Upload { file: file_of([rows[0], rows[1]]) }).status() == 200
+    }
+
+    rows = csv.rows(ann.get("/routes/A1/condition.csv?status=measured").body, ',')
+    expect rows[1..].map(row => row[8])
+      == months.map(word => "'{word}26") + other_words.map(word => "{word}26")
+  })
+}
