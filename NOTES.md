@@ -20,6 +20,7 @@
 13. A lane with no preferred run has the line that it had before runs could be preferred.
 14. An upload never removes or changes a run on another route.
 15. Sending a withdrawal again with the same key never removes a second run.
+16. A name that looks like a month with a number always has its `'` in the download.
 
 ## Other rules
 - Both directions merge into the lane that's named. To keep the two sides of a road apart, give their lanes different names, such as `L1` and `R1`.
@@ -38,7 +39,6 @@
 - An upload with a bad mark gets 400, with the reason and the line of the first one. A bad row anywhere in the file is reported before a bad mark, and a bad mark before a run that doesn't fit.
 - Moving a point moves the leg that begins there, and the cut of the leg that ends there. A run's marks are shown against the route as it's now described, even while its lane is merging.
 - Districts are private: a route belongs to one, and only that district's engineers see or change it.
-- The download is for a spreadsheet. So a route, lane or run whose name would become a number or a date, such as `007`, `1-2` or `2026-06-01`, has a `'` before it.
 - A district has no share of memory of its own. Once memory is full, every district's uploads get 507, and lanes that are waiting stay `merging` until someone makes room.
 - A section or a gap includes its start, and stops just short of its end.
 - Each section comes from one reading. Neighbors with equal values aren't joined, and an older reading is cut where a newer one covers part of it.

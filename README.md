@@ -81,6 +81,9 @@ A van may drive on for up to 500 m past the end of the route, so long as part of
 
 A change to lanes with over 10,000 readings in all gets 202, and is merged in the background, where districts take turns. Until it is, the lane's line and the route's CSV get 409 `merging`.
 
+### Names in the download
+The download is for a spreadsheet. So a route, lane or run whose name would become a number or a date, such as `007`, `1-2` or `2026-06-01`, has a `'` before it. So does a name with a digit and just one stretch of letters, if that's a month, as in `MAR12`, `1-Jun` or `june-2026`. **Only English months are known:** a month's name, its first three letters, or `sept`, in any mix of cases. Pages and lists give names without the `'`.
+
 ### Sending a request again
 These requests honor an `Idempotency-Key` header, so a repeat with the same key changes nothing:
 
@@ -130,12 +133,13 @@ Each rule below holds for every input. The files that are named are in src/. No 
 - No request leaves a lane's old line in place after changing its route or its runs. Every lane has a line, or is waiting to be merged.
 - A merge is saved only if the lane's `revision` hasn't changed since it began. That each change gives the lane a new one is checked at run time.
 
-**Showing** (views.stet, replies.stet, marks.stet)
+**Showing** (views.stet, replies.stet, marks.stet, sheet_names.stet)
 - An engineer gets the route or the run that they name, if their district has it. That a run's file downloads as it was sent is only tested.
 - A run's marks are listed in order, each with its position and drift on the route as it's now described.
 - A page has the first of the sections and gaps that were asked for, with their values, run and date. While `revision` stays the same, following `next_cm` skips and repeats none.
 - The list of lanes has every lane. A merged lane's measured and unmeasured lengths are those of its whole line, and add up to the route's.
 - The download's rows are the sections and gaps that were asked for, in order, for every lane. It's refused only while a lane is being merged. Sending all of those rows is only tested.
+- In those rows, each route, lane or run that's found to look like a month with a number has one `'` before it. Any other name is as it was given, with one `'` at most. Finding which names look like a month or a number is only tested.
 
 **Keeping districts apart** (state.stet, run_api.stet, privacy.stet, replies.stet)
 - Only an admin changes who is in a district.
@@ -157,6 +161,7 @@ Each rule below holds for every input. The files that are named are in src/. No 
 - src/marked_runs.tests covers marks through the running server, with their refusals, the lane's limit, and a point that's removed during an upload.
 - src/preferred_runs.tests covers preferred runs through the running server, with their corrections, refusals and dates.
 - src/reused_names.tests covers the refusal of a name that's in use on another route, even when two uploads race for it, and withdrawals that are repeated at once, after faults or years later.
+- src/sheet_names.tests covers which names get a `'`, with every spelling of a month and with generated names.
 - src/survey_file.tests covers reading a file and its marks, and skipping its empty rows.
 - test/upgrade.stet starts the built server on data that the last three versions wrote. That such data keeps its lines, and has no preferred run, is only tested.
 - test/restart.stet fills the built server's memory, and starts it again with the same limit.

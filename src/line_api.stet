@@ -53,11 +53,12 @@ fn download(
   lines = database.read(request, state => replies.lines(state, caller.id, route))
   name = if wanted.status is some(status) { "{route}-{status}.csv" } else { "{route}.csv" }
   out.send_with(http.bytes(200, sheets.content_type, []).as_attachment(name), body => {
-    var sheet = csv.Writer.for_people(',')
+    // The rows' names have their ' already, and a writer for people would add another.
+    var sheet = csv.Writer.for_programs(',')
     sheet.write_header<SheetRow>()
     body.add(byte_order_mark)
-    for batch in batches_of(lines) {
-      for row in batch.rows(route, wanted.status) {
+    for batch in batches_of(route, lines) {
+      for row in batch.rows(wanted.status) {
         sheet.write_record(row) catch _ { panic("a SheetRow fits its own header") }
       }
 

@@ -1,5 +1,4 @@
-// How names are written in the download, through the running server.
-import csv
+// How names are written in the download, mostly through the running server.
 import json
 import server/scenarios { TestClient }
 import ./main
@@ -71,7 +70,7 @@ const months: List<Text> = [
   "nov", "dec",
 ]
 
-// Some are nearly months, and the first three can make a number or a Bool.
+// Some are nearly months. The first three can make a number or a Bool, which has its ' too.
 const other_words: List<Text> = [
   "", "e", "true", "ma", "mars", "janu", "juni", "septe", "amay", "mayjune",
 ]
@@ -119,6 +118,10 @@ fn expected_cell(name: Str) -> Text {
   csv.rows(sheet.take_text(), ',')[0][0]
 }
 
+test "a drawn name's cell follows that rule" (drawn: DrawnName) {
+  expect cell_for(drawn.spelled()) == expected_cell(drawn.spelled())
+}
+
 // A scene gets few runs, so each tries as many names as a route has lanes.
 test "any month with a number has its ', and no other name gains or loses one" (
   drawn: [DrawnName; 32],
@@ -144,6 +147,7 @@ test "every spelling of a month is known, and each run in a lane is marked by it
 
     rows = csv.rows(ann.get("/routes/A1/condition.csv?status=measured").body, ',')
     expect rows[1..].map(row => row[8])
-      == months.map(word => "'{word}26") + other_words.map(word => "{word}26")
+      == months.map(word => "'{word}26")
+        + other_words.map(word => if word == "e" { "'e26" } else { "{word}26" })
   })
 }

@@ -5,8 +5,9 @@ import json { Json }
 import time { Date }
 import server/http
 import ./line { Span, is_in_order, tiles }
-import ./merged { Heading, Merged, Piece, joined }
+import ./merged { Heading, Merged, Piece, Source, joined }
 import ./names { Name }
+import ./sheet_names { cell_for }
 import ./survey { Position, Roughness, Rutting }
 
 pub type Status = measured | gap
@@ -190,8 +191,14 @@ pub data SheetRow is csv.Csv { route: Str, lane: Str, span: format.Flat<SpanView
 // A lane's name, and its line.
 pub type LaneLine = (Name, Merged)
 
-// A download can be millions of rows, so they're made and sent a piece of a line at a time.
-pub data Batch { lane: Text, heading: Frozen<Heading>, piece: Piece }
+// A download can be millions of rows, so they're made and sent a piece of a line at a time. A
+// batch's names are already as their cells have them.
+pub data Batch { route: Text, lane: Text, heading: Frozen<Heading>, piece: Piece }
+
+fn with_cells(heading: Heading) -> Heading {
+  sources = heading.sources.map(source => Source { run: cell_for(source.run), date: source.date })
+  Heading { revision: heading.revision, sources }
+}
 
 spec fn rows_for(
   route: Str,
@@ -205,53 +212,54 @@ spec fn rows_for(
     .map(span => SheetRow { route, lane, span: format.Flat(view_of(heading, span)) })
 }
 
-spec fn rows_in(batches: [Batch], route: Str, status: Status?) -> [SheetRow] {
-  batches.flat_map(batch => rows_for(route, batch.lane, batch.heading, batch.piece, status))
+spec fn rows_in(batches: [Batch], status: Status?) -> [SheetRow] {
+  batches.flat_map(batch => rows_for(batch.route, batch.lane, batch.heading, batch.piece, status))
 }
 
 // A row for each span that was asked for, in order, one lane after another.
 spec fn whole_sheet(lines: [LaneLine], route: Str, status: Status?) -> [SheetRow] {
   lines.flat_map(
-    ((lane, merged)) => rows_for(route, lane, merged.heading, joined(merged.pieces), status)
+    ((lane, merged)) => rows_for(
+      cell_for(route),
+      cell_for(lane),
+      with_cells(merged.heading),
+      joined(merged.pieces),
+      status,
+    )
   )
 }
 
-pub fn batches_of(lines: [LaneLine]) -> List<Batch> {
-  claim every route: Text {
-    every status: Status? {
-      rows_in(result, route, status) == whole_sheet(lines, route, status)
-    }
-  }
+pub fn batches_of(route: Str, lines: [LaneLine]) -> List<Batch> {
+  claim every status: Status? { rows_in(result, status) == whole_sheet(lines, route, status) }
 
+  route_cell = cell_for(route)
   var batches = List<Batch>()
   for done, (lane, merged) in lines {
-    invariant every route: Text {
-      every status: Status? {
-        rows_in(batches, route, status) == whole_sheet(lines[..done], route, status)
-      }
+    invariant every status: Status? {
+      rows_in(batches, status) == whole_sheet(lines[..done], route, status)
     }
 
-    heading = Frozen.of(merged.heading)
+    (lane_cell, heading) = (cell_for(lane), Frozen.of(with_cells(merged.heading)))
     for number, piece in merged.pieces {
-      invariant every route: Text {
-        every status: Status? {
-          rows_in(batches, route, status)
-            == whole_sheet(lines[..done], route, status)
-              + rows_for(route, lane, heading, joined(merged.pieces[..number]), status)
-        }
+      invariant every status: Status? {
+        rows_in(batches, status)
+          == whole_sheet(lines[..done], route, status)
+            + rows_for(route_cell, lane_cell, heading, joined(merged.pieces[..number]), status)
       }
 
-      batches.push(Batch { lane, heading, piece })
+      batches.push(Batch { route: route_cell, lane: lane_cell, heading, piece })
     }
   }
 
   batches
 }
 
-pub fn Batch.rows(self, route: Str, status: Status?) -> List<SheetRow> {
-  claim result == rows_for(route, @lane, @heading, @piece, status)
+pub fn Batch.rows(self, status: Status?) -> List<SheetRow> {
+  claim result == rows_for(@route, @lane, @heading, @piece, status)
 
-  @piece
-    .filter(span => is_wanted(span, status))
-    .map(span => SheetRow { route, lane: @lane, span: format.Flat(SpanView.of(@heading, span)) })
+  @piece.filter(span => is_wanted(span, status)).map(span => SheetRow {
+    route: @route,
+    lane: @lane,
+    span: format.Flat(SpanView.of(@heading, span)),
+  })
 }
