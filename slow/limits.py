@@ -11,6 +11,7 @@ import tempfile
 import time
 import urllib.error
 import urllib.request
+from concurrent.futures import ThreadPoolExecutor
 
 PROGRAM, PORT = sys.argv[1:]
 LONGEST_CM = 200_000_000
@@ -193,6 +194,32 @@ def most_file_bytes():
     must(upload_padded("other-district", 100), 200)
 
 
+def most_files():
+    """A district's 100,000 runs, which are spread so that no lane has many."""
+    join("ed", "middle")
+    lanes = [str(number) for number in range(1, 33)]
+    for route in range(100):
+        define(f"small-{route}", lanes, {"west": 0})
+
+    def upload_small(number):
+        return upload(f"small-{number}", f"small-{number % 100}", lanes[number // 100 % 32], "west", [(0, 1_000)])
+
+    with ThreadPoolExecutor(16) as senders:
+        timed("100,000 runs", lambda: [must(reply, 200) for reply in senders.map(upload_small, range(100_000))])
+    refusal = json.loads(must(upload_small(100_000), 403))
+    assert refusal["error"] == "over_quota" and "Withdraw" in refusal["message"], refusal
+    must(upload_small(0), 200)
+
+    log_in("ann")
+    define("small-0", lanes, {"west": 0})
+    must(upload_small(100_000), 200)
+
+    log_in("ed")
+    must(call("DELETE", "/runs/small-1"), 204)
+    must(upload_small(100_000), 200)
+    log_in("ann")
+
+
 def most_spans_on_a_route():
     """A district's whole quota on one route, so that a download of its gaps skips 54 million sections."""
     join("cy", "east")
@@ -219,8 +246,8 @@ with tempfile.TemporaryDirectory() as folder:
     try:
         join("ann", "north")
         for case in (
-            most_file_bytes, most_rows_in_a_file, latest_stop, most_marks_on_a_route, most_lanes, most_spans,
-            most_spans_on_a_route,
+            most_file_bytes, most_files, most_rows_in_a_file, latest_stop, most_marks_on_a_route, most_lanes,
+            most_spans, most_spans_on_a_route,
         ):
             case()
 

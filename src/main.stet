@@ -27,7 +27,11 @@ claim before State.remove_run(_, _, _) inside saved_state.Database.write { true 
 // A line is saved in one change, and the most fragmented has 4,000,000 spans.
 const max_change_bytes = 256 << 20
 
-const file_bytes_per_district = 1 << 30
+// The uploaded files that each district may keep.
+const room_for_files = attachments.Options {
+  max_bytes_per_owner: 1 << 30,
+  max_files_per_owner: 100_000,
+}
 
 fn add_routes(edit router: http.Router<Text>) {
   accounts.add_routes(edit router)
@@ -44,10 +48,9 @@ fn sign_in(request: http.SignInRequest) -> auth.SignIn<Text> {
     .limit_by_tenant(member_id => database.state().district_of(member_id) else "")
 }
 
-fn main() { serve(file_bytes_per_district) }
+fn main() { serve(room_for_files) }
 
-// `file_quota` is the bytes of uploaded files that each district may keep.
-fn serve(file_quota: Size) {
+fn serve(files: attachments.Options) {
   system.private_file_modes()  // so that this machine's other users can't read what it saves
   host = settings.host("HOST") else "127.0.0.1"
   port = settings.port("PORT") else 8080
@@ -56,8 +59,6 @@ fn serve(file_quota: Size) {
     staff_role: admin_role,
     logged_params: ["id", "route", "name"],
   }
-
-  files = attachments.Options { max_bytes_per_owner: file_quota }
 
   // If a withdrawal's key were forgotten, its repeat would remove a newer run of that name.
   store_options = saved_state.Options { max_change_bytes, files, idempotency_key_ttl: forever }

@@ -153,10 +153,11 @@ test "a run's file is kept as it was sent, until it's corrected or withdrawn" wi
 }
 
 // slow/limits.py fills this much, which is too much for a scene.
-expect file_bytes_per_district == 1_073_741_824
+expect room_for_files.max_bytes_per_owner == 1_073_741_824
+  and room_for_files.max_files_per_owner == 100_000
 
 fn serve_with_room_for_two_files() -> u8 {
-  serve(2 * Upload {}.file.size) catch _ { return 1 }
+  serve(attachments.Options { max_bytes_per_owner: 2 * Upload {}.file.size }) catch _ { return 1 }
   0
 }
 
@@ -175,6 +176,31 @@ test "a district's engineers share its room for files, and use none of another's
     expect upload(ann, "june", Upload { file: file_of(["0,10,3,3", "10,20,4,4"]) }).status() == 200
     expect ann.delete("/runs/july").status() == 204
     expect upload(cy, "august", Upload {}).status() == 200
+  })
+}
+
+fn serve_with_little_room() -> u8 {
+  serve(attachments.Options { max_bytes_per_owner: 500, max_files_per_owner: 3 }) catch _ {
+    return 1
+  }
+
+  0
+}
+
+test "a district that has all the files that it may is told so" with scenarios {
+  scenarios.run(serve_with_little_room, settings: scenes.server_settings, () => {
+    (ann, bo) = (engineer_with_route(), engineer("bo", "south"))
+    for name in ["may", "june", "july"] { expect upload(ann, name, Upload {}).status() == 200 }
+    refused = upload(ann, "august", Upload {})
+    expect refused.status() == 403 and refused.text_at("error") == "over_quota"
+    expect refused.text_at("message")
+      == "Your district has no room for this file. Withdraw an old run."
+
+    expect upload(ann, "june", Upload {}).json_at("replaced") == "true"
+    expect bo.put("/routes/A1", short_route).status() == 204
+    expect upload(bo, "august", Upload {}).status() == 200
+    expect ann.delete("/runs/may").status() == 204
+    expect upload(ann, "august", Upload {}).status() == 200
   })
 }
 
