@@ -204,6 +204,41 @@ test "a district that has all the files that it may is told so" with scenarios {
   })
 }
 
+type RunNumber = Int where 0 <= it <= 4
+type FileBytes = Int where 60 <= it <= 510
+type FileStep = upload(RunNumber, FileBytes) | withdraw(RunNumber)
+
+// The district starts with all three of its files, so that the steps meet both limits.
+test "an upload is refused, in plain words, just if its district would have too much" (
+  steps: [FileStep; 12],
+) with scenarios {
+  scenarios.run(serve_with_little_room, settings: scenes.server_settings, () => {
+    ann = engineer_with_route()
+    var sizes = Map<Int, Int>()
+    for step in List.filled_by(3, number => FileStep.upload(number, 100)) + steps {
+      match step {
+        :upload(number, size) => {
+          file = "from_m,to_m,roughness_iri,rutting_mm,notes\n0,10,1,1,".pad_end(size, 'x')
+          reply = upload(ann, "run{number}", Upload { file })
+          var after = copy sizes
+          after[number] = size
+          if after.size <= 3 and after.values().sum() <= 500 {
+            expect reply.status() == 200
+            sizes = after
+          } else {
+            expect reply.status() == 403 and reply.text_at("error") == "over_quota"
+            expect reply.text_at("message").contains("Withdraw an old run")
+          }
+        }
+        :withdraw(number) => {
+          expected = if sizes.swap_remove(number) is none { 404 } else { 204 }
+          expect ann.delete("/runs/run{number}").status() == expected
+        }
+      }
+    }
+  })
+}
+
 test "a bad correction is refused, and leaves the earlier run alone" with scenarios {
   with_server(() => {
     ann = engineer_with_route()
