@@ -53,7 +53,7 @@
 - A route can't be deleted while it has runs, or changed so that one would lose its lane or its start, have a bad mark, or no longer fit. Both get 409.
 - A merge that fails, as on a full disk, is logged and tried again every 30 s. Its lane is `merging` until then.
 - A run's file is read once, as it's uploaded. It's kept for download, and later merges use the readings and marks that were saved with it. A download that starts just as the run is corrected may get 503, and can be tried again.
-- An upload that would take its district past its room for files gets 403 `over_quota`. The file that a correction replaces doesn't count.
+- An upload that would take its district past its room for files, in number or in bytes, gets 403 `over_quota`, with a message that says to withdraw a run. The file that a correction replaces doesn't count.
 - An admin sees no surveys. A removed engineer's runs stay with the district.
 - The name of a district, route, lane or run is 1 to 64 ASCII letters, digits and `-_.`, begins with a letter or a digit, and is case sensitive.
 - Limits: an upload is 32 MiB, with 1,000 columns. A route's description is 256 KiB, which is about 11,000 reference points, whose names are 64 bytes. A route is 2,000 km long with 32 lanes, and positions and chainage are within 10,000 km of zero. A lane has 1,000 runs, 2,000,000 readings and 50,000 marks. A district has 10,000 routes, and 100,000 files of 1 GiB in all.

@@ -143,7 +143,9 @@ fn upload(caller: SignedIn<Text>, request: Request, name: Name, form: multipart.
         state.put_run(edit tx, district.key(name), run, trace.recordings),
       )
     },
-  )
+  ) catch failure {
+    fail as_district_limit(failure)
+  }
 
   http.json_of(if merges.start(pending) is :merged { 200 } else { 202 }, uploaded)
 }
@@ -153,6 +155,17 @@ fn name_in_use(route: Str) -> error.Error {
     error.conflict(code: "name_in_use"),
     `A run on the route {route} has this name. Choose another, or withdraw that run first.`,
     [("route", route)],
+  )
+}
+
+// The library has only a code for each limit on a district's files, and reports the one on their
+// number as if the server were full.
+fn as_district_limit(take failure: error.Error) -> error.Error {
+  if failure.client_code() is not "over_quota" | "too_many_files" { return failure }
+
+  error.forbidden(
+    "Your district has no room for this file. Withdraw an old run.",
+    code: "over_quota",
   )
 }
 
