@@ -12,6 +12,7 @@ import time
 import urllib.error
 import urllib.request
 from concurrent.futures import ThreadPoolExecutor
+from contextlib import contextmanager
 
 PROGRAM, PORT = sys.argv[1:]
 LONGEST_CM = 200_000_000
@@ -38,6 +39,7 @@ def must(reply, *statuses):
 
 def log_in(name):
     global token
+    token = ""
     token = json.loads(must(call("POST", "/login", {"name": name, "password": "a long secret"}), 200))["token"]
 
 
@@ -234,12 +236,44 @@ def most_spans_on_a_route():
     log_in("ann")
 
 
-def start(data):
-    settings = {"PORT": PORT, "DATA": data, "ADMIN_NAME": "admin", "ADMIN_PASSWORD": "a long secret"}
-    server = subprocess.Popen([PROGRAM], env=os.environ | settings, stdout=subprocess.PIPE)
+def start(data, log=None, **settings):
+    settings |= {"PORT": PORT, "DATA": data, "ADMIN_NAME": "admin", "ADMIN_PASSWORD": "a long secret"}
+    server = subprocess.Popen([PROGRAM], env=os.environ | settings, stdout=subprocess.PIPE, stderr=log)
     assert server.stdout.readline(), "the server didn't start"
     return server
 
+
+def advised_mb(lane_km):
+    """What README.md says to give the server for this much surveyed lane."""
+    return 2 * 5 * lane_km // 1_000
+
+
+@contextmanager
+def advised_memory(lane_km):
+    """Runs a new server with that memory. No merge may fail on it, even if a retry would then work."""
+    with tempfile.TemporaryDirectory() as folder, tempfile.TemporaryFile() as log:
+        server = start(folder, log, STET_MEMORY=f"{advised_mb(lane_km)}M")
+        try:
+            join("ann", "north")
+            yield
+        finally:
+            server.kill()
+            server.wait()
+        log.seek(0)
+        failures = [line for line in log if b"a merge failed" in line or b"task stopped" in line]
+        assert not failures, failures
+
+
+def ten_full_passes():
+    with advised_memory(2_000):
+        define("A1", ["1"], {"west": 0})
+        for number in range(10):
+            intervals = ((at, at + 1_000) for at in range(0, LONGEST_CM, 1_000))
+            must(upload(f"pass-{number}", "A1", "1", "west", intervals), 202)
+        check("A1", LONGEST_CM, 200_000)
+
+
+ten_full_passes()
 
 with tempfile.TemporaryDirectory() as folder:
     server = start(folder)
