@@ -16,6 +16,7 @@ from contextlib import contextmanager
 
 PROGRAM, PORT = sys.argv[1:]
 LONGEST_CM = 200_000_000
+HEADER = "from_m,to_m,roughness_iri,rutting_mm\n"
 token = ""
 
 
@@ -273,7 +274,34 @@ def ten_full_passes():
         check("A1", LONGEST_CM, 200_000)
 
 
+def largest_merges(full_routes):
+    """Both workers merge a lane with the most readings and spans, beside routes of 32 full lanes."""
+    with advised_memory(2_000 * (2 + 32 * full_routes)):
+        lanes = [str(number) for number in range(1, 33)]
+        contents = HEADER + "".join(f"{at},{at + 10},1,1\n" for at in range(0, 2_000_000, 10))
+        for route in (f"full-{number}" for number in range(full_routes)):
+            define(route, lanes, {"west": 0})
+            for lane in lanes:
+                must(upload_file(f"{route}-{lane}", route, lane, "west", contents), 202)
+            merged_lanes(route)
+
+        # Each reading has a gap on both sides. The older run's spans are just over a power of two,
+        # where a list that grows wastes the most.
+        define("sparse", ["1", "2"], {"west": 1, "middle": 104_860_001})
+        for point, readings in ("west", 1_048_600), ("middle", 951_400):
+            contents = HEADER + "".join(f"{at},{at}.5,99.999,999.99\n" for at in range(readings))
+            for lane in "1", "2":
+                must(upload_file(f"{point}-{lane}", "sparse", lane, point, contents), 202)
+        for _ in range(3):
+            assert [lane["measured_cm"] for lane in merged_lanes("sparse")] == [LONGEST_CM // 2] * 2
+            must(call("POST", "/routes/sparse/merge", b""), 202)
+        timed(f"largest merges, beside {full_routes} full routes", lambda: merged_lanes("sparse"))
+        must(call("GET", "/routes/sparse/condition.csv?status=gap"), 200)
+
+
 ten_full_passes()
+largest_merges(0)
+largest_merges(6)
 
 with tempfile.TemporaryDirectory() as folder:
     server = start(folder)
