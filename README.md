@@ -7,7 +7,13 @@ An HTTP service that maps survey vans' runs, in either direction, onto a route's
     stet build
     ADMIN_NAME=admin ADMIN_PASSWORD='a long secret' tmp/main
 
-It listens on `HOST` (127.0.0.1) and `PORT` (8080), and keeps its data in the folder `DATA` (data). Merged lines stay in memory, at about 5 MB for each 1,000 km of surveyed lane, so give it twice what they'll take. A district has no share of its own, so one district can fill the server for all: its limits allow 3 GB or more of lines, about 5 GB of marks, and 17 GB of reference points. A real network is far below those sizes.
+It listens on `HOST` (127.0.0.1) and `PORT` (8080), and keeps its data in the folder `DATA` (data).
+
+**Set `STET_MEMORY` to 2,000 MB, plus 10 MB for each 1,000 km of surveyed lane.** For one lane of 2,000 km, that's `STET_MEMORY=2020M`. Without the setting, it may use all of the machine's or the container's memory.
+
+The 2,000 MB is for merging. Two large merges run at once, and the two largest that the limits allow were measured at about 1,100 MB together. The rest is twice what the merged lines take, since they stay in memory. That's with a section every 10 m, so count a lane whose sections and gaps average 1 m as ten times its length.
+
+A district has no share of its own, so one district can fill the server for all: its limits allow 3 GB or more of lines, about 5 GB of marks, and 17 GB of reference points. A real network is far below those sizes.
 
 Data from earlier versions opens as it is, and none of its runs is preferred. Runs from before marks were read have none until they're uploaded again. Those versions refuse it once this version has saved a run, so going back needs a backup.
 
@@ -165,4 +171,4 @@ Each rule below holds for every input. The files that are named are in src/. No 
 - src/survey_file.tests covers reading a file and its marks, and skipping its empty rows.
 - test/upgrade.stet starts the built server on data that the last three versions wrote. That such data keeps its lines, and has no preferred run, is only tested.
 - test/restart.stet fills the built server's memory, and starts it again with the same limit.
-- test/run.stet takes the longest route and a file of nearly 32 MiB through the built server. `slow/limits.py tmp/main 8081` tries the other limits, in two or three minutes, with 4 GB of memory and 8 GB of disk.
+- test/run.stet takes the longest route and a file of nearly 32 MiB through the built server. `slow/limits.py tmp/main 8081` tries the other limits, in about five minutes, with 4 GB of memory and 8 GB of disk. It also runs ten full passes and the largest merges on the memory that's advised above.

@@ -5,6 +5,7 @@ Usage: slow/limits.py PROGRAM PORT
 """
 import json
 import os
+import re
 import subprocess
 import sys
 import tempfile
@@ -13,6 +14,7 @@ import urllib.error
 import urllib.request
 from concurrent.futures import ThreadPoolExecutor
 from contextlib import contextmanager
+from pathlib import Path
 
 PROGRAM, PORT = sys.argv[1:]
 LONGEST_CM = 200_000_000
@@ -246,7 +248,9 @@ def start(data, log=None, **settings):
 
 def advised_mb(lane_km):
     """What README.md says to give the server for this much surveyed lane."""
-    return 2 * 5 * lane_km // 1_000
+    readme = (Path(__file__).parent.parent / "README.md").read_text()
+    rule = re.search(r"`STET_MEMORY` to ([\d,]+) MB, plus (\d+) MB for each 1,000 km", readme)
+    return int(rule[1].replace(",", "")) + int(rule[2]) * lane_km // 1_000
 
 
 @contextmanager
