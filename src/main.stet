@@ -56,6 +56,9 @@ fn serve(files: attachments.Options) {
   port = settings.port("PORT") else 8080
   http_config = http.Config {
     max_body: 65_536,
+    // While the store rewrites its log, any change may have to copy the lines that large merges
+    // have just saved, which can take longer than the usual 250 ms.
+    cpu: 2s,
     staff_role: admin_role,
     logged_params: ["id", "route", "name"],
   }
