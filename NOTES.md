@@ -2,7 +2,6 @@
 
 ## Open questions about the spec
 - May a key be forgotten after some time? For now it never is. The ticket asks that a withdrawal treat its key as deleting a route does, and that kept a key for a day. But then a repeat on the next day removes a newer run, against rule 15. So every request that honors a key now keeps it for good, and an account's 100,000 keys are for its whole life, and not for a day. If the answer is yes, set `idempotency_key_ttl` in src/main.stet, and add that time to rule 15.
-- Should a preferred run also beat a run with a later date? For now it doesn't. The ticket says that a preferred run shows over one that isn't, and gives no exception. But SPEC.md and rule 3 say that the later date always wins, and the ticket doesn't name that rule: its reason and all its cases are about passes on one day. So rule 3 stands, and preference decides only between runs with the same date. If the answer is yes, those two have to change, and a preferred run would hide each newer survey that isn't preferred, until it's corrected or withdrawn.
 
 ## Rules that must always hold
 1. A lane's merged sections never overlap, and are sorted by position.
@@ -27,10 +26,12 @@
 - On equal dates a preferred run wins over one that isn't, wherever both measured. Between two that are both preferred, or two that aren't, the last upload wins. A correction counts as a new upload.
 - A run is preferred just if the form of its latest upload had `preferred` as `true`, so a correction doesn't inherit it. A lane may have any number of preferred runs. Runs that were stored before the field was added aren't preferred.
 - `preferred` is exactly `true` or `false`, and is `false` if it's left out. Anything else gets 400, which names the field, and changes nothing. That includes an empty value, a file, and sending the field twice.
-- An upload under the name of a run on the same route is a correction, even if it's a late retry of an earlier one.
+- An upload under the name of a run on the same route is a correction, even if it's a late retry of an earlier one, and even with the same `Idempotency-Key`.
 - A request that was refused doesn't use up its key. So a withdrawal that got 404 removes a run if it's sent again once there is one.
 - An upload that's bad in itself gets 400, even if its name is in use on another route.
 - A van's file is the CSV that README.md defines. If its first mark names the run's `start`, the run begins at that row, and any rows above are run-up, however far they go. Otherwise it begins at its first row.
+- A form's unknown fields are ignored, as a file's unknown columns are, even if they're misspellings of known ones.
+- A quoted cell may hold line endings. So whatever lies between two ditto marks (`"`) is one cell, even if it looks like rows.
 - A mark's name is case sensitive. Spaces and tabs around it are ignored, as in the other cells, so a point whose own name begins or ends with one can't be marked.
 - A file with two `reference_point` columns is refused, unless both are blank all the way down.
 - A leg goes from where the run begins, or from a mark, to the next mark or the end of the file. Its readings are never stretched or shrunk. Whatever lies past the next mark's point is left out of the merged line, even where the next leg measured nothing, and a reading that straddles the point is cut there.
@@ -40,6 +41,8 @@
 - Moving a point moves the leg that begins there, and the cut of the leg that ends there. A run's marks are shown against the route as it's now described, even while its lane is merging.
 - Districts are private: a route belongs to one, and only that district's engineers see or change it.
 - A district has no share of memory of its own. Once memory is full, every district's uploads get 507, and lanes that are waiting stay `merging` until someone makes room.
+- A change to a route with very many runs and reference points may make other districts' changes wait for some seconds.
+- Damaged storage is restored from a backup. No request mends it.
 - A section or a gap includes its start, and stops just short of its end.
 - Each section comes from one reading. Neighbors with equal values aren't joined, and an older reading is cut where a newer one covers part of it.
 - An older survey shows wherever a newer one measured nothing, and so does one that isn't preferred wherever a preferred one measured nothing.

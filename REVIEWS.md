@@ -1,5 +1,7 @@
 # Reviews
 
+Each review describes the program as it was then. Both bugs have since been fixed, as have points 2, 6 and 7. The owner settled the other points as they were built, and NOTES.md has those rules.
+
 ## 2027-01-07, at b953b54
 One small bug was found. No merged line was wrong, no district saw another's data, and no crash lost an upload.
 
@@ -10,7 +12,7 @@ One small bug was found. No merged line was wrong, no district saw another's dat
 
 ### For the owner to decide
 These look deliberate, or are left open, but could hurt a user. Each was tried.
-1. **Should a preferred run beat a later date?** In the ticket's case 1, date `back` 2026-06-02, and it hides the preferred `out` wherever both measured. SPEC.md asks for that, but the ticket gives no exception for dates. It's the open question in NOTES.md.
+1. **A later date beats a preferred run,** as SPEC.md asks. The owner has settled that.
 2. **Should reusing a run's name on another route be refused?** One engineer uploads `june` to A1, and a colleague uploads their own `june` to B2. The first run is gone, and A1 is one gap. The only sign is `"replaced": true`, in the colleague's reply.
 3. **Should a late retry undo a correction?** Upload a run, correct it, and send the first request again. The wrong values are back, even if both copies have the same `Idempotency-Key`.
 4. **Should a misspelled name be refused?** `Preferred=true` and `prefered=true` get 200, and the run isn't preferred. A column headed `reference point` is ignored, so the run is placed without its marks. Only `"preferred": false` or `"marks": 0` in the reply shows it.

@@ -102,7 +102,7 @@ test "nothing is left of a preferred run once it's withdrawn" with scenarios {
   })
 }
 
-// This is rule 3 in NOTES.md, which has an open question about it.
+// This is rule 3 in NOTES.md.
 test "a later date wins, whichever run is preferred" with scenarios {
   with_out_preferred(ann => {
     for preferred in ["false", "true"] {
