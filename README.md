@@ -13,7 +13,7 @@ It listens on `HOST` (127.0.0.1) and `PORT` (8080), and keeps its data in the fo
 
 The 2,000 MB is for merging. Two large merges run at once, and the two largest that the limits allow were measured at about 1,100 MB together. The rest is twice what the merged lines take, since they stay in memory. That's with a section every 10 m, so count a lane whose sections and gaps average 1 m as ten times its length.
 
-A district has no share of its own, so one district can fill the server for all: its limits allow 3 GB or more of lines, about 5 GB of marks, and 17 GB of reference points. A real network is far below those sizes.
+A district has no share of memory of its own, so one district can fill the server for all: its limits allow 3 GB or more of lines, about 5 GB of marks, and 17 GB of reference points. A real network is far below those sizes.
 
 Data from earlier versions opens as it is, and none of its runs is preferred. Runs from before marks were read have none until they're uploaded again. Those versions refuse it once this version has saved a run, so going back needs a backup.
 
@@ -134,7 +134,7 @@ Each rule below holds for every input. The files that are named are in src/. No 
 - A run is saved under its name, with the details, readings and marks that were read from its upload.
 - An upload never removes or changes a run on another route. Saving a run leaves every other run and its readings as they were, and no request replaces a run with one on another route.
 - A run's readings are read back as they were last saved, with nothing of a run that it replaced.
-- A run is removed only by a request that honors `Idempotency-Key`. That its repeat then removes nothing, however much later it comes, is only tested.
+- A run is withdrawn only in the kind of change that can honor `Idempotency-Key`. That a repeat then removes nothing, however much later it comes, is only tested.
 - A lane's line is saved and read back just as its merge made it.
 - No request leaves a lane's old line in place after changing its route or its runs. Every lane has a line, or is waiting to be merged.
 - A merge is saved only if the lane's `revision` hasn't changed since it began. That each change gives the lane a new one is checked at run time.

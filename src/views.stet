@@ -196,6 +196,11 @@ pub type LaneLine = (Name, Merged)
 pub data Batch { route: Text, lane: Text, heading: Frozen<Heading>, piece: Piece }
 
 fn with_cells(heading: Heading) -> Heading {
+  claim result.sources.size == heading.sources.size
+  claim every at, source in heading.sources {
+    result.sources[at].run == cell_for(source.run) and result.sources[at].date == source.date
+  }
+
   sources = heading.sources.map(source => Source { run: cell_for(source.run), date: source.date })
   Heading { revision: heading.revision, sources }
 }
