@@ -75,6 +75,13 @@ test "an engineer replaces the password that the admin chose" with scenarios {
   })
 }
 
+test "a password that's too short is refused in the library's words" with scenarios {
+  with_server(() => {
+    refused = engineer("ann").post("/password", `{"password":"ann password","new_password":"x"}`)
+    expect refused.text_at("message") == "the password is too short. It needs at least 8 characters"
+  })
+}
+
 test "a route is shared within its district, and hidden from the others" with scenarios {
   with_server(() => {
     (ann, cy, bo) = (engineer("ann"), engineer("cy"), engineer("bo", "south"))

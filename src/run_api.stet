@@ -11,6 +11,7 @@ import ./access
 import ./marks { MarkView, Marks }
 import ./merges
 import ./names { Name }
+import ./refusals
 import ./replies
 import ./route { PointName }
 import ./run { Details, Footprint, Run }
@@ -135,7 +136,9 @@ fn upload(caller: SignedIn<Text>, request: Request, name: Name, form: multipart.
       if run.misfit(trace.reach(), route) is some(misfit) { fail misfit.refusal(surveyed.marks) }
 
       earlier_route = state.runs.get(district.key(name))?.details.route
-      if earlier_route is some(other) and other != details.route { fail name_in_use(other) }
+      if earlier_route is some(other) and other != details.route {
+        fail refusals.name_in_use(other)
+      }
 
       replaced = earlier_route is not none
       (
@@ -148,14 +151,6 @@ fn upload(caller: SignedIn<Text>, request: Request, name: Name, form: multipart.
   }
 
   http.json_of(if merges.start(pending) is :merged { 200 } else { 202 }, uploaded)
-}
-
-fn name_in_use(route: Str) -> error.Error {
-  error.with_sentence(
-    error.conflict(code: "name_in_use"),
-    `A run on the route {route} has this name. Choose another, or withdraw that run first.`,
-    [("route", route)],
-  )
 }
 
 // The library has only a code for each limit on a district's files, and reports the one on their
