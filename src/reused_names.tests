@@ -149,11 +149,13 @@ test "whatever fails, a withdrawal that's retried removes one run, and its lane 
 }
 
 test "two copies of a withdrawal that race an upload remove one run" with scenarios {
+  delay = each(0s, 1s)  // An upload has more to do, so it needs a head start to come first.
   with_colleagues((ann, bob) => {
     expect upload(ann, "june", run_on("A1", 1)).status() == 200
-    replies = simulate(only: [], () => tasks.map_index(3, at => if at == 1 {
-      upload(bob, "june", run_on("A1", 3))
-    } else {
+    replies = simulate(only: [], () => tasks.map_index(3, at => {
+      if at == 1 { return upload(bob, "june", run_on("A1", 3)) }
+
+      _ = tasks.sleep(delay)
       ann.with_header("Idempotency-Key", "k1").delete("/runs/june")
     }))
 
