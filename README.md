@@ -1,6 +1,6 @@
 # Pavement Survey Merger
 
-An HTTP service that maps survey vans' runs, in either direction, onto a route's linear reference, and merges each lane's runs into one condition line. Where runs overlap the newest wins, or on the same date a preferred one, and whatever nobody measured is flagged as a gap. NOTES.md has the rules.
+An HTTP service that maps survey vans' runs, in either direction, onto a route's linear reference, and merges each lane's runs into one condition line. Where runs overlap the newest wins, or on the same date a preferred one, and an older one shows where that measured nothing. Whatever nobody measured is flagged as a gap. NOTES.md has the rules.
 
 ## Running it
 
@@ -68,7 +68,7 @@ Marks keep an odometer's error from growing. Each reading is placed from the las
 
 A mark's drift is the distance driven since the last point, less the distance between the two. An upload gets 400 if a mark names no point of the route, isn't further along than the last, or drifts by more than 20 m plus 1% of that distance between them. A change to the route that would make a mark bad gets 409.
 
-A van may drive on for up to 500 m past the end of the route, so long as part of one reading is on it. The rest stays with the run, but is left out of the merged line. A run's `beyond_cm`, in the upload's reply and the list of runs, is how far its readings reach outside the route, or 0.
+A van may drive on for up to 500 m past the end of the route, so long as part of one reading is on it. The rest stays with the run, but is left out of the merged line. A run's `beyond_cm`, in the upload's reply and the list of runs, is how far its readings reach outside the route as it's now described, or 0.
 
 ## Requests
 | Request | What it does |
@@ -99,7 +99,7 @@ These requests honor an `Idempotency-Key` header, so a repeat with the same key 
 | `DELETE /routes/:route`, `DELETE /engineers/:id` | 204 |
 | `POST /engineers` | 409 `already_done` |
 
-A key belongs to the account that sent it, and is never forgotten, so use a new one for each request. Another of these requests under a used key gets 409 `key_reused`. An account can use 100,000 keys, and then a new one gets 429.
+A key belongs to the account that sent it, and is never forgotten, so use a new one for each request. Another of these requests under a used key gets 409 `key_reused`. An account can use 100,000 keys in its whole life, and then a new one gets 429.
 
 Every other request ignores the key, and is done again. So a late retry of an upload is a correction, and one of `PUT /routes/:route` describes the route again.
 
