@@ -10,10 +10,8 @@ import server/scenarios {
 import server/two_worlds
 import ./scenes {
   Upload, add_engineer, engineer, engineer_with_route, file_of, is_merged_soon, large_file, log_in,
-  long_route, outline, short_route, try_log_in, upload,
+  long_route, outline, short_route, try_log_in, upload, with_server,
 }
-
-fn with_server(scene: fn()) { scenarios.run(main, settings: scenes.server_settings, scene) }
 
 test "only an admin adds and removes engineers" with scenarios {
   with_server(() => {
@@ -479,8 +477,7 @@ test "a change to a route merges it again" with scenarios {
 
 test "a large upload returns before it's merged, and no line is shown meanwhile" with scenarios {
   with_server(() => {
-    ann = engineer("ann")
-    expect ann.put("/routes/A1", long_route).status() == 204
+    ann = engineer_with_route(long_route)
 
     set_disk_fault(:slow(1s))
     expect upload(ann, "june", Upload { file: large_file() }).status() == 202
@@ -525,8 +522,7 @@ test "a change is merged in the background once its lanes have over 10,000 readi
 
 test "a merge that a power failure cut short is done after the restart" with scenarios {
   with_server(() => {
-    ann = engineer("ann")
-    expect ann.put("/routes/A1", long_route).status() == 204
+    ann = engineer_with_route(long_route)
     set_disk_fault(:slow(1s))
     expect upload(ann, "june", Upload { file: large_file() }).status() == 202
     power_loss()
@@ -664,8 +660,7 @@ test "a route's lanes are listed with how much of each is measured" with scenari
 
 test "a long lane's lengths add up all the pieces of its line" with scenarios {
   with_server(() => {
-    ann = engineer("ann")
-    expect ann.put("/routes/A1", long_route).status() == 204
+    ann = engineer_with_route(long_route)
     expect upload(ann, "june", Upload { file: large_file() }).status() == 202
     expect is_merged_soon(ann)
     expect ann.get("/routes/A1/lanes").json_at("lanes.0")

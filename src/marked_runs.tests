@@ -2,19 +2,11 @@
 import json
 import tasks
 import server/scenarios { Reply, TestClient, kill, start }
-import ./main
-import ./scenes { Upload, engineer, file_of, line, marked_file, upload }
+import ./scenes {
+  Upload, engineer, engineer_with_route, file_of, line, marked_file, upload, with_server,
+}
 
 const route = `{"start_cm":0,"end_cm":20000,"lanes":["1"],"reference_points":{"west":0,"bridge":10000,"east":20000}}`
-
-// The scene is given an engineer whose district has `route` as A1.
-fn with_route(scene: fn(TestClient)) {
-  scenarios.run(main.main, settings: scenes.server_settings, () => {
-    ann = engineer("ann")
-    expect ann.put("/routes/A1", route).status() == 204
-    scene(ann)
-  })
-}
 
 fn forward(from: Str, rows: [Str]) -> Upload { Upload { start: from, file: marked_file(rows) } }
 
@@ -57,7 +49,8 @@ fn long_run() -> Upload {
 const long_line = "1 at 0-1000, 2 at 9300-10000, 3 at 10000-11000, 4 at 19300-20000"
 
 test "an odometer that reads long is set right at each mark, also after a restart" with scenarios {
-  with_route(ann => {
+  with_server(() => {
+    ann = engineer_with_route(route)
     expect counts(upload(ann, "june", long_run())) == [4, 2, 0] and line(ann) == long_line
     long_marks = `{"marks":[{"point":"bridge","position_cm":10000,"drift_cm":300},{"point":"east","position_cm":20000,"drift_cm":300}]}`
     expect ann.get("/runs/june/marks").body == long_marks
@@ -71,7 +64,8 @@ test "an odometer that reads long is set right at each mark, also after a restar
 }
 
 test "an older survey shows where an odometer read short" with scenarios {
-  with_route(ann => {
+  with_server(() => {
+    ann = engineer_with_route(route)
     older = Upload { ..forward("bridge", ["0,10,9,9,"]), date: "2025-06-01" }
     expect upload(ann, "older", older).status() == 200
     run = backward("east", ["500,490,1,1,", "413,403,2,2,", "403,393,3,3,bridge"])
@@ -82,7 +76,8 @@ test "an older survey shows where an odometer read short" with scenarios {
 
 test "what's past a mark's point is left out, even where the next leg measured nothing"
     with scenarios {
-  with_route(ann => {
+  with_server(() => {
+    ann = engineer_with_route(route)
     rows = ["0,10,1,1,", "95,105,2,2,", "105,115,3,3,", "115,125,,,bridge", "125,135,4,4,"]
     expect counts(upload(ann, "june", forward("west", rows))) == [4, 1, 0]
     expect marks(ann) == "bridge 10000 1500"
@@ -94,7 +89,8 @@ test "what's past a mark's point is left out, even where the next leg measured n
 
 test "a bad mark refuses the upload with its reason and line, and the earlier run stays"
     with scenarios {
-  with_route(ann => {
+  with_server(() => {
+    ann = engineer_with_route(route)
     for (row, drift) in [("121,131,2,2,bridge", 2_100), ("79,89,2,2,bridge", -2_100)] {
       expect counts(upload(ann, "june", forward("west", ["0,10,1,1,", row]))) == [2, 1, 0]
       expect marks(ann) == "bridge 10000 {drift}"
@@ -120,7 +116,8 @@ test "a bad mark refuses the upload with its reason and line, and the earlier ru
 
 test "a run begins at a first mark that names its start, and its run-up isn't shown"
     with scenarios {
-  with_route(ann => {
+  with_server(() => {
+    ann = engineer_with_route(route)
     rows = ["0,10,1,1,", "10,20,2,2,", "20,30,3,3, bridge ", "122,132,4,4,east"]
     expect counts(upload(ann, "june", forward("bridge", rows))) == [4, 2, 1_000]
     expect listed_counts(ann) == [4, 2, 1_000] and line(ann) == "3 at 10000-11000"
@@ -133,7 +130,8 @@ test "a run begins at a first mark that names its start, and its run-up isn't sh
 }
 
 test "the 500 m are counted from the last mark, and a run-up may be longer" with scenarios {
-  with_route(ann => {
+  with_server(() => {
+    ann = engineer_with_route(route)
     run = backward("east", [
       "9000,8990,1,1,", "1000,990,2,2,east", "790,780,,,west", "300,290,3,3,",
     ])
@@ -147,7 +145,8 @@ const without_bridge = route.replace(`"bridge":10000,`, "")
 
 test "moving a point moves its leg and the cut before it, unless a mark would become bad"
     with scenarios {
-  with_route(ann => {
+  with_server(() => {
+    ann = engineer_with_route(route)
     expect upload(ann, "june", long_run()).status() == 200
     moved = route.replace(`"end_cm":20000`, `"end_cm":25000`).replace("10000", "10200")
     moved_line = "1 at 0-1000, 2 at 9300-10200, 3 at 10200-11200, 4 at 19500-20000"
@@ -163,7 +162,8 @@ test "moving a point moves its leg and the cut before it, unless a mark would be
 }
 
 test "a point can't move so far that a run's last reading is cut off" with scenarios {
-  with_route(ann => {
+  with_server(() => {
+    ann = engineer_with_route(route)
     run = forward("west", ["0,10,,,", "95,100,1,1,", "100,110,,,bridge"])
     expect upload(ann, "june", run).status() == 200
     expect ann.put("/routes/A1", route.replace("10000", "9500")).status() == 409
@@ -173,7 +173,8 @@ test "a point can't move so far that a run's last reading is cut off" with scena
 }
 
 test "a correction without marks leaves none of the earlier ones" with scenarios {
-  with_route(ann => {
+  with_server(() => {
+    ann = engineer_with_route(route)
     expect upload(ann, "june", long_run()).status() == 200
     expect ann.put("/routes/A1", without_bridge).status() == 409
 
@@ -186,7 +187,8 @@ test "a correction without marks leaves none of the earlier ones" with scenarios
 }
 
 test "nobody finds the marks of an unknown run, or of another district's" with scenarios {
-  with_route(ann => {
+  with_server(() => {
+    ann = engineer_with_route(route)
     bo = engineer("bo", "south")
     expect bo.put("/routes/A1", route).status() == 204
     expect upload(ann, "june", long_run()).status() == 200
@@ -205,7 +207,8 @@ fn run_with_marks(count: Size, lane: Str = "1") -> Upload {
 test "a lane's runs may have 50,000 marks in all, not counting a run that's replaced"
     with scenarios {
   set_time_limit(2m)
-  with_route(ann => {
+  with_server(() => {
+    ann = engineer_with_route(route)
     points = json.encode(Map.of_pairs(List.filled_by(5_000, at => ("{at}", at * 100))))
     dense = `{"start_cm":0,"end_cm":500000,"lanes":["1","2"],"reference_points":POINTS}`
     expect ann.put("/routes/A1", dense.replace("POINTS", points)).status() == 204
@@ -225,7 +228,8 @@ test "a lane's runs may have 50,000 marks in all, not counting a run that's repl
 }
 
 test "a point can't be removed just as a run that marks it is uploaded" with scenarios {
-  with_route(ann => {
+  with_server(() => {
+    ann = engineer_with_route(route)
     cy = engineer("cy")
     statuses = simulate(only: [], () => tasks.map_index(2, at => match at {
       0 => upload(ann, "june", long_run()).status()

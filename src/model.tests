@@ -1,8 +1,7 @@
 // Compares the running server with a plain model of SPEC.md and NOTES.md, which works out each lane
 // one centimeter at a time. It shares no code with the server, and has to stay that way.
 import server/scenarios { TestClient, move_clock, power_loss, start }
-import ./main
-import ./scenes { Upload, engineer, file_of, marked_file, upload }
+import ./scenes { Upload, engineer, file_of, marked_file, upload, with_server }
 
 // There are few of each, and both districts use the same names, so that actions often collide.
 type District = north | south
@@ -336,7 +335,7 @@ fn expect_to_show(client: TestClient, model: Model, route: RouteName) {
 }
 
 fn compare_after_each(actions: [Action]) {
-  scenarios.run(main.main, settings: scenes.server_settings, () => {
+  with_server(() => {
     clients = [engineer("ann", "north"), engineer("bo", "south")]
     var models = [Model {}, Model {}]
     for client in clients {

@@ -1,8 +1,9 @@
 // Runs that an engineer prefers, through the running server.
 import tasks
 import server/scenarios { Reply, TestClient, kill, start }
-import ./main
-import ./scenes { Upload, engineer, file_of, line, outline, upload }
+import ./scenes {
+  Upload, engineer, engineer_with_route, file_of, line, outline, upload, with_server,
+}
 
 const route = `{"start_cm":0,"end_cm":4000,"lanes":["1"],"reference_points":{"west":0,"east":4000}}`
 
@@ -22,14 +23,11 @@ fn accepted(client: TestClient, name: Str, run: Upload) -> Text {
   reply.json_at("run.preferred")
 }
 
-// The scene is given an engineer who has uploaded `out` as preferred, and then `back`.
-fn with_out_preferred(scene: fn(TestClient)) {
-  scenarios.run(main.main, settings: scenes.server_settings, () => {
-    ann = engineer("ann")
-    expect ann.put("/routes/A1", route).status() == 204
-    expect accepted(ann, "out", out("true")) == "true" and accepted(ann, "back", back()) == "false"
-    scene(ann)
-  })
+// Returns an engineer who has uploaded `out` as preferred, and then `back`.
+fn engineer_who_prefers_out() -> TestClient {
+  ann = engineer_with_route(route)
+  expect accepted(ann, "out", out("true")) == "true" and accepted(ann, "back", back()) == "false"
+  ann
 }
 
 // Each run's name, and whether it's preferred.
@@ -44,7 +42,8 @@ fn listed(client: TestClient) -> Text {
 }
 
 test "a run is listed as preferred just if its latest upload said so" with scenarios {
-  with_out_preferred(ann => {
+  with_server(() => {
+    ann = engineer_who_prefers_out()
     expect listed(ann) == "back false, out true"
     kill()
     start([])
@@ -64,7 +63,8 @@ const back_alone = "8 at 500-1500, 7 at 1500-2500, 6 at 2500-3500, 5 at 3500-400
 const back_on_top = "1 at 0-500, 8 at 500-1500, 7 at 1500-2500, 6 at 2500-3500, 5 at 3500-4000"
 
 test "a preferred run shows over a later upload, except where it measured nothing" with scenarios {
-  with_out_preferred(ann => {
+  with_server(() => {
+    ann = engineer_who_prefers_out()
     expect line(ann) == out_on_top
     kill()
     start([])
@@ -74,7 +74,8 @@ test "a preferred run shows over a later upload, except where it measured nothin
 }
 
 test "correcting the other run doesn't hide the preferred one" with scenarios {
-  with_out_preferred(ann => {
+  with_server(() => {
+    ann = engineer_who_prefers_out()
     corrected = Upload { ..back("false"), file: back().file.replace("8,8", "9,9") }
     expect accepted(ann, "back", corrected) == "false"
     expect line(ann) == out_on_top.replace("8 at", "9 at")
@@ -82,21 +83,24 @@ test "correcting the other run doesn't hide the preferred one" with scenarios {
 }
 
 test "between two preferred runs, the last upload wins" with scenarios {
-  with_out_preferred(ann => {
+  with_server(() => {
+    ann = engineer_who_prefers_out()
     expect accepted(ann, "back", back("true")) == "true" and line(ann) == back_on_top
     expect accepted(ann, "out", out("true")) == "true" and line(ann) == out_on_top
   })
 }
 
 test "a correction that doesn't say it's preferred is an ordinary upload" with scenarios {
-  with_out_preferred(ann => {
+  with_server(() => {
+    ann = engineer_who_prefers_out()
     expect accepted(ann, "out", out()) == "false" and line(ann) == out_on_top
     expect accepted(ann, "back", back()) == "false" and line(ann) == back_on_top
   })
 }
 
 test "nothing is left of a preferred run once it's withdrawn" with scenarios {
-  with_out_preferred(ann => {
+  with_server(() => {
+    ann = engineer_who_prefers_out()
     expect ann.delete("/runs/out").status() == 204 and line(ann) == back_alone
     expect outline(ann, "/routes/A1/lanes/1?status=gap") == "0-500 gap"
   })
@@ -104,7 +108,8 @@ test "nothing is left of a preferred run once it's withdrawn" with scenarios {
 
 // This is rule 3 in NOTES.md.
 test "a later date wins, whichever run is preferred" with scenarios {
-  with_out_preferred(ann => {
+  with_server(() => {
+    ann = engineer_who_prefers_out()
     for preferred in ["false", "true"] {
       expect accepted(ann, "back", Upload { ..back(preferred), date: "2026-06-02" }) == preferred
       expect accepted(ann, "out", out("true")) == "true" and line(ann) == back_on_top
@@ -117,7 +122,8 @@ test "a later date wins, whichever run is preferred" with scenarios {
 }
 
 test "when engineers correct both runs at once, the one that's now preferred shows" with scenarios {
-  with_out_preferred(ann => {
+  with_server(() => {
+    ann = engineer_who_prefers_out()
     cy = engineer("cy")
     statuses = simulate(only: [], () => tasks.map_index(2, at => match at {
       0 => upload(ann, "back", back("true")).status()
@@ -139,7 +145,8 @@ fn expect_refusal(reply: Reply) {
 }
 
 test "`preferred` is exactly true or false, and anything else changes nothing" with scenarios {
-  with_out_preferred(ann => {
+  with_server(() => {
+    ann = engineer_who_prefers_out()
     before = all_shown(ann)
     for value in ["yes", "True", "", "FALSE", "1", " true", "true\n"] {
       expect_refusal(upload(ann, "back", back(value)))

@@ -1,9 +1,9 @@
 // What happens when a district uses a run's name again, through the running server.
 import tasks
 import server/scenarios { TestClient, kill, move_clock, set_disk_fault, start, wait }
-import ./main
 import ./scenes {
   Upload, engineer, file_of, is_merged_soon, large_file, line, log_in, long_route, outline, upload,
+  with_server,
 }
 
 const route = `{"start_cm":0,"end_cm":2000,"lanes":["1","2"],"reference_points":{"west":0}}`
@@ -17,13 +17,11 @@ fn describe_routes(client: TestClient) {
   for name in ["A1", "B2"] { expect client.put("/routes/{name}", route).status() == 204 }
 }
 
-// The scene is given Ann and Bob, whose district has the routes A1 and B2, and no runs.
-fn with_colleagues(scene: fn(TestClient, TestClient)) {
-  scenarios.run(main.main, settings: scenes.server_settings, () => {
-    (ann, bob) = (engineer("ann"), engineer("bob"))
-    describe_routes(ann)
-    scene(ann, bob)
-  })
+// Returns Ann and Bob, whose district has the routes A1 and B2, and no runs.
+fn colleagues() -> (TestClient, TestClient) {
+  (ann, bob) = (engineer("ann"), engineer("bob"))
+  describe_routes(ann)
+  (ann, bob)
 }
 
 fn run_count(client: TestClient, route_name: Str) -> Int {
@@ -37,7 +35,8 @@ fn expect_june_with(client: TestClient, value: Int) {
 }
 
 test "a name that's in use on another route is refused, and nothing changes" with scenarios {
-  with_colleagues((ann, bob) => {
+  with_server(() => {
+    (ann, bob) = colleagues()
     expect upload(ann, "june", run_on("A1", 1)).status() == 200
     refused = upload(bob, "june", run_on("B2", 2))
     expect refused.status() == 409 and refused.text_at("error") == "name_in_use"
@@ -53,7 +52,8 @@ test "a name that's in use on another route is refused, and nothing changes" wit
 }
 
 test "a bad upload gets 400, even if its name is in use on another route" with scenarios {
-  with_colleagues((ann, bob) => {
+  with_server(() => {
+    (ann, bob) = colleagues()
     expect upload(ann, "june", run_on("A1", 1)).status() == 200
     for run in [
       Upload { ..run_on("B2", 2), date: "1969-12-31" },
@@ -70,7 +70,8 @@ test "a bad upload gets 400, even if its name is in use on another route" with s
 
 test "a run moves to another lane by a correction, and to another route once it's withdrawn"
     with scenarios {
-  with_colleagues((ann, bob) => {
+  with_server(() => {
+    (ann, bob) = colleagues()
     expect upload(ann, "june", run_on("A1", 1)).status() == 200
     corrected = upload(bob, "june", Upload { ..run_on("A1", 2), lane: "2" })
     expect corrected.status() == 200 and corrected.json_at("replaced") == "true"
@@ -84,7 +85,8 @@ test "a run moves to another lane by a correction, and to another route once it'
 }
 
 test "of two uploads of one name to different routes at once, just one is kept" with scenarios {
-  with_colleagues((ann, bob) => {
+  with_server(() => {
+    (ann, bob) = colleagues()
     (clients, routes) = ([ann, bob], ["A1", "B2"])
     statuses = simulate(only: [], () => {
       tasks.map_index(2, at => upload(clients[at], "july", run_on(routes[at], 1)).status())
@@ -103,7 +105,8 @@ fn withdraw_june(client: TestClient, key: Str) -> Int {
 
 test "a repeated withdrawal leaves a newer run of that name alone" with scenarios {
   (restarts, last_key) = (each(false, true), each(some("k2"), none))
-  with_colleagues((ann, bob) => {
+  with_server(() => {
+    (ann, bob) = colleagues()
     expect upload(ann, "june", run_on("A1", 1)).status() == 200
     expect withdraw_june(ann, "k1") == 204 and outline(ann) == "0-2000 gap"
     expect upload(bob, "june", run_on("A1", 3)).status() == 200
@@ -122,7 +125,8 @@ test "a repeated withdrawal leaves a newer run of that name alone" with scenario
 }
 
 test "a withdrawal's key is still honored ten years later" with scenarios {
-  with_colleagues((ann, bob) => {
+  with_server(() => {
+    (ann, bob) = colleagues()
     expect upload(ann, "june", run_on("A1", 1)).status() == 200 and withdraw_june(ann, "k1") == 204
     expect upload(bob, "june", run_on("A1", 3)).status() == 200
     move_clock(24h * 3_653)
@@ -136,7 +140,8 @@ test "a withdrawal's key is still honored ten years later" with scenarios {
 
 test "whatever fails, a withdrawal that's retried removes one run, and its lane is merged"
     with scenarios {
-  with_colleagues((ann, bob) => {
+  with_server(() => {
+    (ann, bob) = colleagues()
     expect upload(ann, "june", run_on("A1", 1)).status() == 200
     _ = simulate(() => ann.with_header("Idempotency-Key", "k1").delete("/runs/june"))
 
@@ -150,7 +155,8 @@ test "whatever fails, a withdrawal that's retried removes one run, and its lane 
 
 test "two copies of a withdrawal that race an upload remove one run" with scenarios {
   delay = each(0s, 1s)  // An upload has more to do, so it needs a head start to come first.
-  with_colleagues((ann, bob) => {
+  with_server(() => {
+    (ann, bob) = colleagues()
     expect upload(ann, "june", run_on("A1", 1)).status() == 200
     replies = simulate(only: [], () => tasks.map_index(3, at => {
       if at == 1 { return upload(bob, "june", run_on("A1", 3)) }
@@ -170,7 +176,8 @@ test "two copies of a withdrawal that race an upload remove one run" with scenar
 
 test "a withdrawal from a large lane gets 202, as does its repeat until the lane is merged"
     with scenarios {
-  with_colleagues((ann, _) => {
+  with_server(() => {
+    (ann, _) = colleagues()
     expect ann.put("/routes/A1", long_route).status() == 204
     expect upload(ann, "june", run_on("A1", 1)).status() == 200
     expect upload(ann, "may", Upload { date: "2026-05-01", file: large_file() }).status() == 202
@@ -185,7 +192,8 @@ test "a withdrawal from a large lane gets 202, as does its repeat until the lane
 }
 
 test "deleting a route, and adding or removing an engineer, honor the key too" with scenarios {
-  with_colleagues((ann, _) => {
+  with_server(() => {
+    (ann, _) = colleagues()
     (keyed, admin) = (ann.with_header("Idempotency-Key", "k1"), log_in("admin"))
     expect keyed.delete("/routes/A1").status() == 204
     describe_routes(ann)
@@ -202,7 +210,8 @@ test "deleting a route, and adding or removing an engineer, honor the key too" w
 }
 
 test "a late retry of an upload is a correction, even with a key" with scenarios {
-  with_colleagues((ann, bob) => {
+  with_server(() => {
+    (ann, bob) = colleagues()
     keyed = ann.with_header("Idempotency-Key", "k1")
     expect upload(keyed, "june", run_on("A1", 1)).status() == 200
     expect upload(bob, "june", run_on("A1", 3)).status() == 200

@@ -2,8 +2,11 @@
 import json
 import multipart
 import server/scenarios { Reply, TestClient, anonymous, as_user, becomes_true }
+import ./main
 
 pub const server_settings: List<Text> = ["ADMIN_NAME=admin", "ADMIN_PASSWORD=admin password"]
+
+pub fn with_server(scene: fn()) { scenarios.run(main.main, settings: server_settings, scene) }
 
 pub fn try_log_in(name: Str, password: Str) -> Reply {
   anonymous().post("/login", json.object().put("name", name).put("password", password).finish())
@@ -63,10 +66,10 @@ pub fn upload(by: TestClient, name: Str, run: Upload, extra: [multipart.Part] = 
     .call_with_bytes("PUT", "/runs/{name}", form.body)
 }
 
-// Returns an engineer whose district has `short_route` as A1.
-pub fn engineer_with_route() -> TestClient {
+// Returns an engineer whose district has this route as A1.
+pub fn engineer_with_route(route: Str = short_route) -> TestClient {
   ann = engineer("ann")
-  expect ann.put("/routes/A1", short_route).status() == 204
+  expect ann.put("/routes/A1", route).status() == 204
   ann
 }
 

@@ -1,12 +1,7 @@
 // How names are written in the download, mostly through the running server.
 import json
 import server/scenarios { TestClient }
-import ./main
-import ./scenes { Upload, engineer, file_of, outline, upload }
-
-fn with_engineer(scene: fn(TestClient)) {
-  scenarios.run(main.main, settings: scenes.server_settings, () => scene(engineer("ann")))
-}
+import ./scenes { Upload, engineer, engineer_with_route, file_of, outline, upload, with_server }
 
 // Describes a route of 10 m with one lane, and uploads a run that covers it.
 fn survey(client: TestClient, route: Str, lane: Str, run: Str) {
@@ -36,7 +31,8 @@ fn expect_cell(client: TestClient, name: Str, cell: Str) {
 }
 
 test "a name with a month and a number has a ' in the download, and nowhere else" with scenarios {
-  with_engineer(ann => {
+  with_server(() => {
+    ann = engineer("ann")
     survey(ann, "MAR12", "1-Jun", "june-2026")
     expect only_row(ann, "MAR12")
       == "'MAR12,'1-Jun,0,1000,measured,1.000,1.000,2026-06-01,'june-2026"
@@ -51,7 +47,8 @@ test "a name with a month and a number has a ' in the download, and nowhere else
 }
 
 test "a route, a lane or a run has one ' just if it looks like a date or a number" with scenarios {
-  with_engineer(ann => {
+  with_server(() => {
+    ann = engineer("ann")
     for name in [
       "Jan-26", "sept-1", "12mar", "1-jun-2026", "May.2026", "DECEMBER_3", "007", "1-2",
     ] {
@@ -126,7 +123,8 @@ test "a drawn name's cell follows that rule" (drawn: DrawnName) {
 test "any month with a number has its ', and no other name gains or loses one" (
   drawn: [DrawnName; 32],
 ) with scenarios {
-  with_engineer(ann => {
+  with_server(() => {
+    ann = engineer("ann")
     names = Set.of(drawn.map(each => each.spelled())).keys()
     route = scenes.long_route.replace(`["1"]`, json.encode(names))
     expect ann.put("/routes/A1", route).status() == 204
@@ -137,8 +135,8 @@ test "any month with a number has its ', and no other name gains or loses one" (
 
 test "every spelling of a month is known, and each run in a lane is marked by its own name"
     with scenarios {
-  with_engineer(ann => {
-    expect ann.put("/routes/A1", scenes.long_route).status() == 204
+  with_server(() => {
+    ann = engineer_with_route(scenes.long_route)
     names = (months + other_words).map(word => "{word}26")
     for at, name in names {
       rows = ["0,1,,", "{at + 1},{at + 2},1,1"]
