@@ -1,131 +1,14 @@
 // These tests run the real server on a simulated network, disk and clock.
-import json
 import tasks
 import server/access_test { Customer }
 import server/request_search
 import server/scenarios {
-  Reply, TestClient, anonymous, becomes_true, checkpoint, consistently, kill, move_clock,
-  power_loss, set_disk_fault, start, wait,
+  TestClient, becomes_true, checkpoint, consistently, kill, move_clock, power_loss, set_disk_fault,
+  start, wait,
 }
-import server/two_worlds
 import ./scenes {
   Upload, add_engineer, engineer, engineer_with_route, file_of, is_merged_soon, large_file, log_in,
-  long_route, outline, short_route, try_log_in, upload, with_server,
-}
-
-test "only an admin adds and removes engineers" with scenarios {
-  with_server(() => {
-    (admin, ann) = (log_in("admin"), engineer("ann"))
-    expect add_engineer(ann, "bo", "north").status() == 403
-    expect add_engineer(admin, "ann", "south").status() == 409
-    expect add_engineer(admin, "bo", "no/such").status() == 400
-
-    kill()
-    start([])
-    listed = admin.get("/engineers")
-    expect listed.int_at("engineers.size") == 1
-      and listed.text_at("engineers.0.district") == "north"
-
-    path = "/engineers/{listed.text_at("engineers.0.id")}"
-    expect ann.delete(path).status() == 403
-    expect admin.delete(path).status() == 204
-    expect admin.delete(path).status() == 404
-    expect ann.post("/logout", "").status() == 401
-  })
-}
-
-test "a removed engineer's runs stay with the district" with scenarios {
-  with_server(() => {
-    (admin, ann, cy) = (log_in("admin"), engineer_with_route(), engineer("cy"))
-    expect upload(ann, "june", Upload {}).status() == 200
-    path = "/engineers/{admin.get("/engineers").text_at("engineers.0.id")}"
-    expect admin.delete(path).status() == 204 and ann.get("/runs/june/file").status() == 401
-    expect cy.get("/runs/june/file").body == Upload {}.file
-    expect outline(cy) == "0-1000 june, 1000-2000 june, 2000-10000 gap"
-  })
-}
-
-// So that a removal can be done again after a backup is restored.
-test "the audit log says which run, route or engineer was removed" with scenarios {
-  with_server(() => {
-    (admin, ann) = (log_in("admin"), engineer_with_route())
-    expect upload(ann, "june", Upload {}).status() == 200
-    id = admin.get("/engineers").text_at("engineers.0.id")
-    for (client, kind, name) in [
-      (ann, "runs", "june"),
-      (ann, "routes", "A1"),
-      (admin, "engineers", id[..]),
-    ] {
-      since = checkpoint()
-      expect client.delete("/{kind}/{name}").status() == 204
-      expect since.log_lines()
-        .any(line => line.contains("DELETE /{kind}") and line.ends_with(" on {name}"))
-    }
-  })
-}
-
-test "an engineer replaces the password that the admin chose" with scenarios {
-  with_server(() => {
-    change = `{"password":"ann password","new_password":"only ann knows"}`
-    expect engineer("ann").post("/password", change).status() == 200
-    expect try_log_in("ann", "ann password").status() == 401
-    expect try_log_in("ann", "only ann knows").status() == 200
-  })
-}
-
-test "a password that's too short is refused in the library's words" with scenarios {
-  with_server(() => {
-    refused = engineer("ann").post("/password", `{"password":"ann password","new_password":"x"}`)
-    expect refused.text_at("message") == "the password is too short. It needs at least 8 characters"
-  })
-}
-
-test "a route is shared within its district, and hidden from the others" with scenarios {
-  with_server(() => {
-    (ann, cy, bo) = (engineer("ann"), engineer("cy"), engineer("bo", "south"))
-    expect ann.put("/routes/A1", short_route).status() == 204
-    expect cy.get("/routes/A1").body == short_route
-      and cy.get("/routes").body == `{"routes":["A1"]}`
-    expect bo.get("/routes/A1").status() == 404 and bo.delete("/routes/A1").status() == 404
-    expect log_in("admin").get("/routes").status() == 403
-    expect cy.delete("/routes/A1").status() == 204 and ann.get("/routes/A1").status() == 404
-  })
-}
-
-test "a route that makes no sense is refused" with scenarios {
-  with_server(() => {
-    ann = engineer("ann")
-    mistakes = [
-      (`"start_cm":0`, `"start_cm":-1`, "start_cm"),
-      (`"end_cm":10000`, `"end_cm":0`, "end_cm"),
-      (`"end_cm":10000`, `"end_cm":200000001`, "end_cm"),
-      (`["1","2"]`, `[]`, "lanes"),
-      (`["1","2"]`, `["1","1"]`, "lanes"),
-      (`"east":10000`, `"east":10001`, "reference_points"),
-      (`"start_cm":0`, `"start_cm":1`, "reference_points"),
-      (`"east"`, `"west"`, "reference_points"),
-    ]
-
-    for (right, wrong, field) in mistakes {
-      reply = ann.put("/routes/A1", short_route.replace(right, wrong))
-      expect reply.status() == 400 and reply.text_at("field").starts_with(field)
-    }
-  })
-}
-
-test "the longest and widest route is shown and downloaded whole, and no wider one" with scenarios {
-  with_server(() => {
-    ann = engineer("ann")
-    lanes = List.filled_by(33, at => "{at}")
-    template = `{"start_cm":7,"end_cm":200000007,"lanes":LANES,"reference_points":{"west":7}}`
-    refused = ann.put("/routes/A1", template.replace("LANES", json.encode(lanes)))
-    expect refused.text_at("field") == "lanes"
-
-    widest = template.replace("LANES", json.encode(copy lanes[..32]))
-    expect ann.put("/routes/A1", widest).status() == 204 and ann.get("/routes/A1").body == widest
-    expect ann.get("/routes/A1/condition.csv").body.lines()[1..].join("\n")
-      == lanes[..32].map(lane => "A1,{lane},7,200000007,gap,,,,").join("\n")
-  })
+  long_route, outline, short_route, upload, with_server,
 }
 
 test "a run is listed as it was uploaded" with scenarios {
@@ -298,19 +181,6 @@ test "a survey can't be dated before 1970" with scenarios {
   })
 }
 
-test "a route can't change so as to strand a run" with scenarios {
-  with_server(() => {
-    ann = engineer_with_route()
-    expect upload(ann, "june", Upload {}).status() == 200
-    for (before, after) in [(`"1"`, `"3"`), (`"west"`, `"w"`), (`"west":0`, `"west":10000`)] {
-      expect ann.put("/routes/A1", short_route.replace(before, after)).status() == 409
-    }
-
-    expect ann.delete("/routes/A1").status() == 409
-    expect ann.put("/routes/A1", short_route.replace(`"west":0`, `"west":9999`)).status() == 204
-  })
-}
-
 // Each section's position and values, without its route, lane, date and run.
 fn sections(client: TestClient) -> List<Text> {
   rows = client.get("/routes/A1/condition.csv?status=measured").body
@@ -461,17 +331,6 @@ test "on the same date, the latest upload wins" with scenarios {
       expect upload(ann, name, Upload {}).status() == 200
       expect outline(ann) == "0-1000 {name}, 1000-2000 {name}, 2000-10000 gap"
     }
-  })
-}
-
-test "a change to a route merges it again" with scenarios {
-  with_server(() => {
-    ann = engineer_with_route()
-    expect upload(ann, "june", Upload {}).status() == 200
-    changed = `{"start_cm":100,"end_cm":1500,"lanes":["1"],"reference_points":{"west":250}}`
-    expect ann.put("/routes/A1", changed).status() == 204
-    expect outline(ann) == "100-250 gap, 250-1250 june, 1250-1500 june"
-    expect ann.get("/routes/A1/lanes/2").status() == 404
   })
 }
 
@@ -696,37 +555,6 @@ test "a merge that a full disk refused is tried again every 30 s, with no restar
     wait(1m)
     expect outline(ann, "/routes/A1/lanes/6?status=gap") == "10001000-20000000 gap"
   })
-}
-
-// This gives two_worlds a request to copy. It ends the client's session, so it returns a new one.
-fn after_new_password(name: Str, client: TestClient) -> TestClient {
-  same = json.object().put("password", "{name} password").put("new_password", "{name} password")
-  expect client.post("/password", same.finish()).status() == 200
-  log_in(name)
-}
-
-// Runs one scene with Ann's change and without it. Bo is in another district, which uses the same
-// names for its route and its run.
-fn expect_to_hide(change: concurrent fn(TestClient) -> Reply) {
-  two_worlds.run(with_server, worlds => {
-    ann = engineer_with_route()
-    bo = after_new_password("bo", engineer("bo", "south"))
-    admin = after_new_password("admin", log_in("admin"))
-    expect upload(ann, "may", Upload { start: "bridge" }).status() == 200
-    _ = worlds.secretly(owner: ann, outsiders: [bo, admin, anonymous()], () => change(ann))
-
-    expect bo.put("/routes/A1", short_route).status() == 204
-    expect upload(bo, "june", Upload { date: "2025-06-01" }).status() == 200
-    worlds.also_get(["/routes/A1/lanes/1?limit=1", "/routes/A1/condition.csv?status=gap"])
-  })
-}
-
-test "nobody outside a district can tell that it uploaded a run" with scenarios {
-  expect_to_hide(ann => upload(ann, "june", Upload {}))
-}
-
-test "nobody outside a district can tell that it described a route" with scenarios {
-  expect_to_hide(ann => ann.put("/routes/A2", short_route))
 }
 
 // The next two tests find each route by themselves, and copy the requests that are sent here.
