@@ -165,7 +165,8 @@ Each rule below holds for every input. The files that are named are in src/. No 
 - src/model.tests compares every page, length, CSV row, mark, `beyond_cm` and `preferred` from the running server with a plain model, through generated uploads, corrections, withdrawals and their repeats, changes to routes and power failures.
 - src/engineers.tests covers accounts, and src/routes.tests covers describing a route.
 - src/privacy.tests runs the server with and without one district's change, and compares every reply that an outsider gets.
-- src/main.tests covers finishing a merge after a crash or a disk fault, engineers who act at once, which merges go to the background, districts taking turns, dates in the future or before 1970, and quotas.
+- src/uploads.tests covers bad uploads and dates, and src/overruns.tests covers runs that go past the end.
+- src/main.tests covers finishing a merge after a crash or a disk fault, engineers who act at once, which merges go to the background, districts taking turns, and quotas.
 - src/marked_runs.tests covers marks through the running server, with their refusals, the lane's limit, and a point that's removed during an upload.
 - src/preferred_runs.tests covers preferred runs through the running server, with their corrections, refusals and dates.
 - src/reused_names.tests covers the refusal of a name that's in use on another route, even when two uploads race for it, and withdrawals that are repeated at once, after faults or years later.

@@ -3,41 +3,11 @@ import tasks
 import server/access_test { Customer }
 import server/request_search
 import server/scenarios {
-  TestClient, becomes_true, checkpoint, consistently, kill, move_clock, power_loss, set_disk_fault,
-  start, wait,
+  becomes_true, checkpoint, consistently, power_loss, set_disk_fault, start, wait,
 }
 import ./scenes {
   Upload, add_engineer, engineer, engineer_with_route, file_of, is_merged_soon, large_file, log_in,
   long_route, outline, short_route, upload, with_server,
-}
-
-test "a run is listed as it was uploaded" with scenarios {
-  with_server(() => {
-    ann = engineer_with_route()
-    file = file_of(["30,20,1,1", "20,10,,", "10,0,2,2"])
-    expect upload(ann, "june", Upload { direction: "reverse", start: "east", file }).status() == 200
-    expect ann.get("/routes/A1/runs").json_at("runs")
-      == `[{"name":"june","route":"A1","lane":"1","direction":"reverse","date":"2026-06-01","start":"east","readings":2,"marks":0,"beyond_cm":0,"preferred":false}]`
-  })
-}
-
-test "a run's file is kept as it was sent, until it's corrected or withdrawn" with scenarios {
-  with_server(() => {
-    ann = engineer_with_route()
-    expect upload(ann, "june", Upload {}).json_at("replaced") == "false"
-    expect ann.get("/runs/june/file").body == Upload {}.file
-
-    corrected = Upload { lane: "2", file: file_of(["0,10,3,3"]) }
-    expect upload(ann, "june", corrected).json_at("replaced") == "true"
-    kill()
-    start([])
-    expect ann.get("/runs/june/file").body == corrected.file
-    expect ann.get("/routes/A1/runs").json_at("runs")
-      == `[{"name":"june","route":"A1","lane":"2","direction":"forward","date":"2026-06-01","start":"west","readings":1,"marks":0,"beyond_cm":0,"preferred":false}]`
-
-    expect ann.delete("/runs/june").status() == 204
-    expect ann.get("/runs/june/file").status() == 404
-  })
 }
 
 // slow/limits.py fills this much, which is too much for a scene.
@@ -124,151 +94,6 @@ test "an upload is refused, in plain words, just if its district would have too 
         }
       }
     }
-  })
-}
-
-test "a bad correction is refused, and leaves the earlier run alone" with scenarios {
-  with_server(() => {
-    ann = engineer_with_route()
-    expect upload(ann, "june", Upload { date: "2027-03-01" }).status() == 200
-    mistakes = [
-      (Upload { route: "A2" }, "route"),
-      (Upload { lane: "3" }, "lane"),
-      (Upload { direction: "up" }, "direction"),
-      (Upload { date: "2026-02-30" }, "date"),
-      (Upload { date: "2027-03-02" }, "future"),
-      (Upload { start: "north" }, "start"),
-      (Upload { start: "east", file: file_of(["0,10,1,1"]) }, "no reading is on the route"),
-      (Upload { direction: "reverse", file: file_of(["10,0,1,1"]) }, "no reading is on the route"),
-      (Upload { direction: "reverse", start: "east" }, "line 2"),
-      (Upload { file: "" }, "no readings"),
-    ]
-
-    for (run, problem) in mistakes {
-      reply = upload(ann, "june", run)
-      expect reply.status() == 400 and reply.text_at("message").contains(problem)
-    }
-
-    expect ann.get("/routes/A1/runs").text_at("runs.0.date") == "2027-03-01"
-  })
-}
-
-test "a survey's date is accepted from when it begins in the first time zone" with scenarios {
-  with_server(() => {
-    ann = engineer_with_route()
-    tomorrow = Upload { date: "2027-03-02" }
-
-    // The scene starts just after 09:00 UTC on March 1, and March 2 begins at 10:00 UTC.
-    move_clock(59m)
-    expect upload(ann, "june", tomorrow).text_at("field") == "date"
-    move_clock(1m)
-    expect upload(ann, "june", tomorrow).status() == 200
-    expect upload(ann, "june", Upload { date: "9999-12-31" }).text_at("field") == "date"
-  })
-}
-
-test "a survey can't be dated before 1970" with scenarios {
-  with_server(() => {
-    (ann, file) = (engineer_with_route(), file_of(["0,10,1,2"]))
-    expect upload(ann, "old", Upload { date: "1970-01-01", file }).status() == 200
-    for date in ["1969-12-31", "0026-06-01"] {
-      refused = upload(ann, "old", Upload { date, file })
-      expect refused.status() == 400 and refused.text_at("field") == "date"
-    }
-
-    expect ann.get("/routes/A1/runs").text_at("runs.0.date") == "1970-01-01"
-    expect outline(ann) == "0-1000 old, 1000-10000 gap"
-  })
-}
-
-// Each section's position and values, without its route, lane, date and run.
-fn sections(client: TestClient) -> List<Text> {
-  rows = client.get("/routes/A1/condition.csv?status=measured").body
-  rows.lines()[1..]
-    .map(row => row.split(',').list())
-    .map(cells => "{cells[2]}-{cells[3]} {cells[5]} {cells[6]}")
-}
-
-fn listed_beyond(client: TestClient, route: Str = "A1") -> Int {
-  client.get("/routes/{route}/runs").int_at("runs.0.beyond_cm")
-}
-
-fn end_route_at(client: TestClient, end_cm: Int) -> Int {
-  client.put("/routes/A1", short_route.replace(`"end_cm":10000`, "\"end_cm\":{end_cm}")).status()
-}
-
-test "what a van measured past the end is kept, and shows only while the route is longer"
-    with scenarios {
-  with_server(() => {
-    (ann, file) = (engineer_with_route(), file_of(["0,10,1,2", "45,55,3,4", "55,65,5,6"]))
-    reply = upload(ann, "late", Upload { start: "bridge", file })
-    expect reply.status() == 200 and reply.int_at("run.readings") == 3
-    expect reply.int_at("run.beyond_cm") == 1_500 and listed_beyond(ann) == 1_500
-    cut = "0-5000 gap, 5000-6000 late, 6000-9500 gap, 9500-10000 late"
-    expect outline(ann) == cut
-    expect sections(ann) == ["5000-6000 1.000 2.000", "9500-10000 3.000 4.000"]
-    expect ann.get("/routes/A1/lanes").int_at("lanes.0.measured_cm") == 1_500
-    expect ann.get("/runs/late/file").body == file
-
-    expect end_route_at(ann, 12_000) == 204 and listed_beyond(ann) == 0
-    expect outline(ann).ends_with("9500-10500 late, 10500-11500 late, 11500-12000 gap")
-    expect sections(ann)
-      == ["5000-6000 1.000 2.000", "9500-10500 3.000 4.000", "10500-11500 5.000 6.000"]
-
-    expect end_route_at(ann, 10_000) == 204 and listed_beyond(ann) == 1_500
-    expect outline(ann) == cut
-    expect sections(ann) == ["5000-6000 1.000 2.000", "9500-10000 3.000 4.000"]
-  })
-}
-
-test "a run's readings may reach 500 m past the end, and its blank rows further" with scenarios {
-  with_server(() => {
-    ann = engineer_with_route()
-    file = file_of(["1000,990,1,2", "460,450,3,4", "100,90,,"])
-    run = Upload { direction: "reverse", start: "bridge", file }
-    reply = upload(ann, "late", run)
-    expect reply.status() == 200 and reply.int_at("run.readings") == 2
-    expect reply.int_at("run.beyond_cm") == 50_000
-
-    refused = upload(ann, "late", Upload { ..run, file: file.replace("460,450", "459.99,449.99") })
-    expect refused.status() == 400 and refused.text_at("field") == "file"
-    expect refused.text_at("message") == "file: the run goes 500.01 m past the end of the route"
-    expect outline(ann) == "0-4000 gap, 4000-5000 late, 5000-10000 gap"
-    expect ann.get("/runs/late/file").body == file
-
-    far = upload(ann, "far", Upload { file: file_of(["0,10,1,2", "1330,1340,3,4"]) })
-    expect far.text_at("message").contains(" 1240.00 m ")
-  })
-}
-
-test "a run with no reading on the route is told so, however far it goes" with scenarios {
-  with_server(() => {
-    ann = engineer_with_route()
-    for run in [
-      Upload { direction: "reverse", file: file_of(["10,0,1,2"]) },
-      Upload { start: "bridge", file: file_of(["0,10,,", "50,60,1,2"]) },
-      Upload { start: "bridge", file: file_of(["0,10,,", "900,910,1,2"]) },
-    ] {
-      refused = upload(ann, "lost", run)
-      expect refused.status() == 400
-        and refused.text_at("message").contains("no reading is on the route")
-    }
-  })
-}
-
-test "a route can be shortened until a run goes 500 m past its end" with scenarios {
-  with_server(() => {
-    ann = engineer("ann")
-    route = `{"start_cm":0,"end_cm":END,"lanes":["1"],"reference_points":{"west":0}}`
-    expect ann.put("/routes/B", route.replace("END", "100000")).status() == 204
-    run = Upload { route: "B", file: file_of(["0,10,1,2", "990,1000,3,4"]) }
-    expect upload(ann, "june", run).int_at("run.beyond_cm") == 0
-
-    expect ann.put("/routes/B", route.replace("END", "50000")).status() == 204
-    expect ann.put("/routes/B", route.replace("END", "49999")).status() == 409
-    expect ann.get("/routes/B").body == route.replace("END", "50000")
-    expect listed_beyond(ann, "B") == 50_000
-    expect outline(ann, "/routes/B/lanes/1") == "0-1000 june, 1000-50000 gap"
   })
 }
 
