@@ -166,6 +166,7 @@ Each rule below holds for every input. The files that are named are in src/. No 
 - src/engineers.tests covers accounts, and src/routes.tests covers describing a route.
 - src/privacy.tests runs the server with and without one district's change, and compares every reply that an outsider gets.
 - src/uploads.tests covers bad uploads and dates, and src/overruns.tests covers runs that go past the end.
+- src/lines.tests covers pages, lengths and the download.
 - src/main.tests covers finishing a merge after a crash or a disk fault, engineers who act at once, which merges go to the background, districts taking turns, and quotas.
 - src/marked_runs.tests covers marks through the running server, with their refusals, the lane's limit, and a point that's removed during an upload.
 - src/preferred_runs.tests covers preferred runs through the running server, with their corrections, refusals and dates.

@@ -46,6 +46,17 @@ test "a name with a month and a number has a ' in the download, and nowhere else
   })
 }
 
+test "a name that a spreadsheet would turn into a date or a number is marked in the CSV"
+    with scenarios {
+  with_server(() => {
+    ann = engineer_with_route()
+    expect upload(ann, "2026-06-01", Upload { file: file_of(["0,10,1,1"]) }).status() == 200
+    expect ann.get("/routes/A1/condition.csv?status=measured").body.lines()[1]
+      == "A1,1,0,1000,measured,1.000,1.000,2026-06-01,'2026-06-01"
+    expect outline(ann) == "0-1000 2026-06-01, 1000-10000 gap"
+  })
+}
+
 test "a route, a lane or a run has one ' just if it looks like a date or a number" with scenarios {
   with_server(() => {
     ann = engineer("ann")
