@@ -167,7 +167,7 @@ Each rule below holds for every input. The files that are named are in src/. No 
 - src/privacy.tests runs the server with and without one district's change, and compares every reply that an outsider gets.
 - src/uploads.tests covers bad uploads and dates, and src/overruns.tests covers runs that go past the end.
 - src/lines.tests covers pages, lengths and the download.
-- src/merging.tests covers finishing a merge after a crash or a disk fault, engineers who act at once, which merges go to the background, and districts taking turns. src/main.tests covers quotas.
+- src/merging.tests covers finishing a merge after a crash or a disk fault, engineers who act at once, which merges go to the background, and districts taking turns. src/quotas.tests covers quotas.
 - src/marked_runs.tests covers marks through the running server, with their refusals, the lane's limit, and a point that's removed during an upload.
 - src/preferred_runs.tests covers preferred runs through the running server, with their corrections, refusals and dates.
 - src/reused_names.tests covers the refusal of a name that's in use on another route, even when two uploads race for it, and withdrawals that are repeated at once, after faults or years later.

@@ -28,7 +28,7 @@ claim before State.remove_run(_, _, _) inside saved_state.Database.write { true 
 const max_change_bytes = 256 << 20
 
 // The uploaded files that each district may keep.
-const room_for_files = attachments.Options {
+pub const room_for_files = attachments.Options {
   max_bytes_per_owner: 1 << 30,
   max_files_per_owner: 100_000,
 }
@@ -50,7 +50,7 @@ fn sign_in(request: http.SignInRequest) -> auth.SignIn<Text> {
 
 fn main() { serve(room_for_files) }
 
-fn serve(files: attachments.Options) {
+pub fn serve(files: attachments.Options) {
   system.private_file_modes()  // so that this machine's other users can't read what it saves
   host = settings.host("HOST") else "127.0.0.1"
   port = settings.port("PORT") else 8080
