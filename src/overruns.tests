@@ -1,15 +1,7 @@
 // Runs that go on past the end of their route, through the running server.
 import server/scenarios { TestClient }
 import ./scenes {
-  Upload, engineer, engineer_with_route, file_of, outline, short_route, upload, with_server,
-}
-
-// Each section's position and values, without its route, lane, date and run.
-fn sections(client: TestClient) -> List<Text> {
-  rows = client.get("/routes/A1/condition.csv?status=measured").body
-  rows.lines()[1..]
-    .map(row => row.split(',').list())
-    .map(cells => "{cells[2]}-{cells[3]} {cells[5]} {cells[6]}")
+  Upload, engineer, engineer_with_route, file_of, line, outline, short_route, upload, with_server,
 }
 
 fn listed_beyond(client: TestClient, route: Str = "A1") -> Int {
@@ -29,18 +21,17 @@ test "what a van measured past the end is kept, and shows only while the route i
     expect reply.int_at("run.beyond_cm") == 1_500 and listed_beyond(ann) == 1_500
     cut = "0-5000 gap, 5000-6000 late, 6000-9500 gap, 9500-10000 late"
     expect outline(ann) == cut
-    expect sections(ann) == ["5000-6000 1.000 2.000", "9500-10000 3.000 4.000"]
+    expect line(ann) == "1/2 at 5000-6000, 3/4 at 9500-10000"
     expect ann.get("/routes/A1/lanes").int_at("lanes.0.measured_cm") == 1_500
     expect ann.get("/runs/late/file").body == file
 
     expect end_route_at(ann, 12_000) == 204 and listed_beyond(ann) == 0
     expect outline(ann).ends_with("9500-10500 late, 10500-11500 late, 11500-12000 gap")
-    expect sections(ann)
-      == ["5000-6000 1.000 2.000", "9500-10500 3.000 4.000", "10500-11500 5.000 6.000"]
+    expect line(ann) == "1/2 at 5000-6000, 3/4 at 9500-10500, 5/6 at 10500-11500"
 
     expect end_route_at(ann, 10_000) == 204 and listed_beyond(ann) == 1_500
     expect outline(ann) == cut
-    expect sections(ann) == ["5000-6000 1.000 2.000", "9500-10000 3.000 4.000"]
+    expect line(ann) == "1/2 at 5000-6000, 3/4 at 9500-10000"
   })
 }
 

@@ -84,13 +84,14 @@ pub fn outline(client: TestClient, path: Str = "/routes/A1/lanes/1") -> Text {
   spans.join(", ")
 }
 
-// The sections of A1, such as "2 at 9300-10000" for one whose two values are 2.
+// The sections in A1's download, such as "2/5 at 9300-10000" for one whose roughness is 2 and whose
+// rutting is 5. If both values are 2, it's "2 at 9300-10000".
 pub fn line(client: TestClient) -> Text {
   rows = client.get("/routes/A1/condition.csv?status=measured").body
   sections = rows.lines()[1..].map(row => {
     cells = row.split(',').list()
-    expect cells[5] == cells[6]
-    "{cells[5].trim_suffix(".000")} at {cells[2]}-{cells[3]}"
+    values = cells[5..7].map(cell => cell.strip_suffix(".000") else panic("{cell} isn't whole"))
+    "{if values[0] == values[1] { values[0] } else { values.join("/") }} at {cells[2]}-{cells[3]}"
   })
 
   sections.join(", ")
