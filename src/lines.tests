@@ -1,8 +1,8 @@
 // A route's pages, lengths and download, through the running server.
 import server/scenarios
 import ./scenes {
-  Upload, engineer_with_route, file_of, is_merged_soon, large_file, long_route, outline, upload,
-  with_server,
+  Upload, engineer_with_route, file_of, is_merged_soon, large_file, long_route, outline, tiny_route,
+  upload, with_server,
 }
 
 test "a line comes in pages, and can be narrowed to its gaps" with scenarios {
@@ -14,6 +14,26 @@ test "a line comes in pages, and can be narrowed to its gaps" with scenarios {
     expect outline(ann, "{path}?limit=2&from_cm=6000") == "6000-7000 june, 7000-10000 gap"
     expect not ann.get("{path}?limit=2&from_cm=6000").contains("next_cm")
     expect outline(ann, "{path}?status=gap") == "0-5000 gap, 7000-10000 gap"
+  })
+}
+
+test "a page's query is checked, and may start at the very end of the line" with scenarios {
+  with_server(() => {
+    (ann, path) = (engineer_with_route(tiny_route), "/routes/A1/lanes/1")
+    expect upload(ann, "june", Upload { file: file_of(["0,10,1,1"]) }).status() == 200
+    expect upload(ann, "June", Upload { start: "bridge", file: file_of(["0,10,2,2"]) }).status()
+      == 200
+    expect outline(ann, "{path}?limit=10000")
+      == "0-1000 june, 1000-2000 gap, 2000-3000 June, 3000-4000 gap"
+    for (field, value) in [("limit", "0"), ("limit", "10001"), ("status", "Gap")] {
+      refused = ann.get("{path}?{field}={value}")
+      expect refused.status() == 400 and refused.text_at("field") == field
+    }
+
+    expect outline(ann, "{path}?from_cm=3999") == "3000-4000 gap"
+    past_the_end = ann.get("{path}?from_cm=4000")
+    expect past_the_end.status() == 200 and past_the_end.int_at("spans.size") == 0
+    expect not past_the_end.contains("next_cm")
   })
 }
 

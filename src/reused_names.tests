@@ -2,8 +2,8 @@
 import tasks
 import server/scenarios { TestClient, kill, move_clock, set_disk_fault, start, wait }
 import ./scenes {
-  Upload, engineer, file_of, is_merged_soon, large_file, line, log_in, long_route, outline, upload,
-  with_server,
+  Upload, engineer, engineer_with_route, file_of, is_merged_soon, large_file, line, log_in,
+  long_route, outline, tiny_route, upload, with_server,
 }
 
 const route = `{"start_cm":0,"end_cm":2000,"lanes":["1","2"],"reference_points":{"west":0}}`
@@ -48,6 +48,15 @@ test "a name that's in use on another route is refused, and nothing changes" wit
     outsider = engineer("cy", "south")
     describe_routes(outsider)
     expect upload(outsider, "june", run_on("B2", 2)).status() == 200
+  })
+}
+
+test "names that differ only in case are different runs" with scenarios {
+  with_server(() => {
+    ann = engineer_with_route(tiny_route)
+    expect upload(ann, "june", run_on("A1", 1)).status() == 200
+    second = upload(ann, "June", Upload { ..run_on("A1", 2), start: "bridge" })
+    expect second.json_at("replaced") == "false" and line(ann) == "1 at 0-1000, 2 at 2000-3000"
   })
 }
 
@@ -121,6 +130,16 @@ test "a repeated withdrawal leaves a newer run of that name alone" with scenario
     sender = if last_key is some(key) { ann.with_header("Idempotency-Key", key) } else { ann }
     expect sender.delete("/runs/june").status() == 204
     expect outline(ann) == "0-2000 gap" and ann.get("/runs/june/file").status() == 404
+  })
+}
+
+test "a key belongs to the account that sent it" with scenarios {
+  with_server(() => {
+    (ann, bob) = (engineer_with_route(tiny_route), engineer("bob"))
+    expect upload(ann, "june", run_on("A1", 1)).status() == 200 and withdraw_june(ann, "k1") == 204
+    expect upload(ann, "june", run_on("A1", 2)).status() == 200 and withdraw_june(ann, "k1") == 204
+    expect_june_with(ann, 2)
+    expect withdraw_june(bob, "k1") == 204 and outline(ann) == "0-4000 gap"
   })
 }
 

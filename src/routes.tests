@@ -1,7 +1,9 @@
 // Describing and changing a route, through the running server.
 import json
 import server/scenarios
-import ./scenes { Upload, engineer, engineer_with_route, outline, short_route, upload, with_server }
+import ./scenes {
+  Upload, engineer, engineer_with_route, outline, short_route, tiny_route, upload, with_server,
+}
 
 test "a route that makes no sense is refused" with scenarios {
   with_server(() => {
@@ -60,5 +62,15 @@ test "a change to a route merges it again" with scenarios {
     expect ann.put("/routes/A1", changed).status() == 204
     expect outline(ann) == "100-250 gap, 250-1250 june, 1250-1500 june"
     expect ann.get("/routes/A1/lanes/2").status() == 404
+  })
+}
+
+test "a late retry describes the route again, even with a key" with scenarios {
+  with_server(() => {
+    (ann, bob) = (engineer("ann"), engineer("bob"))
+    keyed = ann.with_header("Idempotency-Key", "k2")
+    expect keyed.put("/routes/A1", tiny_route).status() == 204
+    expect bob.put("/routes/A1", tiny_route.replace("4000", "5000")).status() == 204
+    expect keyed.put("/routes/A1", tiny_route).status() == 204 and outline(ann) == "0-4000 gap"
   })
 }

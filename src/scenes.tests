@@ -30,13 +30,19 @@ pub fn engineer(name: Str, district: Str = "north") -> TestClient {
 // It's 100 m long, and has a reference point at each end and in the middle.
 pub const short_route = `{"start_cm":0,"end_cm":10000,"lanes":["1","2"],"reference_points":{"west":0,"bridge":5000,"east":10000}}`
 
+// It's 40 m long, and has one lane.
+pub const tiny_route =
+  `{"start_cm":0,"end_cm":4000,"lanes":["1"],"reference_points":{"west":0,"bridge":2000}}`
+
 // A survey file whose rows are from_m, to_m, roughness and rutting.
 pub fn file_of(rows: [Str]) -> Text { "from_m,to_m,roughness_iri,rutting_mm\n{rows.join("\n")}\n" }
 
-// The same, with a last column for marks.
-pub fn marked_file(rows: [Str]) -> Text {
-  file_of(rows).replace("rutting_mm", "rutting_mm,reference_point")
+// The same, with a fifth column.
+pub fn file_with_column(heading: Str, rows: [Str]) -> Text {
+  file_of(rows).replace("rutting_mm", "rutting_mm,{heading}")
 }
+
+pub fn marked_file(rows: [Str]) -> Text { file_with_column("reference_point", rows) }
 
 pub data Upload {
   route: Text = "A1",

@@ -1,6 +1,9 @@
 // Uploading and correcting a run, through the running server.
 import server/scenarios { kill, move_clock, start }
-import ./scenes { Upload, engineer_with_route, file_of, outline, upload, with_server }
+import ./scenes {
+  Upload, engineer_with_route, file_of, file_with_column, line, marked_file, outline, tiny_route,
+  upload, with_server,
+}
 
 test "a run is listed as it was uploaded" with scenarios {
   with_server(() => {
@@ -82,5 +85,43 @@ test "a survey can't be dated before 1970" with scenarios {
 
     expect ann.get("/routes/A1/runs").text_at("runs.0.date") == "1970-01-01"
     expect outline(ann) == "0-1000 old, 1000-10000 gap"
+  })
+}
+
+test "two ditto marks make one cell of the rows between them" with scenarios {
+  with_server(() => {
+    ann = engineer_with_route(tiny_route)
+    file =
+      file_with_column("notes", ["0,10,1,1,wet", `10,20,2,2,"`, `20,30,3,3,"`, "30,40,4,4,dry"])
+    reply = upload(ann, "june", Upload { file })
+    expect reply.status() == 200 and reply.int_at("run.readings") == 3
+    expect line(ann) == "1 at 0-1000, 2 at 1000-2000, 4 at 3000-4000"
+    expect outline(ann, "/routes/A1/lanes/1?status=gap") == "2000-3000 gap"
+  })
+}
+
+test "a misspelled column or field is ignored" with scenarios {
+  with_server(() => {
+    ann = engineer_with_route(tiny_route)
+    file = file_with_column("reference point", ["0,10,1,1,", "21,31,2,2,bridge"])
+    reply = upload(ann, "june", Upload { file }, [:field("prefered", "true")])
+    expect reply.status() == 200 and reply.int_at("run.marks") == 0
+    expect reply.json_at("run.preferred") == "false"
+    expect line(ann) == "1 at 0-1000, 2 at 2100-3100"
+  })
+}
+
+test "a bad row is reported before a bad mark, and that before a run that doesn't fit"
+    with scenarios {
+  with_server(() => {
+    ann = engineer_with_route(tiny_route)
+    for (mark, row, message) in [
+      ("nowhere", "10,21,2,2,", "an interval can't be longer than 10 m, on line 3"),
+      ("nowhere", "900,910,2,2,", "file: a mark names no reference point of the route, on line 2"),
+      ("", "900,910,2,2,", "file: the run goes 870.00 m past the end of the route"),
+    ] {
+      refused = upload(ann, "june", Upload { file: marked_file(["0,10,1,1,{mark}", row]) })
+      expect refused.status() == 400 and refused.text_at("message") == message
+    }
   })
 }
