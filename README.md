@@ -155,7 +155,7 @@ Each rule below holds for every input. The files that are named are in src/. No 
 - The rule above trusts each handler to pass on the real caller, and says nothing of timing. That other districts have no effect on the lists' order and refusals, or on the replies to changes, is only tested.
 
 ### Checked at run time
-`State.rules` in src/state.stet refuses any change to the data that breaks one of these:
+`State.rules` in src/state_rules.stet refuses any change to the data that breaks one of these:
 - A change to a route, a run or a run's recordings removes the lines that it outdates, and gives their lanes new revisions, so that a merge which was under way isn't saved.
 - Each lane is either merged or pending, and not both.
 - A line is saved or removed whole, and each of its spans begins where the last one ended, from one end of the route to the other.

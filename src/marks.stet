@@ -5,7 +5,6 @@ import ./legs { Legs, Tie }
 import ./route { Route }
 import ./survey { Direction, Distance, Position, Trace, driven, is_next_reading }
 
-pub const max_marks_on_lane = 50_000
 const base_drift = 2_000  // 20 m
 
 // A row with a name in its `reference_point`, which hasn't yet been checked against a route.

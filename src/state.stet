@@ -1,8 +1,10 @@
-// The stored data, and the rules that every change to it has to follow.
+// The stored data, and the ways to change it. state_rules.stet has the rules that every change has
+// to follow.
+part state_rules
+
 import json { Json }
 import server/saved_state { Tx }
 import server/store
-import ./marks { max_marks_on_lane }
 import ./merged { Heading, Merged, Piece, SavedPiece }
 import ./names { Name }
 import ./recordings { has_recorded, load_reach, load_trace, save_recordings }
@@ -261,193 +263,4 @@ pub fn State.finish_merge(edit self, lane: LaneKey, merged: Merged) {
 pub proof fn line_reads_back(state: State, lane: LaneKey, saved: Merged) {
   require state.stores(lane, saved)
   claim state.line(lane) == some(saved)
-}
-
-// Whether a lane that a route has is either pending or merged, and any other is neither.
-fn State.accounts_for(self, lane: LaneKey) -> Bool {
-  exists = @routes.get((lane.0, lane.1)) is some(route) and route.lanes.any(name => name == lane.2)
-  (is_pending, is_merged) = (@pending.has(lane), @lines.has(lane))
-  if exists { is_pending != is_merged } else { not is_pending and not is_merged }
-}
-
-// Whether neither the lane's old line nor a merge that was under way can be shown now.
-fn State.starts_afresh(self, before: State, lane: LaneKey) -> Bool {
-  not @lines.has(lane)
-    and (not @pending.has(lane) or @pending.get(lane) != before.pending.get(lane))
-}
-
-// Whether the lane's pieces cover its route if it has a line, and there are none if it hasn't.
-fn State.has_whole_line(self, lane: LaneKey) -> Bool {
-  merged = @line(lane) else return @pieces.count_under(lane) == 0
-  @pieces.count_under(lane) == merged.pieces.size
-    and @routes.get((lane.0, lane.1)) is some(route)
-    and merged.covers(route.extent)
-}
-
-fn State.has_place_for(self, key: Key, run: Run) -> Bool {
-  @routes.get((key.0, run.details.route)) is some(route) and @fits(key, run, route)
-}
-
-// A merge is saved for no user. Any code can make such a change, so all that it may do is give a
-// pending lane its line.
-fn may_change_lane(before: State, after: State, user_id: Str, lane: LaneKey) -> Bool {
-  before.district_of(user_id) == lane.0
-    or (user_id == "" and before.pending.has(lane) and after.lines.has(lane))
-}
-
-// The lane's route, its runs and their recordings are the same in both states.
-spec fn has_same_inputs(before: State, after: State, lane: LaneKey) -> Bool {
-  identical(after.routes.row((lane.0, lane.1)), before.routes.row((lane.0, lane.1)))
-    and every name: Text {
-      if before.is_on_lane(lane, name) or after.is_on_lane(lane, name) {
-        identical(after.runs.row((lane.0, name)), before.runs.row((lane.0, name)))
-          and every number: Int {
-            after.recordings.row((lane.0, name, number))
-              == before.recordings.row((lane.0, name, number))
-          }
-      }
-    }
-}
-
-// A lane still has a line only if nothing that it was merged from has changed.
-spec fn leaves_no_stale_line(before: State, after: State) -> Bool {
-  every lane: LaneKey {
-    after.lines.row(lane) is none or has_same_inputs(before, after, lane)
-  }
-}
-
-// Each lane of each route has a line, or is down to be merged.
-spec fn State.forgets_no_lane(self) -> Bool {
-  every lane: LaneKey {
-    if @routes.row((lane.0, lane.1)) is some(route) and route.lanes.any(name => name == lane.2) {
-      @pending.row(lane) is not none or @lines.row(lane) is not none
-    }
-  }
-}
-
-pub proof fn new_state_forgets_no_lane() { claim State {}.forgets_no_lane() }
-
-pub State is saved_state.Stored {
-  keeps_members = true
-  keeps_files = true
-
-  fn rules(before: State, after: State, edit tx: Tx) {
-    // A new table won't compile until it's listed here.
-    State { engineers, routes, runs, recordings, pending, lines, pieces } = after
-
-    by_admin = engineers.all_changes(before.engineers, (_, _, _) => tx.role >= admin_role)
-    kept_by_admin = tx.keeps_rule("only an admin changes who is in a district", by_admin)
-    proved require kept_by_admin
-
-    district = before.district_of(tx.user_id)
-    own_rows = routes.all_changes(before.routes, ((owner, _), _, _) => district == owner)
-      and runs.all_changes(before.runs, ((owner, _), _, _) => district == owner)
-      and recordings.all_changes(before.recordings, ((owner, _, _), _, _) => district == owner)
-    kept_own_rows = tx.keeps_rule("an engineer changes only their own district's surveys", own_rows)
-    proved require kept_own_rows
-
-    // Otherwise a change to one route could take a survey from another.
-    stay_put = runs.all_changes(before.runs, (_, earlier, saved) => {
-      earlier is none or saved is none or earlier?.details.route == saved?.details.route
-    })
-
-    kept_routes = tx.keeps_rule("a run stays on its route", stay_put)
-    proved require kept_routes
-
-    new_runs_fit = runs.all_changes(before.runs, (key, _, saved) => {
-      saved is not some(run) or after.has_place_for(key, run)
-    })
-
-    old_runs_fit = routes.all_changes(before.routes, (key, _, _) => {
-      after.runs_on_route(key).all(((name, run)) => after.has_place_for((key.0, name), run))
-    })
-
-    tx.guard_rule("every run fits its route", new_runs_fit and old_runs_fit)
-
-    runs_outdate = runs.all_changes(before.runs, (key, earlier, saved) => {
-      [earlier, saved].all(
-        each => each is not some(run) or after.starts_afresh(before, lane_of(key, run))
-      )
-    })
-
-    // If the run itself changed, `runs_outdate` covers the lane that it was on before.
-    recordings_outdate = recordings.all_changes(before.recordings, ((owner, name, _), _, _) => {
-      runs.get((owner, name)) is not some(run)
-        or after.starts_afresh(before, lane_of((owner, name), run))
-    })
-
-    routes_outdate = routes.all_changes(before.routes, ((owner, name), earlier, saved) => {
-      lanes = [earlier, saved].flat_map(each => if each is some(route) {
-        route.lanes
-      } else {
-        List<Name>()
-      })
-
-      lanes.all(
-        lane => after.starts_afresh(before, (owner, name, lane))
-          and after.accounts_for((owner, name, lane))
-      )
-    })
-
-    is_awaited = lines.all_changes(before.lines, (lane, _, saved) => {
-      saved is not some(heading) or before.pending.get(lane) == heading.revision
-    })
-
-    tx.guard_rule(
-      "no line is out of date",
-      runs_outdate and recordings_outdate and routes_outdate and is_awaited,
-    )
-
-    none_forgotten = pending.all_changes(before.pending, (lane, _, _) => after.accounts_for(lane))
-      and lines.all_changes(before.lines, (lane, _, _) => after.accounts_for(lane))
-    tx.guard_rule("each lane is merged or waiting to be", none_forgotten)
-
-    is_whole = lines.all_changes(before.lines, (lane, _, _) => after.has_whole_line(lane))
-      and pieces.all_changes(before.pieces, ((owner, route, lane, _), _, _) => {
-        lines.get((owner, route, lane))?.revision
-          != before.lines.get((owner, route, lane))?.revision
-      })
-
-    tx.guard_rule("a line is saved or removed whole", is_whole)
-
-    own_lanes = pending.all_changes(
-      before.pending,
-      (lane, _, _) => may_change_lane(before, after, tx.user_id, lane),
-    )
-      and lines.all_changes(
-        before.lines,
-        (lane, _, _) => may_change_lane(before, after, tx.user_id, lane),
-      )
-      and pieces.all_changes(before.pieces, ((owner, route, lane, _), _, _) => {
-        may_change_lane(before, after, tx.user_id, (owner, route, lane))
-      })
-
-    kept_own_lanes = tx.keeps_rule("an engineer changes only their own district's lines", own_lanes)
-    proved require kept_own_lanes
-
-    few_routes =
-      routes.all_changes(before.routes, ((owner, _), _, _) => routes.count_under(owner) <= 10_000)
-    tx.guard_rule("routes are limited", few_routes, message: "A district can have 10,000 routes.")
-
-    // This bounds the time and the memory that one merge takes, or one change to a route.
-    small_lanes = runs.all_changes(before.runs, (key, _, saved) => {
-      lane = lane_of(key, saved else return true)
-      runs.count_by(it => it.lane, lane) <= 1_000
-        and after.readings_on(lane) <= 2_000_000
-        and after.marks_on(lane) <= max_marks_on_lane
-    })
-
-    tx.guard_rule(
-      "lanes are limited",
-      small_lanes,
-      message: "A lane can have 1,000 runs, 2,000,000 readings and 50,000 marks. Withdraw an old run.",
-    )
-
-    // These don't use the rules above, so a hole in one of those doesn't hide a route's mistake.
-    // Only the tests that break a rule on purpose skip the proof.
-    if not tx.skips_proof {
-      proved require leaves_no_stale_line(before, after)
-      proved require if before.forgets_no_lane() { after.forgets_no_lane() }
-    }
-  }
 }

@@ -5,6 +5,7 @@ import server/attachments
 import ./line
 import ./recordings { recordings_per_batch }
 import ./run { Details, Footprint }
+import ./marks
 
 fn example_run(readings: Int = 1) -> Run {
   date = time.date(Moment.epoch())

@@ -1,7 +1,8 @@
 // Reads the CSV file that a van's run is uploaded as. README.md describes it.
 import csv
 import error
-import ./marks { MarkedRow, max_marks_on_lane }
+import ./limits { max_marks_on_lane }
+import ./marks { MarkedRow }
 import ./survey { BadInterval, Condition, Direction, Roughness, Rutting, Trace, driven }
 
 const max_columns = 1_000
