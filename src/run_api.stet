@@ -17,6 +17,7 @@ import ./route { PointName }
 import ./run { Details, Footprint, Run }
 import ./state { database, PendingMerge, State }
 import ./survey { Direction }
+import ./survey_date
 import ./survey_file
 
 // The longest route's run takes about 7 MB, so this leaves room for columns that aren't read.
@@ -167,11 +168,11 @@ fn as_district_limit(take failure: error.Error) -> error.Error {
 fn read_details(form: multipart.Form, now: Moment) -> Details {
   fields = form.fields
   date = error.check_field("date", Date.parse(needed(fields, "date")), "must be like 2027-03-01")
-  if run.is_in_future(date, now) {
+  if survey_date.is_in_future(date, now) {
     fail error.with_field(error.bad_request("can't be in the future"), "date")
   }
 
-  if run.is_too_early(date) {
+  if survey_date.is_too_early(date) {
     fail error.with_field(error.bad_request("can't be before 1970-01-01"), "date")
   }
 
