@@ -116,7 +116,7 @@ Each rule below holds for every input. The files that are named are in src/. No 
 - A placed reading keeps its length, except that whatever lies past the next mark's point is left out. It never lies outside its leg's points.
 - Driving on past the end of the route, with no further mark, changes none of the run's earlier readings, and adds none on the route. That the merged line then stays the same is only tested.
 
-**Checking a run** (marks.stet, run_fit.stet, run_fit_proofs.stet, route.stet, survey_file.stet, state.stet). These are about the check's answer. That only runs which pass it are stored is checked at run time.
+**Checking a run** (marks.stet, run_fit.stet, run_fit_proofs.stet, footprint.stet, route.stet, survey_file.stet). These are about the check's answer. That only runs which pass it are stored is checked at run time.
 - A mark is good just if it names a point of the route, is further along than the last, and drifts by no more than 20 m plus 1%. A first mark that names `start` is always good.
 - A run with a bad mark doesn't fit its route, and the check finds the first such mark and what's wrong with it.
 - Any other run with a known lane and start fits just if part of a reading is on the route, and none goes more than 500 m outside it. What's left out at a mark, or as run-up, doesn't count.

@@ -1,7 +1,7 @@
 // How a run's recordings are stored. The store limits a row's size, so they're kept in batches.
 import server/store
 import ./state { Key }
-import ./survey { Chainage, Direction, Reach, Recording, Trace }
+import ./survey { Chainage, Direction, Recording, Trace }
 
 pub const recordings_per_batch = 5_000
 
@@ -76,25 +76,6 @@ pub fn load_trace(stored: Recordings, run: Key, direction: Direction, origin: Ch
   }
 
   trace
-}
-
-// Reads only the first batch and the last, of a run that has `count` recordings.
-pub fn load_reach(
-  stored: Recordings,
-  run: Key,
-  direction: Direction,
-  origin: Chainage,
-  count: Int,
-) -> Reach {
-  last_number = (count - 1) / recordings_per_batch
-  first = stored.get((run.0, run.1, 0)) else panic("a run is saved with all its recordings")
-  if last_number == 0 {
-    return Reach.of(direction, origin, first[0], first[count - 1])
-  }
-
-  last =
-    stored.get((run.0, run.1, last_number)) else panic("a run is saved with all its recordings")
-  Reach.of(direction, origin, first[0], last[(count - 1) % recordings_per_batch])
 }
 
 // So the recordings that are loaded are the ones that were saved last.

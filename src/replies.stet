@@ -2,6 +2,7 @@
 // The proofs here and in privacy.stet don't see handlers, so a new request's reading belongs here.
 import json { Json }
 import ./access
+import ./footprint
 import ./line { is_in_order }
 import ./marks { MarkView, are_views_of, views_on }
 import ./merged { Merged, joined }
@@ -62,7 +63,9 @@ pub fn runs(state: State, member_id: Str, route_name: Str) -> List<(Text, Run, I
   district = access.district_for(state, member_id)
   described = district.route(state, route_name)
   found = state.runs_on_route(district.key(route_name))
-  listed = found.map(((name, run)) => (name, run, state.beyond(district.key(name), run, described)))
+  listed = found.map(
+    ((name, run)) => (name, run, footprint.beyond(state, district.key(name), run, described))
+  )
   prove every at, (name, run) in found { listed[at].0 == name and identical(listed[at].1, run) }
   listed
 }

@@ -4,6 +4,7 @@ import json { Json }
 import server/http { Request, Response, SignedIn }
 import server/verbs { Verbs }
 import ./access
+import ./footprint
 import ./merges
 import ./names { Name }
 import ./replies
@@ -17,7 +18,7 @@ pub fn add_routes(edit router: http.Router<Text>) {
   router.write("POST /routes/:route/merge", merge_again)
   router.write("DELETE /routes/:route", delete)
 
-  // A change may have to read the recordings of every older run on the route, for `State.fits`.
+  // A change may have to read the recordings of every run on the route (see legacy_runs.stet).
   router.with(
     http.Options { max_body: 256 << 10, cpu: 10s },
     group => group.write("PUT /routes/:route", define),
@@ -47,7 +48,8 @@ fn define(caller: SignedIn<Text>, route: Name, given: Definition) -> Response {
   defined = Route(given.start_cm, given.end_cm, given.lanes, given.reference_points)
   pending = database.change(caller, (state, tx) => {
     key = access.district_for(state, tx.user_id).key(route)
-    if state.runs_on_route(key).any(((name, run)) => not state.fits((key.0, name), run, defined)) {
+    runs = state.runs_on_route(key)
+    if runs.any(((name, run)) => not footprint.fits(state, (key.0, name), run, defined)) {
       fail error.conflict(
         "A run would lose its lane or its start, have a bad mark, or be off the route.",
         code: "has_runs",

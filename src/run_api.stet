@@ -8,13 +8,14 @@ import server/attachments
 import server/http { Request, Response, SignedIn }
 import server/verbs { Verbs }
 import ./access
+import ./footprint { Footprint }
 import ./marks { MarkView, Marks }
 import ./merges
 import ./names { Name }
 import ./refusals
 import ./replies
 import ./route { PointName }
-import ./run { Details, Footprint, Run }
+import ./run { Details, Run }
 import ./state { database, PendingMerge, State }
 import ./survey { Direction }
 import ./survey_date
@@ -101,7 +102,7 @@ fn upload(caller: SignedIn<Text>, request: Request, name: Name, form: multipart.
         direction == saved.details.direction
           and saved.origin == parsed.trace.origin
           and recordings == parsed.trace.recordings
-          and (any Footprint.of(measured, _) returned made {
+          and (any Footprint.of(measured) returned made {
             measured == parsed.trace and saved.footprint == made
           })
           and any Marks.of(measured, rows) returned made {
@@ -115,7 +116,7 @@ fn upload(caller: SignedIn<Text>, request: Request, name: Name, form: multipart.
   contents = error.check_field("file", form.file("file"), "is needed").content
   surveyed = request.compute(() => Frozen.of(survey_file.read_run(contents, details.direction)))
   trace = surveyed.trace
-  footprint = request.compute(() => Footprint.of(trace, details.date))
+  footprint = Footprint.of(trace)
   marks = request.compute(() => Marks.of(trace, surveyed.marks))
 
   var at: Size = 0

@@ -5,6 +5,7 @@ part of run
 import error
 import ./marks { BadMark, MarkedRow }
 import ./route { invalid }
+import ./survey { Reach }
 
 const max_overrun = 50_000  // 500 m
 

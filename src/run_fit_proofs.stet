@@ -5,7 +5,7 @@ part of run
 import ./line { Extent }
 import ./marks { are_good, are_legs_of, are_marks_of }
 import ./survey {
-  Position, Reading, Survey, is_left_out, is_mapped, is_placed, placed_are_the_kept,
+  Position, Reading, Survey, Trace, is_left_out, is_mapped, is_placed, placed_are_the_kept,
 }
 
 spec fn is_on(extent: Extent, reading: Reading) -> Bool {
@@ -126,15 +126,6 @@ proof fn first_readings_decide(run: Run, route: Route, trace: Trace, legs: Legs,
       }
     }
   }
-}
-
-// So `State.fits` and `State.beyond` needn't read an older run that's well clear of the limits.
-pub proof fn most_reach_errs_on_the_safe_side(run: Run, route: Route, trace: Trace) {
-  require not trace.recordings.is_empty(), run.details.direction == trace.direction
-  require run.footprint == Footprint { ..Footprint.of(trace, run.details.date), reach: none }
-  require route.reference_points.has(run.details.start), run.marks.all.is_empty()
-  claim if run.misfit(run.most_reach(), route) is none { run.misfit(trace.reach(), route) is none }
-  claim run.beyond(trace.reach(), route) <= run.beyond(run.most_reach(), route)
 }
 
 // Earlier versions, which read no marks, accepted a run just if each of its readings was partly on

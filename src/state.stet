@@ -7,10 +7,10 @@ import server/saved_state { Tx }
 import server/store
 import ./merged { Heading, Merged, Piece, SavedPiece }
 import ./names { Name }
-import ./recordings { has_recorded, load_reach, load_trace, save_recordings }
+import ./recordings { has_recorded, load_trace, save_recordings }
 import ./route { Route }
 import ./run { Run }
-import ./survey { Reach, Recording, Trace }
+import ./survey { Recording, Trace }
 
 pub const admin_role = 1
 
@@ -42,8 +42,9 @@ pub type State {
   pub readonly runs: store.Table<Key, Run, store.InMemory, RunIndexes> = store.Table(),
 
   // What was read from each run's file, by the run's key and then the batch's number. It grows
-  // with every survey, and only merges and `reach` read it.
-  recordings: store.Table<(Text, Text, Int), List<Recording>, store.OnDisk> = store.Table(),
+  // with every survey, and is kept on disk since merges are nearly all that read it.
+  pub readonly recordings: store.Table<(Text, Text, Int), List<Recording>, store.OnDisk> =
+    store.Table(),
 
   // Each lane of a route is in just one of these. `pending` has the revision that it waits for.
   pub readonly pending: store.Table<LaneKey, Text> = store.Table(),
@@ -121,24 +122,6 @@ pub fn State.trace(self, key: Key) -> Trace {
   }
 
   trace
-}
-
-// An older run's reach has to be read from the disk, so try `Run.most_reach` first.
-fn State.reach(self, key: Key, run: Run) -> Reach {
-  run.footprint.reach
-    else load_reach(@recordings, key, run.details.direction, run.origin, run.footprint.readings)
-}
-
-pub fn State.fits(self, key: Key, run: Run, route: Route) -> Bool {
-  claim if run.footprint.reach is some(reach) { result == (run.misfit(reach, route) is none) }
-
-  run.misfit(run.most_reach(), route) is none or run.misfit(@reach(key, run), route) is none
-}
-
-pub fn State.beyond(self, key: Key, run: Run, route: Route) -> Int {
-  claim if run.footprint.reach is some(reach) { result == run.beyond(reach, route) }
-
-  if run.beyond(run.most_reach(), route) == 0 { 0 } else { run.beyond(@reach(key, run), route) }
 }
 
 pub spec fn State.piece(self, lane: LaneKey, number: Int) -> Piece? {

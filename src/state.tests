@@ -2,9 +2,12 @@
 // would notice if a rule were weakened or removed.
 import time
 import server/attachments
+import ./footprint { Footprint }
+import ./legacy_runs
 import ./line
 import ./recordings { recordings_per_batch }
-import ./run { Details, Footprint }
+import ./run { Details }
+import ./survey { Reach }
 import ./marks
 
 fn example_run(readings: Int = 1) -> Run {
@@ -12,7 +15,7 @@ fn example_run(readings: Int = 1) -> Run {
   Run {
     details: Details { route: "A1", lane: "1", direction: :forward, date, start: "km0" },
     origin: 0,
-    footprint: Footprint { readings, lowest_end: 1_000, highest_start: 0 },
+    footprint: Footprint { readings, reach: Reach { near: 0, far: 1_000 } },
     file: attachments.fake_file(),
     upload_id: "1",
   }
@@ -290,13 +293,17 @@ fn example_trace(direction: survey.Direction, count: Size, length: Int = 7) -> T
   trace
 }
 
-// If `is_older`, it's as a version that didn't save a reach left it.
-fn State.add_example(edit self, key: Key, trace: Trace, is_older: Bool) -> Run {
+// If `is_legacy`, it's as the versions from before `beyond_cm` saved it.
+fn State.add_example(edit self, key: Key, trace: Trace, is_legacy: Bool) -> Run {
   var run = example_run(), tx = saved_state.fake_tx("ann", Moment.epoch())
   run.details.direction = trace.direction
   run.origin = trace.origin
-  run.footprint = Footprint.of(trace, run.details.date)
-  if is_older { run.footprint.reach = none }
+  run.footprint = if is_legacy {
+    legacy_runs.footprint_as_saved(trace, run.details.date)
+  } else {
+    Footprint.of(trace)
+  }
+
   _ = @put_run(edit tx, key, run, trace.recordings)
   @pending.put(lane, "old")  // since every fake Tx makes the same ids
   run
@@ -306,8 +313,10 @@ test "a run's reach is the same whether it was saved, or is read from its record
   count = each(1, 2, recordings_per_batch, recordings_per_batch + 1, 3 * recordings_per_batch)
   trace = example_trace(each(survey.Direction.all), count)
   var state = example_state()
-  run = state.add_example(("north", "first"), trace, is_older: each(true, false))
-  expect state.reach(("north", "first"), run) == Reach { near: 300, far: 300 + 7 * count }
+  run = state.add_example(("north", "first"), trace, is_legacy: true)
+  reach = Reach { near: 300, far: 300 + 7 * count }
+  expect Footprint.of(trace).reach == reach
+  expect legacy_runs.load_reach(state, ("north", "first"), run) == reach
 }
 
 // A run from "km0" can drive `room` cm on it.
@@ -315,7 +324,7 @@ fn route_with(room: survey.Position, direction: survey.Direction) -> Route {
   Route(0, room, ["1"], Map.of_pairs([("km0", if direction is :forward { 0 } else { room })]))
 }
 
-test "a route has to keep a reading of each run, older or not, and end within 500 m of the rest" {
+test "a route has to keep a reading of each run, legacy or not, and end within 500 m of the rest" {
   (direction, length) = (each(survey.Direction.all), each(1, 400, 1_000))
   (count, room, fits) = each(
     (1, 301, true),
@@ -339,13 +348,13 @@ test "a route has to keep a reading of each run, older or not, and end within 50
   expect broken == if fits { none } else { some("every run fits its route") }
 }
 
-test "how far a run goes past the end is exact, older or not" {
+test "how far a run goes past the end is exact, legacy or not" {
   (direction, length) = (each(survey.Direction.all), each(1, 400, 1_000))
   var state = example_state()
   key: Key = ("north", "first")
   run = state.add_example(key, example_trace(direction, 2_000 / length, length), each(true, false))
   for (room, beyond) in [(301, 1_999), (2_299, 1), (2_300, 0), (2_301, 0), (9_000, 0)] {
-    expect state.beyond(key, run, route_with(room, direction)) == beyond
+    expect footprint.beyond(state, key, run, route_with(room, direction)) == beyond
   }
 }
 

@@ -2,6 +2,7 @@
 // before the change and after it, and looks only at the rows that changed.
 part of state
 
+import ./footprint
 import ./limits {
   max_marks_on_lane, max_readings_on_lane, max_routes_in_district, max_runs_on_lane,
 }
@@ -93,7 +94,7 @@ fn runs_fit_their_routes(before: State, after: State) -> Bool {
 }
 
 fn State.has_place_for(self, key: Key, run: Run) -> Bool {
-  @routes.get((key.0, run.details.route)) is some(route) and @fits(key, run, route)
+  @routes.get((key.0, run.details.route)) is some(route) and footprint.fits(self, key, run, route)
 }
 
 fn lines_are_up_to_date(before: State, after: State) -> Bool {
