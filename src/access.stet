@@ -2,6 +2,7 @@
 // other: each key begins with a district, which handlers get only from here.
 import error
 import ./merged { Merged }
+import ./refusals
 import ./route { Route }
 import ./run { Run }
 import ./state { State }
@@ -12,7 +13,7 @@ pub check District { pub readonly name: Text }
 pub fn district_for(state: State, member_id: Str) -> District {
   claim if succeeds { state.district_of(member_id) == some(result.name) }
 
-  District { name: state.district_of(member_id) else fail error.forbidden(code: "no_district") }
+  District { name: state.district_of(member_id) else fail refusals.no_district() }
 }
 
 // The key of one of the district's routes or runs.
@@ -29,11 +30,7 @@ pub fn District.run(self, state: State, name: Str) -> Run {
 // A lane that's being merged has no line, so nobody is shown one that's out of date.
 pub fn District.line(self, state: State, route: Str, lane: Str) -> Merged {
   key = (@name, route, lane)
-  if state.pending.has(key) { fail still_merging() }
+  if state.pending.has(key) { fail refusals.still_merging() }
 
   error.found(state.line(key))
-}
-
-pub fn still_merging() -> error.Error {
-  error.conflict("A lane is being merged. Try again shortly.", code: "merging")
 }

@@ -1,5 +1,4 @@
 // The reference points that a van marked as it passed them, and which of those marks are believed.
-import error
 import json { Json }
 import ./legs { Legs, Tie }
 import ./route { Route }
@@ -186,12 +185,4 @@ pub fn views_on(route: Route, direction: Direction, start: Str, marks: [Mark]) -
     drift_cm = if ends_run_up(number, mark, start) { 0 } else { drift(legs.direction, from, to) }
     MarkView { point: mark.point, position_cm: to.position, drift_cm }
   })
-}
-
-pub fn Fault.reason(self) -> error.Sentence {
-  match self {
-    :unknown_point => "a mark names no reference point of the route"
-    :not_further => "a mark's point isn't further along than the one where its leg began"
-    :drifts => "a mark drifts by more than 20 m plus 1% of the distance between its leg's points"
-  }
 }

@@ -7,6 +7,7 @@ import ./line { is_in_order }
 import ./marks { MarkView, are_views_of, views_on }
 import ./merged { Merged, joined }
 import ./merges { Progress }
+import ./refusals
 import ./route { Route }
 import ./run { Run }
 import ./state { LaneKey, State }
@@ -190,7 +191,7 @@ pub fn lines(state: State, member_id: Str, route_name: Str) -> List<LaneLine> {
   district = access.district_for(state, member_id)
   names = district.route(state, route_name).lanes
   if names.any(lane => state.pending.has((district.name, route_name, lane))) {
-    fail access.still_merging()
+    fail refusals.still_merging()
   }
 
   var found = List<LaneLine>()

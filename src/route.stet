@@ -1,7 +1,7 @@
 // A highway route, as a district describes it.
-import error
 import ./line { Extent }
 import ./names { Name }
+import ./refusals { invalid }
 import ./survey { Position }
 
 const max_length = 200_000_000  // 2,000 km
@@ -38,8 +38,4 @@ pub fn Route.new(
   }
 
   Route { extent: Extent { start, end }, lanes, reference_points }
-}
-
-pub fn invalid(field: Str, take reason: error.Sentence) -> error.Error {
-  error.with_field(error.bad_request(reason), field)
 }

@@ -1,5 +1,4 @@
 // The requests that describe a district's highway routes.
-import error
 import json { Json }
 import server/http { Request, Response, SignedIn }
 import server/verbs { Verbs }
@@ -7,6 +6,7 @@ import ./access
 import ./footprint
 import ./merges
 import ./names { Name }
+import ./refusals
 import ./replies
 import ./route { Lanes, PointName, Route }
 import ./state { database }
@@ -50,10 +50,7 @@ fn define(caller: SignedIn<Text>, route: Name, given: Definition) -> Response {
     key = access.district_for(state, tx.user_id).key(route)
     runs = state.runs_on_route(key)
     if runs.any(((name, run)) => not footprint.fits(state, (key.0, name), run, defined)) {
-      fail error.conflict(
-        "A run would lose its lane or its start, have a bad mark, or be off the route.",
-        code: "has_runs",
-      )
+      fail refusals.would_strand_a_run()
     }
 
     state.put_route(edit tx, key, defined)
@@ -75,9 +72,7 @@ fn delete(caller: SignedIn<Text>, request: Request, route: Name) -> Response {
   database.write(request, caller, (state, tx) => {
     district = access.district_for(state, tx.user_id)
     _ = district.route(state, route)
-    if not state.runs_on_route(district.key(route)).is_empty() {
-      fail error.conflict("Withdraw the route's runs first.", code: "has_runs")
-    }
+    if not state.runs_on_route(district.key(route)).is_empty() { fail refusals.route_has_runs() }
 
     state.remove_route(district.key(route))
     http.empty(204)

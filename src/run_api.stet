@@ -135,7 +135,9 @@ fn upload(caller: SignedIn<Text>, request: Request, name: Name, form: multipart.
         state.routes.get(district.key(details.route)),
         "isn't one of your district's routes",
       )
-      if run.misfit(trace.reach(), route) is some(misfit) { fail misfit.refusal(surveyed.marks) }
+      if run.misfit(trace.reach(), route) is some(misfit) {
+        fail refusals.misfit(misfit, surveyed.marks)
+      }
 
       earlier_route = state.runs.get(district.key(name))?.details.route
       if earlier_route is some(other) and other != details.route {
@@ -149,33 +151,17 @@ fn upload(caller: SignedIn<Text>, request: Request, name: Name, form: multipart.
       )
     },
   ) catch failure {
-    fail as_district_limit(failure)
+    fail refusals.as_district_limit(failure)
   }
 
   http.json_of(if merges.start(pending) is :merged { 200 } else { 202 }, uploaded)
 }
 
-// The library has only a code for each limit on a district's files, and reports the one on their
-// number as if the server were full.
-fn as_district_limit(take failure: error.Error) -> error.Error {
-  if failure.client_code() is not "over_quota" | "too_many_files" { return failure }
-
-  error.forbidden(
-    "Your district has no room for this file. Withdraw an old run.",
-    code: "over_quota",
-  )
-}
-
 fn read_details(form: multipart.Form, now: Moment) -> Details {
   fields = form.fields
   date = error.check_field("date", Date.parse(needed(fields, "date")), "must be like 2027-03-01")
-  if survey_date.is_in_future(date, now) {
-    fail error.with_field(error.bad_request("can't be in the future"), "date")
-  }
-
-  if survey_date.is_too_early(date) {
-    fail error.with_field(error.bad_request("can't be before 1970-01-01"), "date")
-  }
+  if survey_date.is_in_future(date, now) { fail refusals.invalid("date", "can't be in the future") }
+  if survey_date.is_too_early(date) { fail refusals.invalid("date", "can't be before 1970-01-01") }
 
   direction = Direction.from_name(needed(fields, "direction"))
   Details {

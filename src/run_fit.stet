@@ -2,14 +2,10 @@
 // these answers say about the run's readings.
 part of run
 
-import error
-import ./marks { BadMark, MarkedRow }
-import ./route { invalid }
+import ./marks { BadMark }
 import ./survey { Reach }
 
 const max_overrun = 50_000  // 500 m
-
-type Meters = Decimal(2)
 
 // How far the van could drive before it left the route, which only its last leg can do. It's none
 // if the route lacks the point where that begins.
@@ -61,14 +57,4 @@ pub fn Run.misfit(self, reach: Reach, route: Route) -> Misfit? {
 
   if not is_on_route { return :off_route }
   if reach.far - room > max_overrun { :overruns(reach.far - room) } else { none }
-}
-
-pub fn Misfit.refusal(self, marked: [MarkedRow]) -> error.Error {
-  match self {
-    :unknown_lane => invalid("lane", "isn't one of the route's lanes")
-    :unknown_start => invalid("start", "isn't one of the route's reference points")
-    :bad_mark(bad) => invalid("file", "{bad.fault.reason()}, on line {marked[bad.number].line}")
-    :off_route => invalid("file", "no reading is on the route")
-    :overruns(cm) => invalid("file", "the run goes {Meters.units(cm)} m past the end of the route")
-  }
 }

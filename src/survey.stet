@@ -16,6 +16,7 @@ pub type Distance = Int where 0 <= it <= 2 * max_chainage
 // A place on a route's linear reference.
 pub type Position = Int where 0 <= it <= max_chainage
 
+pub type Hundredths = Decimal(2)  // As meters, its units are centimeters.
 pub type Thousandths = Decimal(3)
 pub type Roughness = Thousandths where 0 <= it <= 100  // IRI, in meters per kilometer
 pub type Rutting = Thousandths where 0 <= it <= 1_000  // in millimeters

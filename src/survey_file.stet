@@ -3,12 +3,12 @@ import csv
 import error
 import ./limits { max_marks_on_lane }
 import ./marks { MarkedRow }
-import ./survey { BadInterval, Condition, Direction, Roughness, Rutting, Trace, driven }
+import ./refusals
+import ./survey { BadInterval, Condition, Direction, Hundredths, Roughness, Rutting, Trace, driven }
 
 const max_columns = 1_000
 const mark_column = "reference_point"
 
-type Hundredths = Decimal(2)
 type Meters = Hundredths where -10_000_000 <= it <= 10_000_000
 
 data Row is csv.Csv {
@@ -27,7 +27,7 @@ pub fn read_run(contents: [u8], direction: Direction) -> SurveyFile fails error.
     every mark in result.marks { result.trace.has_break_at(mark.distance) }
   }
 
-  text = contents.utf8() else fail error.bad_request("the file isn't UTF-8 text")
+  text = contents.utf8() else fail refusals.not_text()
   file = read_rows(text, direction) catch failure {
     match failure {
       csv.ParseError(e) => fail e.error()
@@ -36,7 +36,7 @@ pub fn read_run(contents: [u8], direction: Direction) -> SurveyFile fails error.
     }
   }
 
-  if file.trace.recordings.is_empty() { fail no_readings() }
+  if file.trace.recordings.is_empty() { fail refusals.no_readings() }
   file
 }
 
@@ -45,7 +45,7 @@ fn read_rows(text: Str, direction: Direction) -> SurveyFile {
   tidy_text = tidied(text, header)
   var rows = csv.named_reader(tidy_text, ',', max_columns)
   rows.rename_columns(column_name)
-  if not rows.next() { fail no_readings() }
+  if not rows.next() { fail refusals.no_readings() }
 
   var trace = Trace(direction, origin: current_row(rows).from_m.units), marks = List<MarkedRow>()
   loop {
@@ -59,7 +59,7 @@ fn read_rows(text: Str, direction: Direction) -> SurveyFile {
       row.to_m.units,
       row.condition(rows.line),
     ) catch BadInterval(reason) {
-      fail bad_interval(reason, rows.line)
+      fail refusals.bad_interval(reason, rows.line)
     }
 
     // One mark more than a lane may have is enough to get the run refused, and millions would fill
@@ -78,7 +78,7 @@ data Header { headings: List<Text>, line: Size, mark_columns: List<Int> }
 fn read_header(text: Str) -> Header {
   var rows = csv.reader(text, ',')
   rows.max_cells = max_columns
-  if not rows.next() { fail no_readings() }
+  if not rows.next() { fail refusals.no_readings() }
 
   var mark_columns = List<Int>()
   for column, heading in rows.row {
@@ -152,19 +152,6 @@ fn Row.condition(self, line: Int) -> Condition? {
   match (@roughness_iri, @rutting_mm) {
     (some(roughness), some(rutting)) => Condition { roughness, rutting }
     (none, none) => none
-    else =>
-      fail error.bad_request("give both roughness_iri and rutting_mm, or neither, on line {line}")
+    else => fail refusals.one_value_only(line)
   }
 }
-
-fn bad_interval(reason: BadInterval, line: Int) -> error.Error {
-  match reason {
-    :wrong_way => error.bad_request(
-      "chainage must count up in a forward run, and down in reverse, on line {line}"
-    )
-    :too_long => error.bad_request("an interval can't be longer than 10 m, on line {line}")
-    :overlaps => error.bad_request("a row begins before the one above it ends, on line {line}")
-  }
-}
-
-fn no_readings() -> error.Error { error.bad_request("the file has no readings") }
