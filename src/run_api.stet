@@ -6,20 +6,21 @@ import streams
 import time { Date }
 import server/attachments
 import server/http { Request, Response, SignedIn }
+import server/saved_state { Tx }
 import server/verbs { Verbs }
-import ./access
+import ./access { District }
 import ./footprint { Footprint }
 import ./marks { MarkView, Marks }
 import ./merges
 import ./names { Name }
 import ./refusals
 import ./replies
-import ./route { PointName }
+import ./route { Route }
 import ./run { Details, Run }
-import ./state { database, PendingMerge, State }
+import ./run_form { Upload }
+import ./state { database, Key, PendingMerge, State }
 import ./survey { Direction }
-import ./survey_date
-import ./survey_file
+import ./survey_file { SurveyFile }
 
 // The longest route's run takes about 7 MB, so this leaves room for columns that aren't read.
 const max_upload_bytes = 32 << 20
@@ -97,7 +98,7 @@ fn upload(caller: SignedIn<Text>, request: Request, name: Name, form: multipart.
   // and marks.
   claim before State.put_run(_, _, key, saved, recordings) {
     key.1 == name
-      and (any read_details returned given { saved.details == given })
+      and (any run_form.read_details returned given { saved.details == given })
       and any survey_file.read_run(_, direction) returned parsed {
         direction == saved.details.direction
           and saved.origin == parsed.trace.origin
@@ -112,81 +113,67 @@ fn upload(caller: SignedIn<Text>, request: Request, name: Name, form: multipart.
   }
 
   owner = access.district_for(database.state(), caller.id).name
-  details = read_details(form, Clock.now())
-  contents = error.check_field("file", form.file("file"), "is needed").content
-  surveyed = request.compute(() => Frozen.of(survey_file.read_run(contents, details.direction)))
-  trace = surveyed.trace
-  footprint = Footprint.of(trace)
-  marks = request.compute(() => Marks.of(trace, surveyed.marks))
+  sent = run_form.read(request, form)
+  saved = save_with_file(caller, owner, name, sent)
+  status: u16 = if merges.start(saved.pending) is :merged { 200 } else { 202 }
+  view = RunView.of(name, saved.run, saved.beyond_cm)
+  http.json_of(status, Uploaded { run: view, replaced: saved.replaced })
+}
 
+data Saved { run: Run, beyond_cm: Int, replaced: Bool, pending: List<PendingMerge> }
+
+// The file is kept only if the run is, and counts against the district `owner`.
+fn save_with_file(caller: SignedIn<Text>, owner: Str, name: Str, sent: Upload) -> Saved {
   var at: Size = 0
-  (uploaded, pending) = attachments.create(
+  attachments.create(
     caller,
     owner,
     database.upload_folder(),
     max_upload_bytes,
-    () => streams.next_from(contents, edit at),
+    () => streams.next_from(sent.contents, edit at),
     database,
-    (state, tx, file) => {
-      district = access.district_for(state, tx.user_id)
-      run = Run { details, origin: trace.origin, footprint, file, upload_id: tx.new_id(), marks }
-      route = error.check_field(
-        "route",
-        state.routes.get(district.key(details.route)),
-        "isn't one of your district's routes",
-      )
-      if run.misfit(trace.reach(), route) is some(misfit) {
-        fail refusals.misfit(misfit, surveyed.marks)
-      }
-
-      earlier_route = state.runs.get(district.key(name))?.details.route
-      if earlier_route is some(other) and other != details.route {
-        fail refusals.name_in_use(other)
-      }
-
-      replaced = earlier_route is not none
-      (
-        Uploaded { run: RunView.of(name, run, run.beyond(trace.reach(), route)), replaced },
-        state.put_run(edit tx, district.key(name), run, trace.recordings),
-      )
-    },
+    (state, tx, file) => save_run(edit state, edit tx, name, sent, file),
   ) catch failure {
     fail refusals.as_district_limit(failure)
   }
-
-  http.json_of(if merges.start(pending) is :merged { 200 } else { 202 }, uploaded)
 }
 
-fn read_details(form: multipart.Form, now: Moment) -> Details {
-  fields = form.fields
-  date = error.check_field("date", Date.parse(needed(fields, "date")), "must be like 2027-03-01")
-  if survey_date.is_in_future(date, now) { fail refusals.invalid("date", "can't be in the future") }
-  if survey_date.is_too_early(date) { fail refusals.invalid("date", "can't be before 1970-01-01") }
+fn save_run(
+  edit state: State,
+  edit tx: Tx,
+  name: Str,
+  sent: Upload,
+  file: attachments.File,
+) -> Saved {
+  district = access.district_for(state, tx.user_id)
+  Upload { details, surveyed, footprint, marks, .. } = sent
+  (key, trace) = (district.key(name), surveyed.trace)
+  run = Run { details, origin: trace.origin, footprint, file, upload_id: tx.new_id(), marks }
 
-  direction = Direction.from_name(needed(fields, "direction"))
-  Details {
-    route: error.check_field("route", Name.of(needed(fields, "route")), "isn't a name"),
-    lane: error.check_field("lane", Name.of(needed(fields, "lane")), "isn't a name"),
-    direction: error.check_field("direction", direction, "must be forward or reverse"),
-    date,
-    start: error.check_field("start", PointName.of(needed(fields, "start")), "isn't a name"),
-    is_preferred: error.check_field("preferred", preference_in(form), "must be true or false"),
+  route = fitting_route(state, district, run, surveyed)
+  check_name(state, key, details.route)
+
+  replaced = state.runs.has(key)
+  pending = state.put_run(edit tx, key, run, trace.recordings)
+  Saved { run, beyond_cm: run.beyond(trace.reach(), route), replaced, pending }
+}
+
+// Fails with a 400 unless the district has the run's route, and the run fits it.
+fn fitting_route(state: State, district: District, run: Run, surveyed: SurveyFile) -> Route {
+  found = state.routes.get(district.key(run.details.route))
+  route = error.check_field("route", found, "isn't one of your district's routes")
+  if run.misfit(surveyed.trace.reach(), route) is some(misfit) {
+    fail refusals.misfit(misfit, surveyed.marks)
   }
+
+  route
 }
 
-// Returns none unless the form leaves `preferred` out, or has it once, as `true` or `false`.
-fn preference_in(form: multipart.Form) -> Bool? {
-  if form.files.any(file => file.header.field_name == "preferred") { return none }
-
-  match form.fields.get_all("preferred") {
-    [] | ["false"] => false
-    ["true"] => true
-    else => none
+// Fails with a 409 if a run on any other route has this name.
+fn check_name(state: State, key: Key, route: Str) {
+  if state.runs.get(key)?.details.route is some(other) and other != route {
+    fail refusals.name_in_use(other)
   }
-}
-
-fn needed(fields: multipart.Fields, name: Str) -> Text {
-  error.check_field(name, fields.get(name), "is needed")
 }
 
 fn download(caller: SignedIn<Text>, edit out: http.Stream, request: Request, name: Name) {
