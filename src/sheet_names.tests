@@ -112,7 +112,8 @@ fn DrawnName.spelled(self) -> Text {
   if name.is_empty() or "-._".has(name[0]) { "1{name}" } else { name }
 }
 
-// The ticket's rule, and otherwise what the csv library does with words.
+// The rule for months under "Names in the download" in README.md, and otherwise what the csv
+// library does with words.
 fn expected_cell(name: Str) -> Text {
   stretches = name.bytes.chunks_by(byte => byte.is_letter()).filter(part => part[0].is_letter())
   if name.bytes.any(byte => byte.is_digit())

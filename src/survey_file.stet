@@ -42,8 +42,13 @@ pub fn read_run(contents: [u8], direction: Direction) -> SurveyFile fails error.
 
 fn read_rows(text: Str, direction: Direction) -> SurveyFile {
   header = read_header(text)
-  tidy_text = tidied(text, header)
-  var rows = csv.named_reader(tidy_text, ',', max_columns)
+
+  // The csv reader would refuse some files that are fine, so it's given a copy with two changes.
+  // Every row stays on its line. `csv.with_changes` won't do, since it parses the whole file with
+  // no limit on a row's cells.
+  var readable = header.with_unread_columns_numbered()
+  add_with_empty_rows_blank(edit readable, header.rows_below(text))
+  var rows = csv.named_reader(readable, ',', max_columns)
   rows.rename_columns(column_name)
   if not rows.next() { fail refusals.no_readings() }
 
@@ -104,26 +109,28 @@ fn Header.marked_point(self, cells: [Text]) -> Text? {
 
 fn column_name(heading: Str) -> Text { heading.trim().lower_ascii() }
 
-// The reader refuses two columns with one name, even if a Row has neither, so this puts a number
-// before each of those headings. It also refuses an empty row of the wrong length, so this makes
-// each empty row a blank line. Every row stays on its line. `csv.with_changes` won't do, since it
-// parses the whole file with no limit on a row's cells.
-fn tidied(text: Str, header: Header) -> Text {
+// Returns the file as far as the end of its header. The reader refuses two columns with one name,
+// even if a Row has neither, so each heading that isn't read gets its column's number.
+fn Header.with_unread_columns_numbered(self) -> Text {
   read_columns = csv.column_names<Row>()
   var numbered = csv.Writer.for_programs(',')
-  for column, heading in header.headings {
+  for column, heading in @headings {
     is_read = read_columns.has(column_name(heading))
     numbered.write_cell(if is_read { heading } else { "{column} {heading}" })
   }
 
-  last_header_line = header.line + header.headings.sum(heading => heading.count("\n"))
-  var below: Str = text
-  for _ in 0..last_header_line { below = below.cut('\n').1 else "" }
-  var file = "\n".repeat(header.line - 1) + numbered.take_text()
-  add_with_empty_rows_blank(edit file, below)
-  file
+  "\n".repeat(@line - 1) + numbered.take_text()
 }
 
+// Returns the rest of the file that this is the header of.
+fn Header.rows_below(self, text: Str) -> Str {
+  last_line = @line + @headings.sum(heading => heading.count("\n"))
+  var below: Str = text
+  for _ in 0..last_line { below = below.cut('\n').1 else "" }
+  below
+}
+
+// The reader refuses an empty row of the wrong length, but skips a blank line.
 fn add_with_empty_rows_blank(edit file: Text, rows: Str) {
   var rest: Str = rows, is_in_quotes = false
   loop {
