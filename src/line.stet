@@ -27,6 +27,7 @@ pub spec fn is_in_order(spans: [Span]) -> Bool {
   }
 }
 
+// Every Line tiles its route, so its sections and gaps are sorted and never overlap.
 pub proof fn tiles_are_in_order(spans: [Span], start: Int, end: Int) {
   require tiles(spans, start, end)
   claim is_in_order(spans)
@@ -38,13 +39,6 @@ pub proof fn tiles_are_in_order(spans: [Span], start: Int, end: Int) {
 
 pub type Line { pub readonly extent: Extent, pub readonly spans: List<Span> }
   claim tiles(@spans, @extent.start, @extent.end)
-
-pub proof fn sorted_and_never_overlapping(line: Line, earlier: Size, later: Size) {
-  require earlier < later < line.spans.size
-  claim line.spans[earlier].start < line.spans[earlier].end <= line.spans[later].start
-
-  if earlier + 1 < later { sorted_and_never_overlapping(line, earlier, later - 1) }
-}
 
 pub proof fn no_position_is_left_out(line: Line, position: Int) {
   require line.extent.start <= position < line.extent.end
