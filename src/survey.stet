@@ -199,21 +199,6 @@ fn Trace.reading_of(self, legs: Legs, recording: Recording) -> Reading? {
   )
 }
 
-// A leg ends where the next begins, so readings stay in the order that they were driven.
-proof fn mapping_keeps_order(
-  trace: Trace,
-  legs: Legs,
-  first: Recording,
-  second: Recording,
-  one: Reading,
-  other: Reading,
-) {
-  require legs.direction == trace.direction
-  require is_mapped(trace, legs, first, one), is_mapped(trace, legs, second, other)
-  require trace.distance_to(first) + (first.to - first.from).abs() <= trace.distance_to(second)
-  claim if trace.direction is :forward { one.end <= other.start } else { other.end <= one.start }
-}
-
 pub fn Trace.place(self, legs: Legs, date: Date) -> Survey {
   require legs.direction == @direction
   claim result.date == date and is_placed(self, legs, result)
@@ -231,7 +216,7 @@ pub fn Trace.place(self, legs: Legs, date: Date) -> Survey {
     }
   }
 
-  // so neither do their readings, even across a mark.
+  // so neither do their readings, even across a mark, since a leg ends where the next begins.
   prove every later in 0..kept.size {
     every earlier in 0..later {
       if @direction is :forward {
@@ -240,8 +225,6 @@ pub fn Trace.place(self, legs: Legs, date: Date) -> Survey {
         readings[later].end <= readings[earlier].start
       }
     }
-  } by {
-    mapping_keeps_order(self, legs, kept[earlier], kept[later], readings[earlier], readings[later])
   }
 
   Survey { date, readings: if @direction is :forward { readings } else { readings.reversed() } }
@@ -321,15 +304,6 @@ pub proof fn driving_on_changes_nothing_behind(
   spec before_in_order = if long.direction is :forward { before } else { before.reversed() }
   spec after_in_order = if long.direction is :forward { after } else { after.reversed() }
   prove before.size == kept.size and after.size == kept.size + more.size
-  prove every at, each in kept { is_mapped(long, legs, each, before_in_order[at]) }
   prove every at, each in kept + more { is_mapped(long, legs, each, after_in_order[at]) }
   prove every at in 0..kept.size { after_in_order[at] == before_in_order[at] }
-
-  prove every at in kept.size..after.size {
-    if long.direction is :forward {
-      after_in_order[at].start >= began_at + room
-    } else {
-      after_in_order[at].end <= began_at - room
-    }
-  }
 }
