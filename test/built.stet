@@ -48,6 +48,24 @@ pub fn engineer() -> web.Client {
   log_in("ann")
 }
 
+pub fn get(api: web.Client, path: Url) -> Text { api.request(path, web.Request {}).text() }
+
+pub fn expect_reply(api: web.Client, path: Url, expected: Str) {
+  reply = get(api, path)
+  if reply != expected { panic("got {reply} in place of {expected}") }
+}
+
+// Expects A1's download to have these rows below its header.
+pub fn expect_rows(api: web.Client, rows: Str) {
+  sheet = get(api, "/routes/A1/condition.csv")
+  if sheet.lines()[1..] != rows.lines() { panic("the download is {sheet}") }
+}
+
+pub fn merge_again(api: web.Client) {
+  status = api.request("/routes/A1/merge", web.Request { method: "POST" }).status
+  if status != 204 { panic("merging again got {status}") }
+}
+
 // Returns the reply's status.
 pub fn put(api: web.Client, path: Url, body: web.Body) -> Int {
   :response(response) = api.send(path, web.Request { method: "PUT", body }) else panic("no reply")

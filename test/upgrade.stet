@@ -1,12 +1,13 @@
 // Starts the built server on data that earlier versions wrote.
 import exec
 import io
+import json { Json }
 import web
 import ./built
 
 // This is from before runs had a `beyond_cm`. Its route A1 is 100 m long, and has one run, which is
 // dated 0026-06-01, and goes forward from `bridge` with the rows 0,10,1,2 and 45,55,3,4.
-const older_data = embed "older_data/"
+const data_before_beyond_cm = embed "data_before_beyond_cm/"
 
 // This is from before marks were read. Its route A1 is 200 m long, with `west`, `bridge` and `east`
 // 100 m apart. Its one run goes forward from `west`, and its file marks the other two at 103 m and
@@ -30,19 +31,33 @@ fn start_on(name: Setting, files: [(Str, [u8])]) -> exec.Child {
   built.start([exec.EnvVar { name: "DATA", value: name }])
 }
 
-fn expect_to_show(api: web.Client, beyond_cm: Int, last_rows: Str) {
-  runs = api.request("/routes/A1/runs", web.Request {}).text()
-  listed = `{"runs":[{"name":"typo","route":"A1","lane":"1","direction":"forward","date":"0026-06-01","start":"bridge","readings":2,"marks":0,"beyond_cm":BEYOND,"preferred":false}]}`
-  if runs != listed.replace("BEYOND", "{beyond_cm}") { panic("the runs are {runs}") }
+// A run on lane 1 of A1, as the list of runs gives it.
+data Listed is Json {
+  name: Text,
+  route: Text = "A1",
+  lane: Text = "1",
+  direction: Text = "forward",
+  date: Text = "2026-06-01",
+  start: Text = "west",
+  readings: Int,
+  marks: Int = 0,
+  beyond_cm: Int = 0,
+  preferred: Bool = false,
+}
 
-  sheet = api.request("/routes/A1/condition.csv", web.Request {}).text()
-  rows = """
-    A1,1,0,5000,gap,,,,
-    A1,1,5000,6000,measured,1.000,2.000,0026-06-01,typo
-    A1,1,6000,9500,gap,,,,
-    {last_rows}
-    """
-  if sheet.lines()[1..].join("\n") != rows { panic("the download is {sheet}") }
+// Expects A1 to have just these runs, and these rows in its download.
+fn expect_to_show(api: web.Client, runs: List<Listed>, rows: Str) {
+  built.expect_reply(api, "/routes/A1/runs", json.object().put("runs", runs).finish())
+  built.expect_rows(api, rows)
+}
+
+// Uploads the run's stored file again, with these details.
+fn upload_again(api: web.Client, run: Listed) {
+  Listed { name, route, direction, date, start, .. } = run
+  preferred: Str? = if run.preferred { "true" } else { none }
+  file = built.get(api, "/runs/{name}/file")
+  status = built.upload(api, name, built.Upload { route, direction, date, start, preferred, file })
+  if status != 200 { panic("{name} got {status}") }
 }
 
 fn change_route(api: web.Client, bridge: Int, end_cm: Int, expected_status: Int) {
@@ -52,103 +67,101 @@ fn change_route(api: web.Client, bridge: Int, end_cm: Int, expected_status: Int)
   if status != expected_status { panic("{route} got {status}") }
 }
 
-fn open_older_data() {
-  server = start_on("older", older_data)
+fn open_data_before_beyond_cm() {
+  server = start_on("before-beyond-cm", data_before_beyond_cm)
   api = built.log_in("ann")
-  expect_to_show(api, 500, "A1,1,9500,10000,measured,3.000,4.000,0026-06-01,typo")
+  typo = Listed { name: "typo", date: "0026-06-01", start: "bridge", readings: 2 }
+  cut_short = """
+    A1,1,0,5000,gap,,,,
+    A1,1,5000,6000,measured,1.000,2.000,0026-06-01,typo
+    A1,1,6000,9500,gap,,,,
+    A1,1,9500,10000,measured,3.000,4.000,0026-06-01,typo
+    """
+  expect_to_show(api, [Listed { ..typo, beyond_cm: 500 }], cut_short)
 
   change_route(api, 10_000, 10_000, 409)
   change_route(api, 9_999, 10_000, 204)
   change_route(api, 5_000, 12_000, 204)
-  expect_to_show(
-    api,
-    0,
-    "A1,1,9500,10500,measured,3.000,4.000,0026-06-01,typo\nA1,1,10500,12000,gap,,,,",
-  )
-
+  whole = """
+    A1,1,0,5000,gap,,,,
+    A1,1,5000,6000,measured,1.000,2.000,0026-06-01,typo
+    A1,1,6000,9500,gap,,,,
+    A1,1,9500,10500,measured,3.000,4.000,0026-06-01,typo
+    A1,1,10500,12000,gap,,,,
+    """
+  expect_to_show(api, [typo], whole)
   built.stop(server)
 }
 
-// `sections` has each one's start and end.
-fn expect_june(api: web.Client, counts: Str, marks: Str, sections: Str) {
-  runs = api.request("/routes/A1/runs", web.Request {}).text()
-  if not runs.contains(counts) { panic("the runs are {runs}") }
-
-  listed = api.request("/runs/june/marks", web.Request {}).text()
-  if listed != "\{\"marks\":[{marks}]}" { panic("the marks are {listed}") }
-
-  sheet = api.request("/routes/A1/condition.csv?status=measured", web.Request {}).text()
-  var rows = List<Text>()
-  for extent in sections.words() {
-    value = rows.size + 1
-    rows.push("A1,1,{extent},measured,{value}.000,{value}.000,2026-06-01,june")
-  }
-
-  if sheet.lines()[1..].join("\n") != rows.join("\n") { panic("the download is {sheet}") }
+fn expect_june_unmarked(api: web.Client) {
+  drifted = """
+    A1,1,0,1000,measured,1.000,1.000,2026-06-01,june
+    A1,1,1000,9300,gap,,,,
+    A1,1,9300,10300,measured,2.000,2.000,2026-06-01,june
+    A1,1,10300,11300,measured,3.000,3.000,2026-06-01,june
+    A1,1,11300,19600,gap,,,,
+    A1,1,19600,20000,measured,4.000,4.000,2026-06-01,june
+    """
+  expect_to_show(api, [Listed { name: "june", readings: 4, beyond_cm: 600 }], drifted)
+  built.expect_reply(api, "/runs/june/marks", `{"marks":[]}`)
 }
 
 fn open_data_before_marks() {
   server = start_on("before-marks", data_before_marks)
   api = built.log_in("ann")
-  unmarked = `"readings":4,"marks":0,"beyond_cm":600,"preferred":false}`
-  drifted = "0,1000 9300,10300 10300,11300 19600,20000"
-  expect_june(api, unmarked, "", drifted)
-  _ = api.request("/routes/A1/merge", web.Request { method: "POST" })
-  expect_june(api, unmarked, "", drifted)
+  expect_june_unmarked(api)
+  built.merge_again(api)
+  expect_june_unmarked(api)
 
-  file = api.request("/runs/june/file", web.Request {}).text()
-  status = built.upload(api, "june", built.Upload { route: "A1", date: "2026-06-01", file })
-  if status != 200 { panic("the same file got {status}") }
-
-  expect_june(
-    api,
-    `"readings":4,"marks":2,"beyond_cm":0,"preferred":false}`,
-    `{"point":"bridge","position_cm":10000,"drift_cm":300},{"point":"east","position_cm":20000,"drift_cm":300}`,
-    "0,1000 9300,10000 10000,11000 19300,20000",
-  )
-
+  june = Listed { name: "june", readings: 4, marks: 2 }
+  upload_again(api, june)
+  set_right = """
+    A1,1,0,1000,measured,1.000,1.000,2026-06-01,june
+    A1,1,1000,9300,gap,,,,
+    A1,1,9300,10000,measured,2.000,2.000,2026-06-01,june
+    A1,1,10000,11000,measured,3.000,3.000,2026-06-01,june
+    A1,1,11000,19300,gap,,,,
+    A1,1,19300,20000,measured,4.000,4.000,2026-06-01,june
+    """
+  expect_to_show(api, [june], set_right)
+  marks = `{"marks":[{"point":"bridge","position_cm":10000,"drift_cm":300},{"point":"east","position_cm":20000,"drift_cm":300}]}`
+  built.expect_reply(api, "/runs/june/marks", marks)
   built.stop(server)
-}
-
-// Each of `sections` is a start, an end and the section's value.
-fn expect_out_and_back(api: web.Client, is_out_preferred: Bool, sections: Str) {
-  runs = api.request("/routes/A1/runs", web.Request {}).text()
-  listed = `{"runs":[{"name":"back","route":"A1","lane":"1","direction":"reverse","date":"2026-06-01","start":"east","readings":4,"marks":0,"beyond_cm":0,"preferred":false},{"name":"out","route":"A1","lane":"1","direction":"forward","date":"2026-06-01","start":"west","readings":2,"marks":0,"beyond_cm":0,"preferred":PREFERRED}]}`
-  if runs != listed.replace("PREFERRED", "{is_out_preferred}") { panic("the runs are {runs}") }
-
-  sheet = api.request("/routes/A1/condition.csv", web.Request {}).text()
-  rows = sheet.lines()[1..].map(row => row.split(',').list())
-  shown = rows.map(cells => "{cells[2]},{cells[3]},{cells[5].trim_suffix(".000")}")
-  if shown.join(" ") != sections { panic("the download is {sheet}") }
-}
-
-fn upload_again(api: web.Client, name: Str, direction: Str, start: Str, preferred: Str?) {
-  file = api.request("/runs/{name}/file", web.Request {}).text()
-  run = built.Upload { route: "A1", direction, date: "2026-06-01", start, preferred, file }
-  status = built.upload(api, name, run)
-  if status != 200 { panic("{name} got {status}") }
 }
 
 fn open_data_before_preferred() {
   server = start_on("before-preferred", data_before_preferred)
   api = built.log_in("ann")
-  back_on_top = "0,500,1 500,1500,8 1500,2500,7 2500,3500,6 3500,4000,5"
-  expect_out_and_back(api, false, back_on_top)
-  _ = api.request("/routes/A1/merge", web.Request { method: "POST" })
-  expect_out_and_back(api, false, back_on_top)
+  out = Listed { name: "out", readings: 2 }
+  back = Listed { name: "back", direction: "reverse", start: "east", readings: 4 }
+  back_on_top = """
+    A1,1,0,500,measured,1.000,1.000,2026-06-01,out
+    A1,1,500,1500,measured,8.000,8.000,2026-06-01,back
+    A1,1,1500,2500,measured,7.000,7.000,2026-06-01,back
+    A1,1,2500,3500,measured,6.000,6.000,2026-06-01,back
+    A1,1,3500,4000,measured,5.000,5.000,2026-06-01,back
+    """
+  expect_to_show(api, [back, out], back_on_top)
+  built.merge_again(api)
+  expect_to_show(api, [back, out], back_on_top)
 
-  upload_again(api, "out", "forward", "west", "true")
-  upload_again(api, "back", "reverse", "east", none)
-  expect_out_and_back(
-    api,
-    true,
-    "0,1000,1 1000,1500,8 1500,2000,7 2000,3000,3 3000,3500,6 3500,4000,5",
-  )
+  preferred_out = Listed { ..out, preferred: true }
+  upload_again(api, preferred_out)
+  upload_again(api, back)
+  out_on_top = """
+    A1,1,0,1000,measured,1.000,1.000,2026-06-01,out
+    A1,1,1000,1500,measured,8.000,8.000,2026-06-01,back
+    A1,1,1500,2000,measured,7.000,7.000,2026-06-01,back
+    A1,1,2000,3000,measured,3.000,3.000,2026-06-01,out
+    A1,1,3000,3500,measured,6.000,6.000,2026-06-01,back
+    A1,1,3500,4000,measured,5.000,5.000,2026-06-01,back
+    """
+  expect_to_show(api, [back, preferred_out], out_on_top)
   built.stop(server)
 }
 
 fn main() {
-  open_older_data()
+  open_data_before_beyond_cm()
   open_data_before_marks()
   open_data_before_preferred()
 }
