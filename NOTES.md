@@ -51,8 +51,6 @@ These are the ones that neither SPEC.md nor README.md gives.
 - An admin sees no surveys. A removed engineer's runs stay with the district.
 - Once memory is full, every district's uploads get 507, and lanes that are waiting stay `merging` until someone makes room.
 - A change to a route with very many runs and reference points may make other districts' changes wait for some seconds.
-- A quoted cell may hold line endings. So whatever lies between two ditto marks (`"`) is one cell, even if it looks like rows.
-- Damaged storage is restored from a backup. No request mends it.
 - The name of a district, route, lane or run is 1 to 64 ASCII letters, digits and `-_.`, begins with a letter or a digit, and is case sensitive.
 - An upload can be 32 MiB, with 1,000 columns. A route's description can be 256 KiB, which is about 11,000 reference points, whose names can be 64 bytes.
 - A route can be 2,000 km long with 32 lanes, and positions and chainage are within 10,000 km of zero. A lane can have 1,000 runs, 2,000,000 readings and 50,000 marks. A district can have 10,000 routes, and 100,000 files of 1 GiB in all.
